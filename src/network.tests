@@ -1,0 +1,30 @@
+// The outer spans add up at 194 THz, and cancel at 194.2 THz.
+fn three_spans() -> List<Span> {
+  [
+    Span { strength_ps: 3.0, axis_degrees: 0.0 },
+    Span { strength_ps: 2.5, axis_degrees: 45.0 },
+    Span { strength_ps: 3.0, axis_degrees: 0.0 },
+  ]
+}
+
+test "an arc has a delay for each channel, in either direction" {
+  arc = Arc { name: "a", spans: three_spans(), direction: each(Direction.all) }
+  grid = Grid { first_thz: 194.0, spacing_ghz: 200.0, channels: 3 }
+  expect arc.delays(grid).map(delay => delay.text()) == ["6.500", "2.500", "6.500"]
+}
+
+test "light on a backward arc meets the last span first" {
+  spans = copy three_spans()[..2]
+  expect Arc { name: "a", spans, direction: :forward }.path() == spans
+  expect Arc { name: "a", spans, direction: :backward }.path() == [spans[1], spans[0]]
+}
+
+test "reversing an arc leaves its figures alone, for any spans and frequencies" (
+  spans: List<Span>,
+  first_thz: Terahertz,
+  spacing_ghz: Spacing,
+) {
+  grid = Grid { first_thz, spacing_ghz, channels: 4 }
+  forward = Arc { name: "a", spans, direction: :forward }
+  expect Arc { ..forward, direction: :backward }.delays(grid) == forward.delays(grid)
+}
