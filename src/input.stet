@@ -1,0 +1,87 @@
+// Reads a network from JSON, and replaces the names that link its parts with what they name.
+import json { Json }
+import ./fiber { Axis, Span, Strength }
+import ./network { Arc, Budget, Direction, Grid, Network, Rate, Request }
+
+// What's wrong with the input, in words for the planner.
+pub data Invalid { message: Text }
+
+type Name = Text where is_name(it), "must be printable text with no space at either end"
+type Names = List<Name> where not it.is_empty(), "can't be empty"
+
+data SpanEntry { name: Name, strength_ps: Strength, axis_degrees: Axis }
+data ArcEntry { name: Name, spans: Names, direction: Direction }
+data RequestEntry { name: Name, route: Names, rate_gbps: Rate, budget_ps: Budget }
+
+data Document {
+  grid: Grid,
+  spans: List<SpanEntry>,
+  arcs: List<ArcEntry>,
+  requests: List<RequestEntry> = [],
+}
+
+Document is Json
+
+fn is_name(text: Str) -> Bool {
+  not text.is_empty()
+    and text.trim() == text
+    and not text.char_list().any(char => char.is_unsafe_to_print())
+}
+
+// The position of each name in the document's list of one kind of thing.
+type Index { kind: Text, positions: Map<Text, Size> }
+
+fn Index.new(kind: Str, names: [Name]) -> Index {
+  var positions = Map<Text, Size>()
+  for position, name in names {
+    if positions.has(name) { fail Invalid { message: "two {kind}s are named \"{name}\"" } }
+    positions[name] = position
+  }
+
+  Index { kind, positions }
+}
+
+// Looks up the names that `owner` lists. A repeat is refused, because light that passed through
+// the same fiber twice would collide with itself.
+fn Index.find_all(self, names: [Name], owner: Str) -> List<Size> {
+  var found = Set<Size>()
+  for name in names {
+    position = @positions.get(name)
+      else fail Invalid { message: "{owner} lists the unknown {@kind} \"{name}\"" }
+    if found.has(position) {
+      fail Invalid { message: "{owner} lists {@kind} \"{name}\" twice" }
+    }
+
+    found.add(position)
+  }
+
+  found.keys()
+}
+
+fn SpanEntry.span(self) -> Span {
+  Span { strength_ps: @strength_ps, axis_degrees: @axis_degrees }
+}
+
+pub fn read(source: [u8]) -> Network {
+  document = json.decode_strict<Document>(source) catch e { fail Invalid { message: "{e}" } }
+  span_index = Index("span", document.spans.map(span => span.name))
+  arc_index = Index("arc", document.arcs.map(arc => arc.name))
+
+  // Nothing refers to a request, but the report has to tell them apart.
+  _ = Index("request", document.requests.map(request => request.name))
+
+  arcs = document.arcs.map(arc => {
+    positions = span_index.find_all(arc.spans, "arc \"{arc.name}\"")
+    spans = positions.map(position => document.spans[position].span())
+    Arc { name: arc.name, spans, direction: arc.direction }
+  })
+
+  requests = document.requests.map(request => Request {
+    name: request.name,
+    route: arc_index.find_all(request.route, "request \"{request.name}\""),
+    rate_gbps: request.rate_gbps,
+    budget_ps: request.budget_ps,
+  })
+
+  Network { grid: document.grid, arcs, requests }
+}

@@ -1,0 +1,74 @@
+import tasks
+
+const sample: Str = embed "../test/small.json"
+
+// Returns the complaint about the sample, once `before` has been replaced with `after`.
+fn complaint(before: Str, after: Str) -> Text {
+  _ = read(sample.replace(before, after)) catch e { return e.message }
+  "accepted"
+}
+
+test "names are resolved in the order that they're listed" {
+  s1 = Span { strength_ps: 3.0, axis_degrees: 0.0 }
+  s2 = Span { strength_ps: 2.5, axis_degrees: 45.0 }
+  expect read(sample) == Network {
+    grid: Grid { first_thz: 194.0, spacing_ghz: 200.0, channels: 3 },
+    arcs: [
+      Arc { name: "east", spans: [s2, s1], direction: :forward },
+      Arc { name: "west", spans: [s1], direction: :backward },
+    ],
+    requests: [
+      Request { name: "r1", route: [1, 0], rate_gbps: 100, budget_ps: 7.25 },
+      Request { name: "r2", route: [0], rate_gbps: 2.5, budget_ps: 0 },
+    ],
+  }
+}
+
+test "a name has to stand for just one thing" {
+  expect complaint(`"name": "s2"`, `"name": "s1"`) == `two spans are named "s1"`
+  expect complaint(`"name": "west"`, `"name": "east"`) == `two arcs are named "east"`
+  expect complaint(`"r2"`, `"r1"`) == `two requests are named "r1"`
+  expect complaint(`["s1"]`, `["s3"]`) == `arc "west" lists the unknown span "s3"`
+  expect complaint(`["east"]`, `["up"]`) == `request "r2" lists the unknown arc "up"`
+}
+
+test "a list of names can't be empty or repeat one" {
+  expect complaint(`["s1"]`, `["s1", "s2", "s1"]`) == `arc "west" lists span "s1" twice`
+  expect complaint(`["east"]`, `["east", "east"]`) == `request "r2" lists arc "east" twice`
+  expect complaint(`["s1"]`, "[]") == `"arcs[1].spans": can't be empty`
+  expect complaint(`["east"]`, "[]") == `"requests[1].route": can't be empty`
+}
+
+test "a name has to be fit to print" {
+  expect complaint(`"r2"`, each(`""`, `" r2"`, `"r\n2"`, `"\u001b[2J"`))
+    == `"requests[1].name": must be printable text with no space at either end`
+  expect complaint(`"r2"`, `"Zürich 2"`) == "accepted"
+}
+
+test "a value out of range is refused" {
+  expect complaint(`ps": 3`, each(`ps": -1`, `ps": 1001`, `ps": "NaN"`))
+    == `"spans[0].strength_ps": must be 0 to 1000`
+  expect complaint(`ps": 3`, `ps": 1e999`) == `"spans[0].strength_ps": is out of range`
+  expect complaint("45", "361") == `"spans[1].axis_degrees": must be -360 to 360`
+  expect complaint("194", "1550") == `"grid.first_thz": must be 100 to 1000`
+  expect complaint("200", "0") == `"grid.spacing_ghz": must be 1 to 100000`
+  expect complaint(`ls": 3`, `ls": 0`) == `"grid.channels": must be 1 to 10000`
+  expect complaint("100", "0") == `"requests[0].rate_gbps": must be more than 0`
+  expect complaint("7.25", "-1") == `"requests[0].budget_ps": must be at least 0`
+  expect complaint("7.25", "7.2501")
+    == `"requests[0].budget_ps": must have at most 3 digits after the point`
+  expect complaint("backward", "up") == `"arcs[1].direction": must be forward or backward`
+}
+
+test "a misspelled field is refused, so that its requests aren't lost" {
+  expect complaint("requests", "lightpaths") == "line 11: the name at column 3 isn't allowed here"
+}
+
+test "damaged input is read or refused, without a panic or a hang" (position: u16, byte: u8?) {
+  var damaged = copy sample.bytes
+  index = Int(position) % damaged.size
+  if byte is some(new_byte) { damaged[index] = new_byte } else { damaged.truncate(index) }
+  _ = tasks.isolated(limits: tasks.Limits { cpu: :total(1s), memory: 1 << 28 }, () => {
+    _ = read(damaged) catch _ { return }
+  })
+}
