@@ -1,0 +1,124 @@
+// Gives channels to requests, one request at a time.
+import ./fiber { Picoseconds }
+import ./network { ArcId, Channel, Request }
+
+// A request, and the delay that it would have on each channel of the grid.
+pub data Demand { request: Request, delays: List<Picoseconds> }
+
+pub type Outcome =
+  | placed(Channel)
+  | over_budget  // No channel is within the budget.
+  | crowded_out  // Some are, but earlier requests hold each of them on part of the route.
+
+pub data Decision { demand: Demand, outcome: Outcome }
+
+// The channels that are in use on each arc.
+type Taken = Set<(ArcId, Channel)>
+
+// Whether the decision puts a lightpath on this channel of this arc.
+pub spec fn holds(decision: Decision, arc: ArcId, channel: Int) -> Bool {
+  decision.outcome is :placed(own) and own == channel and decision.demand.request.route.has(arc)
+}
+
+spec fn is_within_budget(demand: Demand, channel: Int) -> Bool {
+  0 <= channel < demand.delays.size and demand.delays[channel] <= demand.request.budget_ps
+}
+
+// Whether the outcome is true to the demand's delays and budget.
+pub spec fn respects_budget(demand: Demand, outcome: Outcome) -> Bool {
+  match outcome {
+    :placed(channel) => is_within_budget(demand, channel)
+    :over_budget => every channel in 0..demand.delays.size { not is_within_budget(demand, channel) }
+    :crowded_out => any channel in 0..demand.delays.size { is_within_budget(demand, channel) }
+  }
+}
+
+pub spec fn has_no_clash(decisions: [Decision]) -> Bool {
+  every later in 0..decisions.size, earlier in 0..later {
+    if decisions[later].outcome is :placed(channel) {
+      every arc in decisions[later].demand.request.route {
+        not holds(decisions[earlier], arc, channel)
+      }
+    }
+  }
+}
+
+// Whether, for each request that's crowded out, every channel within its budget really is held by
+// an earlier request somewhere on its route.
+pub spec fn wastes_no_channel(decisions: [Decision]) -> Bool {
+  every at, decision in decisions {
+    if decision.outcome is :crowded_out {
+      every channel in 0..decision.demand.delays.size {
+        if is_within_budget(decision.demand, channel) {
+          any arc in decision.demand.request.route {
+            any earlier in 0..at { holds(decisions[earlier], arc, channel) }
+          }
+        }
+      }
+    }
+  }
+}
+
+// Picks the free channel with the most delay that the budget allows, which saves the cleaner
+// channels for tighter budgets. The lowest channel wins a tie.
+fn choose(demand: Demand, taken: Taken) -> Outcome {
+  claim respects_budget(demand, result)
+  claim if result is :placed(channel) {
+    every arc in demand.request.route { not taken.has((arc, channel)) }
+  }
+
+  claim if result is :crowded_out {
+    every channel in 0..demand.delays.size {
+      if is_within_budget(demand, channel) {
+        any arc in demand.request.route { taken.has((arc, channel)) }
+      }
+    }
+  }
+
+  var outcome = Outcome.over_budget
+  for channel, delay in demand.delays {
+    if delay > demand.request.budget_ps { continue }
+    if outcome is :placed(best) and demand.delays[best] >= delay { continue }
+
+    if demand.request.route.all(arc => not taken.has((arc, channel))) {
+      outcome = :placed(channel)
+    } else if outcome is :over_budget {
+      outcome = :crowded_out
+    }
+  }
+
+  outcome
+}
+
+fn occupy(edit taken: Taken, route: [ArcId], chosen: Channel) {
+  claim every arc: ArcId, channel: Channel {
+    taken.has((arc, channel))
+      == ((old taken).has((arc, channel)) or (channel == chosen and route.has(arc)))
+  }
+
+  for arc in route { taken.add((arc, chosen)) }
+}
+
+// Decides the demands in order, so the earlier ones have priority.
+pub fn in_order(demands: [Demand]) -> List<Decision> {
+  claim result.size == demands.size
+  claim every at, decision in result { decision.demand == demands[at] }
+  claim every decision in result { respects_budget(decision.demand, decision.outcome) }
+  claim has_no_clash(result)
+  claim wastes_no_channel(result)
+
+  var decisions = List<Decision>(), taken = Taken()
+  for demand in demands {
+    invariant has_no_clash(decisions) and wastes_no_channel(decisions)
+    invariant every arc: ArcId, channel: Channel {
+      taken.has((arc, channel))
+        == any at in 0..decisions.size { holds(decisions[at], arc, channel) }
+    }
+
+    outcome = choose(demand, taken)
+    if outcome is :placed(channel) { occupy(edit taken, demand.request.route, channel) }
+    decisions.push(Decision { demand, outcome })
+  }
+
+  decisions
+}

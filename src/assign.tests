@@ -1,0 +1,61 @@
+fn demand(route: [ArcId], budget_ps: u8, delays: [u8]) -> Demand {
+  request = Request { name: "r", route, rate_gbps: 100, budget_ps: whole(budget_ps) }
+  Demand { request, delays: delays.map(delay => whole(delay)) }
+}
+
+fn whole(picoseconds: u8) -> Picoseconds { Picoseconds.units(1000 * Int(picoseconds)) }
+
+fn outcomes(demands: [Demand]) -> List<Outcome> {
+  in_order(demands).map(decision => decision.outcome)
+}
+
+test "a delay may equal the budget, but not exceed it" {
+  expect outcomes([demand([0], 5, [6, 5])]) == [:placed(1)]
+  expect outcomes([demand([0], 4, [6, 5])]) == [:over_budget]
+}
+
+test "a loose budget leaves the clean channel for a tight one" {
+  expect outcomes([demand([0], 9, [1, 7]), demand([0], 2, [1, 7])]) == [:placed(1), :placed(0)]
+}
+
+test "equal channels fill from the lowest, until none is left" {
+  same = demand([0], 5, [3, 9, 3])
+  expect outcomes([same, same, same]) == [:placed(0), :placed(2), :crowded_out]
+}
+
+test "a channel is reused on other arcs, and a route needs it on all of its own" {
+  expect outcomes([demand([0], 5, [3]), demand([1], 5, [3])]) == [:placed(0), :placed(0)]
+  expect outcomes([demand([0], 5, [3, 9]), demand([1], 5, [9, 3]), demand([0, 1], 5, [3, 3])])
+    == [:placed(0), :placed(1), :crowded_out]
+}
+
+test "a request that isn't placed holds nothing" {
+  expect outcomes([demand([0], 5, [3]), demand([1, 0], 5, [3]), demand([1], 5, [3])])
+    == [:placed(0), :crowded_out, :placed(0)]
+}
+
+// Few values, so that delays and budgets often tie.
+type Small = u8 where it <= 5
+
+// Tries every way to give each budget a channel of its own.
+fn can_all_fit(budgets: [u8], delays: [u8]) -> Bool {
+  budget = budgets.first() else return true
+  for channel, delay in delays {
+    if delay <= budget and can_all_fit(budgets[1..], delays[..channel] + delays[channel + 1..]) {
+      return true
+    }
+  }
+
+  false
+}
+
+test "on one arc, a request is placed if any rearrangement of the earlier ones has room" (
+  budgets: List<Small>,
+  delays: [Small; 5],
+) {
+  var placed = List<u8>()
+  for at, outcome in outcomes(budgets.map(budget => demand([0], budget, delays))) {
+    expect (outcome is :placed(_)) == can_all_fit(placed + [budgets[at]], delays)
+    if outcome is :placed(_) { placed.push(budgets[at]) }
+  }
+}
