@@ -26,6 +26,7 @@ pub data Arc { name: Text, spans: List<Span>, direction: Direction }
 pub data Request { name: Text, route: List<ArcId>, rate_gbps: Rate, budget_ps: Budget }
 
 pub data Network { grid: Grid, arcs: List<Arc>, requests: List<Request> }
+  where requests.all(request => request.route.all(arc => arc < arcs.size))
 
 pub fn Grid.frequency_thz(self, channel: Channel) -> F64 {
   @first_thz + F64(channel) * @spacing_ghz / 1000.0
@@ -48,6 +49,9 @@ pub fn Arc.path(self) -> List<Span> {
 }
 
 pub fn Arc.delays(self, grid: Grid) -> List<Picoseconds> { grid.delays(@path()) }
+
+// Returns the spans of a whole route in the order that the light meets them.
+pub fn Network.path(self, route: [ArcId]) -> List<Span> { route.flat_map(arc => @arcs[arc].path()) }
 
 pub proof fn direction_never_changes_a_delay(a: Arc, b: Arc, grid: Grid) {
   require identical(a.spans, b.spans) or identical(a.spans, b.spans.reversed())

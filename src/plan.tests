@@ -1,0 +1,48 @@
+import ./assign { Outcome }
+import ./fiber { Span }
+import ./network { Arc, Budget, Direction, Grid, Rate, Request }
+
+fn arc(spans: [(F64, F64)], direction: Direction = :forward) -> Arc {
+  listed = spans.map(((strength_ps, axis_degrees)) => Span { strength_ps, axis_degrees })
+  Arc { name: "a", spans: listed, direction }
+}
+
+fn request(name: Str, route: [ArcId], rate_gbps: Rate, budget_ps: Budget) -> Request {
+  Request { name, route, rate_gbps, budget_ps }
+}
+
+// Spans of 3 ps at 0°, 2.5 ps at 45° and 3 ps at 0° have 6.5 ps on this grid's first channel, and
+// 2.5 ps on its second.
+const two_channels = Grid { first_thz: 194.0, spacing_ghz: 200.0, channels: 2 }
+
+fn outcomes(arcs: [Arc], requests: [Request]) -> List<(Text, Outcome)> {
+  make(Network { grid: two_channels, arcs, requests })
+    .map(decision => (decision.demand.request.name, decision.outcome))
+}
+
+test "the highest rate goes first, and equal rates go in the order listed" {
+  requests = [request("slow", [0], 10, 9), request("b", [0], 400, 9), request("a", [0], 400, 9)]
+  expect outcomes([arc([(1.0, 0.0)])], requests)
+    == [("b", :placed(0)), ("a", :placed(1)), ("slow", :crowded_out)]
+}
+
+test "a route is refused if its arcs pass alone but not together" {
+  arcs = [arc([(3.0, 0.0)]), arc([(3.0, 0.0)])]
+  expect outcomes(arcs, [request("r", [0, 1], 100, 5.999)]) == [("r", :over_budget)]
+  expect outcomes(arcs, [request("r", [0, 1], 100, 6)]) == [("r", :placed(0))]
+}
+
+test "a route is refused if its arcs pass together but not alone" {
+  arcs = [arc([(2.0, 0.0)]), arc([(3.0, 90.0)])]
+  expect outcomes(arcs, [request("r", [0, 1], 100, 2.999)]) == [("r", :over_budget)]
+  expect outcomes(arcs, [request("r", [0, 1], 100, 3)]) == [("r", :placed(0))]
+}
+
+test "an arc's direction decides which of its ends meets the next arc" {
+  spans = [(3.0, 0.0), (2.5, 45.0)]
+  tight = request("r", [0, 1], 100, 4)
+  expect outcomes([arc(spans, :forward), arc([(3.0, 0.0)])], [tight]) == [("r", :placed(1))]
+  expect outcomes([arc(spans, :backward), arc([(3.0, 0.0)])], [tight]) == [("r", :over_budget)]
+}
+
+test "a network may have no requests" { expect outcomes([], []).is_empty() }
