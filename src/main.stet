@@ -1,13 +1,14 @@
 // drift FILE
 //
-// Reads a fiber network, and prints each arc's delay for each channel.
+// Reads a fiber network, assigns its lightpaths to channels, and prints the plan.
 import cli
 import io
 import system
 import ./input
+import ./plan
 import ./report
 
-// Finds each channel's differential group delay (DGD) on each arc of a fiber network.
+// Assigns lightpaths to channels whose differential group delay (DGD) is within their budgets.
 data Options {
   file: cli.FileOrDash,  // the network as JSON, or - for standard input
 }
@@ -26,7 +27,8 @@ fn main() -> u8 {
   }
 
   network = input.read(source) catch e { return report_error(2, e.message) }
-  io.with_stdout(print => print(report.text(network))) catch e {
+  decisions = plan.make(network)
+  io.with_stdout(print => print(report.text(network, decisions))) catch e {
     return report_error(3, "the output is incomplete: {e.text()}")
   }
 

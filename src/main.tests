@@ -3,6 +3,8 @@ import server/scenarios { CommandResult, run_command, start_command }
 
 const small: Str = embed "../test/small.json"
 const small_report: Str = embed "../test/small.out"
+const metro: Str = embed "../examples/metro.json"
+const metro_report: Str = embed "../test/metro.out"
 
 fn with_tool(scene: fn()) {
   scenarios.run(main, autostart: false, files: [("small.json", small)], scene)
@@ -12,6 +14,20 @@ test "the network comes from a file or from standard input" with scenarios {
   with_tool(() => {
     expect run_command("small.json") == CommandResult { stdout: small_report }
     expect run_command("-", input: small) == CommandResult { stdout: small_report }
+  })
+}
+
+test "the example shows a route of two arcs, and each reason for refusing" with scenarios {
+  with_tool(() => {
+    expect run_command("-", input: metro) == CommandResult { stdout: metro_report }
+  })
+}
+
+test "a network with no requests has nothing placed or unplaced" with scenarios {
+  empty = `{"grid": {"first_thz": 193, "spacing_ghz": 50, "channels": 1}, "spans": [], "arcs": []}`
+  with_tool(() => {
+    expect run_command("-", input: empty)
+      == CommandResult { stdout: "Placed: 0 of 0\n\nUnplaced: 0 of 0\n" }
   })
 }
 
