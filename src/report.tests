@@ -1,0 +1,112 @@
+// These tests read the printed report back, and hold it to the rules as a planner would.
+import ./fiber { Picoseconds, Span }
+import ./network { Arc, Direction }
+import ./plan
+
+// Few values, so that requests often compete, and delays often tie with budgets.
+type Level = Int where 0 <= it <= 7
+type Channels = Int where 1 <= it <= 4
+type DrawnArc = Int where 0 <= it <= 2
+
+data DrawnSpan { strength: Level, axis: Level }
+data DrawnRequest { first: DrawnArc, more: List<DrawnArc>, rate: Level, budget: Level }
+
+fn DrawnSpan.span(self) -> Span {
+  Span { strength_ps: 0.37 * F64(@strength), axis_degrees: 22.5 * F64(@axis) }
+}
+
+fn DrawnRequest.request(self, name: Str) -> Request {
+  var route: List<ArcId> = [@first]
+  for arc in @more { route.push_unique(arc) }
+  Request { name, route, rate_gbps: rate_of(@rate), budget_ps: Picoseconds.units(740 * @budget) }
+}
+
+fn rate_of(level: Level) -> network.Rate { network.Gigabits.units(100_000 * (level + 1)) }
+
+// Returns the words of each row of a section, without its heading and its column titles.
+fn rows_of(section: Str) -> List<Row> {
+  section.lines()
+    .filter(line => not line.starts_with("Placed") and not line.starts_with("Arc"))
+    .map(line => line.words().map(word => "{word}"))
+    .filter(row => row[0] != "Unplaced:" and row[0] != "request" and row[0] != "channel")
+}
+
+fn figure(cell: Str) -> Picoseconds { Picoseconds.read(cell) else panic("{cell} isn't a delay") }
+
+// Returns the delay that counts for a route: its arcs' printed figures, or its own if that's more.
+fn route_figure(
+  drawn: Network,
+  tables: [List<Row>],
+  route: [ArcId],
+  channel: Channel,
+) -> Picoseconds {
+  var spans = List<Span>(), worst: Picoseconds = 0
+  for id in route {
+    arc = drawn.arcs[id]
+    spans += if arc.direction is :backward { arc.spans.reversed() } else { arc.spans }
+    worst = max(worst, figure(tables[id][channel][3]))
+  }
+
+  max(worst, fiber.delay(spans, 193.0 + 0.125 * F64(channel)))
+}
+
+test "the printed report keeps every rule" (
+  arcs: [([DrawnSpan; 3], Direction); 3],
+  requests: List<DrawnRequest>,
+  channels: Channels,
+) {
+  drawn = Network {
+    grid: Grid { first_thz: 193.0, spacing_ghz: 125.0, channels },
+    arcs: arcs.map(((spans, direction)) => {
+      Arc { name: "a", spans: spans.map(span => span.span()), direction }
+    }),
+    requests: List.filled_by(requests.size, at => requests[at].request("r{at}")),
+  }
+
+  report = text(drawn, plan.make(drawn))
+  sections = report.split_text("\n\n").map(section => rows_of(section))
+  expect sections.size == 5
+  tables = sections[..3]
+  placed = sections[3]
+  unplaced = sections[4]
+  expect tables.all(rows => rows.size == channels)
+  expect placed.size + unplaced.size == requests.size
+
+  for request in drawn.requests {
+    figures = List.filled_by(channels, at => route_figure(drawn, tables, request.route, at))
+    appearances = tables.sum(rows => rows.count(row => row.get(4) == request.name))
+    if placed.first_where(row => row[0] == request.name) is some(row) {
+      channel = (row[3].to_int() else panic("that isn't a channel")) - 1
+      expect figure(row[4]) == figures[channel] and figures[channel] <= request.budget_ps
+
+      // A cell has room for one name, so this also shows that no channel is shared.
+      expect request.route.all(arc => tables[arc][channel].get(4) == request.name)
+      expect appearances == request.route.size
+      continue
+    }
+
+    row = unplaced.first_where(other => other[0] == request.name) else panic("a request is missing")
+    expect appearances == 0
+    expect row[3..].join(" ") == expected_reason(figures, request.budget_ps)
+
+    rivals = drawn.requests.filter(rival => rival.rate_gbps >= request.rate_gbps)
+    for channel, delay in figures {
+      if delay > request.budget_ps { continue }
+      expect request.route.any(
+        arc => rivals.any(rival => tables[arc][channel].get(4) == rival.name)
+      )
+    }
+  }
+}
+
+fn expected_reason(figures: [Picoseconds], budget: Picoseconds) -> Text {
+  match figures.count(delay => delay <= budget) {
+    0 => {
+      least = figures.sorted()[0]
+      number = (figures.find(least) else panic("it came from this list")) + 1
+      "over budget on every channel; the best is channel {number} at {least.text()} ps"
+    }
+    1 => "the only channel within budget is taken"
+    usable => "all {usable} channels within budget are taken"
+  }
+}
