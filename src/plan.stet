@@ -10,27 +10,46 @@ spec fn fits(network: Network, route: [ArcId], channel: Channel, budget: Picosec
     and every arc in route { fiber.delay(network.arcs[arc].path(), frequency) <= budget }
 }
 
+// Whether `delays` has, for each channel, the smallest budget that the route fits.
+spec fn measures(delays: [Picoseconds], network: Network, route: [ArcId]) -> Bool {
+  delays.size == network.grid.channels and every channel in 0..delays.size, budget: Picoseconds {
+    (delays[channel] <= budget) == fits(network, route, channel, budget)
+  }
+}
+
 // Returns the delay that's held against a budget, for each channel. One arc can cancel another's
 // delay, but a plan doesn't rely on that: the figure is never below any one arc's.
-fn route_delays(network: Network, route: [ArcId]) -> List<Picoseconds> {
-  claim result.size == network.grid.channels
-  claim every channel in 0..result.size, budget: Picoseconds {
-    (result[channel] <= budget) == fits(network, route, channel, budget)
+fn route_delays(
+  network: Network,
+  arc_delays: [List<Picoseconds>],
+  route: [ArcId],
+) -> List<Picoseconds> {
+  proved require arc_delays.size == network.arcs.size
+  proved require every arc, delays in arc_delays {
+    delays.size == network.grid.channels and every channel, delay in delays {
+      delay == fiber.delay(network.arcs[arc].path(), network.grid.frequency_thz(channel))
+    }
   }
 
-  var worst = network.grid.delays(network.path(route))
+  claim measures(result, network, route)
+
+  path = network.path(route)
+  if route is [only] {
+    prove identical(path, network.arcs[only].path())
+    return arc_delays[only]
+  }
+
+  var worst = network.grid.delays(path)
   for done, arc in route {
     invariant worst.size == network.grid.channels
     invariant every channel in 0..worst.size, budget: Picoseconds {
-      frequency = network.grid.frequency_thz(channel)
+      end_to_end = fiber.delay(path, network.grid.frequency_thz(channel))
       (worst[channel] <= budget)
-        == (fiber.delay(network.path(route), frequency) <= budget and every at in 0..done {
-          fiber.delay(network.arcs[route[at]].path(), frequency) <= budget
-        })
+        == (end_to_end <= budget
+          and every at in 0..done { arc_delays[route[at]][channel] <= budget })
     }
 
-    delays = network.arcs[arc].delays(network.grid)
-    worst = List.filled_by(worst.size, channel => max(worst[channel], delays[channel]))
+    worst = List.filled_by(worst.size, channel => max(worst[channel], arc_delays[arc][channel]))
   }
 
   worst
@@ -53,15 +72,21 @@ pub fn make(network: Network) -> List<Decision> {
 
   // A request is only turned away for the reason that's given.
   claim every decision in result {
-    decision.demand.delays == route_delays(network, decision.demand.request.route)
+    measures(decision.demand.delays, network, decision.demand.request.route)
       and assign.respects_budget(decision.demand, decision.outcome)
   }
 
   claim assign.wastes_no_channel(result)
 
+  arc_delays = network.arcs.map(arc => arc.delays(network.grid))
   by_rate = network.requests.sorted_by(request => -request.rate_gbps)
-  assign.in_order(by_rate.map(request => Demand {
-    request,
-    delays: route_delays(network, request.route),
-  }))
+  var demands = List<Demand>()
+  for done, request in by_rate {
+    invariant demands.map(demand => demand.request) == by_rate[..done]
+    invariant every demand in demands { measures(demand.delays, network, demand.request.route) }
+
+    demands.push(Demand { request, delays: route_delays(network, arc_delays, request.route) })
+  }
+
+  assign.in_order(demands)
 }
