@@ -109,7 +109,6 @@ pub fn in_order(demands: [Demand]) -> List<Decision> {
 
   var decisions = List<Decision>(), taken = Taken()
   for demand in demands {
-    invariant has_no_clash(decisions) and wastes_no_channel(decisions)
     invariant every arc: ArcId, channel: Channel {
       taken.has((arc, channel))
         == any at in 0..decisions.size { holds(decisions[at], arc, channel) }

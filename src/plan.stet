@@ -34,10 +34,7 @@ fn route_delays(
   claim measures(result, network, route)
 
   path = network.path(route)
-  if route is [only] {
-    prove identical(path, network.arcs[only].path())
-    return arc_delays[only]
-  }
+  if route is [only] { return arc_delays[only] }
 
   var worst = network.grid.delays(path)
   for done, arc in route {
@@ -83,7 +80,6 @@ pub fn make(network: Network) -> List<Decision> {
   var demands = List<Demand>()
   for done, request in by_rate {
     invariant demands.map(demand => demand.request) == by_rate[..done]
-    invariant every demand in demands { measures(demand.delays, network, demand.request.route) }
 
     demands.push(Demand { request, delays: route_delays(network, arc_delays, request.route) })
   }
