@@ -6,6 +6,8 @@
   take the safer reading: the end-to-end delay and each arc's own must all be within the budget.
 - **Do two arcs that list the same span compete for channels?** The spec only forbids sharing a
   channel on an arc, so they don't, and the two directions of a fiber can use the same channel.
+  But so can two arcs that overlap in the same direction, which would collide in a real fiber.
+  Spans have no endpoints, so the program can't tell those cases apart.
 - **Is linear birefringence enough?** We take a span's axis to be the angle of its slow axis, and
   its strength to be a delay that's the same at every frequency. Twisted fiber, whose axis is
   elliptical, can't be described.
@@ -18,3 +20,14 @@
 5. A request is never turned away while a channel within its budget is free along its route, and
    the reason that's given is true.
 6. The delay figure is how fast the composed rotation really turns with frequency.
+
+## Other rules
+- Requests with equal rates are placed in the order that they're listed.
+- Among free channels with equal delay, the lowest is chosen.
+- A delay that equals the budget is within it.
+- Rounding up ignores an excess of under 1e-9 ps, which is floating-point error.
+- The report lists arcs as the input does, and requests in the order that they were decided.
+- A name is printable text with no space at either end, and is unique among its kind. Case matters.
+- An arc needs a span, and a route needs an arc. Neither may list the same one twice.
+- Nothing checks that a route's arcs join up.
+- An unknown field is refused. The first mistake in the input ends the run, with no report.
