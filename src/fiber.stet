@@ -8,7 +8,8 @@ import extra/space { Quat }
 
 pub type Picoseconds = Decimal(3)
 
-// Real spans are far below this limit. It keeps an optical phase accurate to about 1e-9 radians.
+// Real spans are far below this limit. Up to 1000 THz, it keeps an optical phase accurate to about
+// 1e-9 radians.
 pub type Strength = F64 where 0.0 <= it <= 1000.0, "must be 0 to 1000"
 pub type Axis = F64 where -360.0 <= it <= 360.0, "must be -360 to 360"
 

@@ -1,3 +1,5 @@
+import random
+
 fn span(strength_ps: Strength, axis_degrees: Axis) -> Span { Span { strength_ps, axis_degrees } }
 
 test "one span's delay is its strength, at any frequency and axis" {
@@ -36,18 +38,23 @@ fn DrawnSpan.span(self) -> Span { span(F64(@femtoseconds) / 1000.0, F64(@degrees
 
 // The textbook concatenation rule, with no quaternions and no derivatives: each span turns the
 // dispersion vector so far about its own axis (by Rodrigues' formula), and then adds its own.
-fn model_delay(spans: [Span], frequency_thz: F64) -> F64 {
+// `turns` gives the number of turns that the span at each position makes.
+fn concatenate(spans: [Span], turns: fn(Int) -> F64) -> F64 {
   var total = vec3(0.0, 0.0, 0.0)
-  for next in spans {
+  for at, next in spans {
     longitude = next.axis_degrees * tau / 180.0
     axis = vec3(longitude.cos(), longitude.sin(), 0.0)
-    angle = tau * frequency_thz * next.strength_ps
+    angle = tau * turns(at)
     along = axis * axis.dot(total)
     turned = along + (total - along) * angle.cos() + axis.cross(total) * angle.sin()
     total = turned + axis * next.strength_ps
   }
 
   total.length()
+}
+
+fn model_delay(spans: [Span], frequency_thz: F64) -> F64 {
+  concatenate(spans, at => frequency_thz * spans[at].strength_ps)
 }
 
 test "the delay from each end matches the concatenation rule" (
@@ -62,4 +69,78 @@ test "the delay from each end matches the concatenation rule" (
 
   excess = F64(delay(spans, frequency).units) / 1000.0 - expected
   expect -1e-6 < excess < 0.001 + 1e-6
+}
+
+// The last channel of the widest grid that the input allows.
+const highest_gigahertz = 1_000_900_000
+
+type Gigahertz = Int where 100_000 <= it <= highest_gigahertz
+
+// Returns the delay of a random chain of spans, from each end, less the concatenation rule's. The
+// rule gets its phases from whole numbers here, so it stays accurate at any frequency.
+fn errors(
+  edit rng: random.Rng,
+  count: Size,
+  strongest_fs: Int,
+  gigahertz: Gigahertz,
+) -> (List<Span>, List<F64>) {
+  femtoseconds = List.filled_by(count, _ => rng.below(strongest_fs + 1))
+  spans = femtoseconds.map(fs => span(F64(fs) / 1000.0, F64(rng.below(72_001) - 36_000) / 100.0))
+  expected = concatenate(spans, at => F64(femtoseconds[at] * gigahertz % 1_000_000) / 1e6)
+  frequency = F64(gigahertz) / 1000.0
+  found = [one_way_delay(spans, frequency), one_way_delay(spans.reversed(), frequency)]
+  (spans, found.map(one => one - expected))
+}
+
+// A float holds a phase to a few parts in 1e16, and an error in the phases can swing the spans'
+// whole strength through that angle.
+fn float_error(spans: [Span], frequency_thz: F64) -> F64 {
+  var total_ps = 0.0
+  for one in spans { total_ps += one.strength_ps }
+  1e-9 + total_ps * (tau * frequency_thz * total_ps) * 2.0 * F64.epsilon()
+}
+
+test "the concatenation rule holds at every strength and frequency that the input allows" {
+  strongest_fs = each(1, 1000, 30_000, 1_000_000)
+  top = each(100_001, 250_000, 1_000_000, 30_000_000, highest_gigahertz)
+  var rng = random.new(1)
+  for count in 1..=12 {
+    for gigahertz in [100_000 + rng.below(top - 100_000), top] {
+      (spans, found) = errors(edit rng, count, strongest_fs, gigahertz)
+      expect found.all(error => error.abs() <= float_error(spans, F64(gigahertz) / 1000.0))
+    }
+  }
+}
+
+test "up to 1000 THz, even hundreds of the strongest spans are right to a tenth of a step" {
+  var rng = random.new(2)
+  for gigahertz in [100_000, 193_100, 654_321, 1_000_000] {
+    (_, found) = errors(edit rng, each(3, 30, 300), 1_000_000, gigahertz)
+    expect found.all(error => error.abs() < 0.0001)
+  }
+}
+
+test "the figure matches the concatenation rule for spans with any digits" (
+  spans: List<Span>,
+  gigahertz: Gigahertz,
+) {
+  frequency = F64(gigahertz) / 1000.0
+  excess = F64(delay(spans, frequency).units) / 1000.0 - model_delay(spans, frequency)
+
+  // The model's phases are floats too, so either side may be off.
+  allowed = 2.0 * float_error(spans, frequency)
+  expect -allowed <= excess <= 0.001 + allowed
+}
+
+test "the strongest spans add and cancel exactly, at both ends of the range" {
+  frequency = each(100.0, 1000.0, 1_000_900.0)
+  expect delay(List.filled(10, span(1000.0, 33.0)), frequency) == 10_000
+  expect delay([span(1000.0, 10.0), span(1000.0, 100.0)], frequency) == 0
+  expect delay([span(600.0, -360.0), span(800.0, 315.0)], frequency) == 1000
+}
+
+test "a span that's too weak to square adds nothing" {
+  weak = span(each(5e-324, 1e-300, 1e-165, 1e-160, 1e-20), 10.0)
+  expect delay([weak], 193.1) == 0
+  expect delay([weak, span(1.0, 55.0), weak], 193.1) == 1
 }
