@@ -19,6 +19,9 @@ pub data Span { strength_ps: Strength, axis_degrees: Axis }
 // A number, together with its derivative by angular frequency.
 type Varying = Dual<F64, 1>
 
+// A delay before it's rounded. It would take a billion of the strongest spans to reach the limit.
+type Unrounded = F64 where 0.0 <= it <= 1e12
+
 // Anything this small is floating-point error, and mustn't round a figure up by a whole step.
 const noise_ps = 1e-9
 
@@ -31,7 +34,7 @@ fn Span.rotation(self, angular_frequency: Varying) -> Quat<Varying> {
 }
 
 // Returns the delay, unrounded, of light that passes through the spans in order.
-fn one_way_delay(spans: [Span], frequency_thz: F64) -> F64 {
+fn one_way_delay(spans: [Span], frequency_thz: F64) -> Unrounded {
   [angular_frequency] = Dual.variables([tau * frequency_thz])
   var composed = Quat<Varying>.identity()
   for span in spans { composed = span.rotation(angular_frequency).times(composed) }
@@ -39,17 +42,41 @@ fn one_way_delay(spans: [Span], frequency_thz: F64) -> F64 {
   // A rotation turns twice as fast as its unit quaternion moves.
   var speed_squared = 0.0
   for part in composed.parts { speed_squared += part.d[0] * part.d[0] }
-  2.0 * speed_squared.sqrt()
+  Unrounded.of(2.0 * speed_squared.sqrt()) else impossible_delay()
+}
+
+// The prover can't follow sines and cosines, so it can't show that this is never called.
+fn impossible_delay() -> never { panic("a delay is at most the sum of its spans' strengths") }
+
+// Whether the figure is no less than the delay, apart from noise.
+spec fn covers(figure: Picoseconds, delay_ps: F64) -> Bool {
+  F64(figure.units) >= (delay_ps - 1e-9) * 1000.0
+}
+
+// Whether the figure is at most 0.001 ps above the delay, give or take a part in 1e12.
+spec fn is_close(figure: Picoseconds, delay_ps: F64) -> Bool {
+  F64(figure.units) <= (delay_ps + 0.001) * 1000.000_000_001
 }
 
 // Rounding up means that a delay just over a budget never appears to be within it.
-fn round_up(delay_ps: F64) -> Picoseconds {
-  Picoseconds.from_float(delay_ps - noise_ps, :ceiling)
-    else panic("a delay is at most the sum of its spans' strengths")
+fn round_up(delay_ps: Unrounded) -> Picoseconds {
+  claim never panics
+  claim result >= 0 and covers(result, delay_ps) and is_close(result, delay_ps)
+
+  femtoseconds = ((delay_ps - noise_ps) * 1000.0).ceil()
+  Picoseconds.units(femtoseconds.to_int() else panic("an Unrounded is small enough"))
 }
 
 // Returns the delay figure of a chain of spans, which is the same from either end.
 pub fn delay(spans: [Span], frequency_thz: F64) -> Picoseconds {
+  claim never panics except [impossible_delay]
+
+  // It's the larger of the delays from the two ends, rounded up.
+  claim covers(result, one_way_delay(spans, frequency_thz))
+    and covers(result, one_way_delay(spans.reversed(), frequency_thz))
+  claim is_close(result, one_way_delay(spans, frequency_thz))
+    or is_close(result, one_way_delay(spans.reversed(), frequency_thz))
+
   // Fiber is reciprocal, so these two differ only by floating-point error. But that's enough to
   // round them differently now and then, so one of them alone wouldn't do.
   there = round_up(one_way_delay(spans, frequency_thz))

@@ -31,6 +31,20 @@ test "a figure is rounded up" {
   expect delay([span(0.9999999, 0.0)], 193.1) == 1
 }
 
+test round_up {
+  0.0          => 0
+  1e-10        => 0
+  2e-9         => 0.001
+  2.1          => 2.1
+  2.1000000005 => 2.1
+  2.100000002  => 2.101
+  1e12         => 1_000_000_000_000
+}
+
+test "a delay that's a whole number of steps stays as it is" (femtoseconds: u32) {
+  expect round_up(F64(femtoseconds) / 1000.0).units == femtoseconds
+}
+
 // Whole numbers make for evenly spread spans, where generated floats favor the extremes.
 data DrawnSpan { femtoseconds: u16, degrees: u8 }
 
