@@ -29,6 +29,13 @@ pub data Network { grid: Grid, arcs: List<Arc>, requests: List<Request> }
   where requests.all(request => request.route.all(arc => arc < arcs.size))
 
 pub fn Grid.frequency_thz(self, channel: Channel) -> F64 {
+  // The first channel is where the planner put it, and each is one spacing above the last.
+  claim if channel == 0 { result == @first_thz }
+  claim if channel < @channels {
+    gigahertz_above_first = (result - @first_thz) * 1000.0
+    (gigahertz_above_first - F64(channel) * @spacing_ghz).abs() <= 1e-5
+  }
+
   @first_thz + F64(channel) * @spacing_ghz / 1000.0
 }
 
@@ -40,8 +47,18 @@ pub fn Grid.delays(self, spans: [Span]) -> List<Picoseconds> {
   List.filled_by(@channels, channel => fiber.delay(spans, @frequency_thz(channel)))
 }
 
+// The span that light meets after it has passed `step` others of this arc.
+spec fn Arc.span_at(self, step: Int) -> Span {
+  require 0 <= step < @spans.size
+
+  @spans[if @direction is :forward { step } else { @spans.size - 1 - step }]
+}
+
 // Returns the arc's spans in the order that the light meets them.
 pub fn Arc.path(self) -> List<Span> {
+  claim result.size == @spans.size
+  claim every step, span in result { identical(span, @span_at(step)) }
+
   match @direction {
     :forward => @spans
     :backward => @spans.reversed()
@@ -51,7 +68,21 @@ pub fn Arc.path(self) -> List<Span> {
 pub fn Arc.delays(self, grid: Grid) -> List<Picoseconds> { grid.delays(@path()) }
 
 // Returns the spans of a whole route in the order that the light meets them.
-pub fn Network.path(self, route: [ArcId]) -> List<Span> { route.flat_map(arc => @arcs[arc].path()) }
+pub fn Network.path(self, route: [ArcId]) -> List<Span> {
+  // Each arc's spans come straight after those of the arcs before it, and there are no others.
+  claim result.size == @span_count(route)
+  claim every hop, arc in route {
+    every step in 0..@arcs[arc].spans.size {
+      identical(result[@span_count(route[..hop]) + step], @arcs[arc].span_at(step))
+    }
+  }
+
+  route.flat_map(arc => @arcs[arc].path())
+}
+
+spec fn Network.span_count(self, route: [ArcId]) -> Int {
+  route.sum(arc => if arc < @arcs.size { @arcs[arc].spans.size } else { 0 })
+}
 
 pub proof fn direction_never_changes_a_delay(a: Arc, b: Arc, grid: Grid) {
   require identical(a.spans, b.spans) or identical(a.spans, b.spans.reversed())
