@@ -8,6 +8,9 @@
   channel on an arc, so they don't, and the two directions of a fiber can use the same channel.
   But so can two arcs that overlap in the same direction, which would collide in a real fiber.
   Spans have no endpoints, so the program can't tell those cases apart.
+- **Does the rule on reversing cover one arc in the middle of a route?** We take it to cover an
+  arc's own figures, and those of a route that's travelled back as a whole. Reversing just one arc
+  of several changes which spans meet, so that route's end-to-end delay can really change.
 - **Is linear birefringence enough?** We take a span's axis to be the angle of its slow axis, and
   its strength to be a delay that's the same at every frequency. Twisted fiber, whose axis is
   elliptical, can't be described.
@@ -16,7 +19,8 @@
 1. A lightpath is placed only on a channel whose computed delay is within its budget.
 2. Two lightpaths never share a channel on any arc they both cross.
 3. Every request is either placed on one channel in the grid or reported unplaced, never both.
-4. Reversing an arc's direction never changes the delay figure for any channel.
+4. Reversing an arc's direction never changes the delay figure for any channel. Nor does travelling
+   a whole route the other way.
 5. A request is never turned away while a channel within its budget is free along its route, and
    the reason that's given is true.
 6. The delay figure is how fast the composed rotation really turns with frequency.

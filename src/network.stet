@@ -43,6 +43,7 @@ pub fn Grid.frequency_thz(self, channel: Channel) -> F64 {
 pub fn Grid.delays(self, spans: [Span]) -> List<Picoseconds> {
   claim result.size == @channels
   claim every channel, delay in result { delay == fiber.delay(spans, @frequency_thz(channel)) }
+  claim every channel in 0..@channels { fiber.delay(spans, @frequency_thz(channel)) returns _ }
 
   List.filled_by(@channels, channel => fiber.delay(spans, @frequency_thz(channel)))
 }
@@ -77,6 +78,8 @@ pub fn Network.path(self, route: [ArcId]) -> List<Span> {
     }
   }
 
+  claim identical(result, @joined_paths(route))
+
   route.flat_map(arc => @arcs[arc].path())
 }
 
@@ -90,4 +93,53 @@ pub proof fn direction_never_changes_a_delay(a: Arc, b: Arc, grid: Grid) {
   claim if a.delays(grid) returns first {
     if b.delays(grid) returns second { first == second }
   }
+}
+
+// Whether the arcs are the same fiber, travelled opposite ways.
+spec fn are_opposite(a: Arc, b: Arc) -> Bool {
+  identical(b.spans, if a.direction == b.direction { a.spans.reversed() } else { a.spans })
+}
+
+// Whether `back` has the opposite of each arc of `there`, from the last to the first.
+pub spec fn Network.retraces(self, there: [ArcId], back: [ArcId]) -> Bool {
+  back.size == there.size and every hop, arc in there {
+    opposite = back[back.size - 1 - hop]
+    arc < @arcs.size and opposite < @arcs.size and are_opposite(@arcs[arc], @arcs[opposite])
+  }
+}
+
+pub proof fn way_back_meets_the_spans_in_reverse(network: Network, there: [ArcId], back: [ArcId]) {
+  require network.retraces(there, back)
+
+  claim if network.path(there) returns out {
+    if network.path(back) returns home { identical(home, out.reversed()) }
+  }
+
+  joined_paths_reverse(network, there, back)
+}
+
+// `Network.path` with no limit on its length, for the induction below.
+spec fn Network.joined_paths(self, route: [ArcId]) -> [Span] {
+  route.flat_map(arc => @spans_of(arc))
+}
+
+spec fn Network.spans_of(self, id: ArcId) -> [Span] {
+  arc = @arcs.get(id) else return []
+  if arc.direction is :forward { arc.spans } else { arc.spans.reversed() }
+}
+
+proof fn joined_paths_reverse(network: Network, there: [ArcId], back: [ArcId]) {
+  require network.retraces(there, back)
+
+  claim identical(network.joined_paths(back), network.joined_paths(there).reversed())
+
+  // The last arc of the way there is the first of the way back.
+  if there.is_empty() { return }
+  last = there.size - 1
+  joined_paths_reverse(network, there[..last], back[1..])
+  turn = network.spans_of(there[last])
+  prove identical(network.spans_of(back[0]), turn.reversed())
+  prove identical(network.joined_paths(there), network.joined_paths(there[..last]) + turn)
+  prove identical(network.joined_paths(back), turn.reversed() + network.joined_paths(back[1..]))
+  reversed_join(network.joined_paths(there[..last]), turn)
 }

@@ -1,7 +1,7 @@
 // Plans a whole network: finds each request's delays, and assigns the highest rates first.
 import ./assign { Decision, Demand }
 import ./fiber { Picoseconds }
-import ./network { ArcId, Channel, Network }
+import ./network { ArcId, Channel, Network, way_back_meets_the_spans_in_reverse }
 
 // Whether the delay on this channel is within the budget, from end to end and on each arc alone.
 spec fn fits(network: Network, route: [ArcId], channel: Channel, budget: Picoseconds) -> Bool {
@@ -10,10 +10,19 @@ spec fn fits(network: Network, route: [ArcId], channel: Channel, budget: Picosec
     and every arc in route { fiber.delay(network.arcs[arc].path(), frequency) <= budget }
 }
 
+// Whether the calls that `fits` makes all return. A proof knows nothing about one that doesn't.
+spec fn is_computed(network: Network, route: [ArcId], channel: Channel) -> Bool {
+  frequency = network.grid.frequency_thz(channel)
+  network.path(route) returns _
+    and fiber.delay(network.path(route), frequency) returns _
+    and every arc in route { fiber.delay(network.arcs[arc].path(), frequency) returns _ }
+}
+
 // Whether `delays` has, for each channel, the smallest budget that the route fits.
 spec fn measures(delays: [Picoseconds], network: Network, route: [ArcId]) -> Bool {
   delays.size == network.grid.channels and every channel in 0..delays.size, budget: Picoseconds {
-    (delays[channel] <= budget) == fits(network, route, channel, budget)
+    is_computed(network, route, channel)
+      and (delays[channel] <= budget) == fits(network, route, channel, budget)
   }
 }
 
@@ -27,7 +36,9 @@ fn route_delays(
   proved require arc_delays.size == network.arcs.size
   proved require every arc, delays in arc_delays {
     delays.size == network.grid.channels and every channel, delay in delays {
-      delay == fiber.delay(network.arcs[arc].path(), network.grid.frequency_thz(channel))
+      frequency = network.grid.frequency_thz(channel)
+      fiber.delay(network.arcs[arc].path(), frequency) returns _
+        and delay == fiber.delay(network.arcs[arc].path(), frequency)
     }
   }
 
@@ -85,4 +96,62 @@ pub fn make(network: Network) -> List<Decision> {
   }
 
   assign.in_order(demands)
+}
+
+// A route that's travelled the other way has the same figure on every channel.
+pub proof fn way_back_has_the_same_figures(network: Network, there: Demand, back: Demand) {
+  require network.retraces(there.request.route, back.request.route)
+  require measures(there.delays, network, there.request.route)
+  require measures(back.delays, network, back.request.route)
+
+  claim there.delays == back.delays
+
+  prove every channel in 0..there.delays.size { there.delays[channel] == back.delays[channel] } by {
+    way_back_fits_too(
+      network,
+      there.request.route,
+      back.request.route,
+      channel,
+      there.delays[channel],
+    )
+    way_back_fits_too(
+      network,
+      there.request.route,
+      back.request.route,
+      channel,
+      back.delays[channel],
+    )
+  }
+}
+
+proof fn way_back_fits_too(
+  network: Network,
+  there: [ArcId],
+  back: [ArcId],
+  channel: Channel,
+  budget: Picoseconds,
+) {
+  require network.retraces(there, back), channel < network.grid.channels
+  require is_computed(network, there, channel), is_computed(network, back, channel)
+
+  claim fits(network, there, channel, budget) == fits(network, back, channel, budget)
+
+  frequency = network.grid.frequency_thz(channel)
+  way_back_meets_the_spans_in_reverse(network, there, back)
+  fiber.delay_is_the_same_from_either_end(network.path(there), frequency)
+  prove every hop, arc in there {
+    fiber.delay(network.arcs[arc].path(), frequency)
+      == fiber.delay(network.arcs[back[back.size - 1 - hop]].path(), frequency)
+  } by {
+    prove identical(
+      network.arcs[back[back.size - 1 - hop]].path(),
+      network.arcs[arc].path().reversed(),
+    )
+    fiber.delay_is_the_same_from_either_end(network.arcs[arc].path(), frequency)
+  }
+
+  prove every hop, arc in back {
+    fiber.delay(network.arcs[arc].path(), frequency)
+      == fiber.delay(network.arcs[there[back.size - 1 - hop]].path(), frequency)
+  }
 }

@@ -46,3 +46,35 @@ test "an arc's direction decides which of its ends meets the next arc" {
 }
 
 test "a network may have no requests" { expect outcomes([], []).is_empty() }
+
+// Whole numbers make for evenly spread spans, where generated floats favor the extremes.
+data DrawnArc { spans: List<(u16, u8)>, direction: Direction, is_relisted_for_way_back: Bool }
+
+fn DrawnArc.there(self) -> Arc {
+  arc(
+    @spans.map(((femtoseconds, degrees)) => (F64(femtoseconds) / 1000.0, F64(degrees))),
+    @direction,
+  )
+}
+
+fn DrawnArc.back(self) -> Arc {
+  there = @there()
+  if @is_relisted_for_way_back { return Arc { ..there, spans: there.spans.reversed() } }
+  Arc { ..there, direction: if @direction is :forward { :backward } else { :forward } }
+}
+
+test "a route has the same figures and outcome when the whole of it is travelled back" (
+  drawn: List<DrawnArc>,
+  budget: Budget,
+) {
+  hops = drawn.size
+  arcs = drawn.map(one => one.there()) + drawn.reversed().map(one => one.back())
+  requests: List<Request> = [
+    request("there", List.filled_by(hops, hop => hop), 100, budget),
+    request("back", List.filled_by(hops, hop => hops + hop), 100, budget),
+  ]
+  grid = Grid { first_thz: 191.37, spacing_ghz: 37.5, channels: 3 }
+  decisions = make(Network { grid, arcs, requests })
+  expect decisions[0].demand.delays == decisions[1].demand.delays
+  expect decisions[0].outcome == decisions[1].outcome
+}
