@@ -59,6 +59,31 @@ pub spec fn wastes_no_channel(decisions: [Decision]) -> Bool {
   }
 }
 
+// Whether `chosen` has more delay than `other`, or else the same delay and no higher a number.
+spec fn prefers(demand: Demand, chosen: Int, other: Int) -> Bool {
+  require 0 <= chosen < demand.delays.size, 0 <= other < demand.delays.size
+
+  demand.delays[chosen] > demand.delays[other]
+    or (demand.delays[chosen] == demand.delays[other] and chosen <= other)
+}
+
+// Whether each lightpath only passed over a preferred channel within its budget because an earlier
+// request held that one somewhere on its route.
+pub spec fn saves_clean_channels(decisions: [Decision]) -> Bool {
+  every at, decision in decisions {
+    if decision.outcome is :placed(chosen) {
+      chosen < decision.demand.delays.size and every channel in 0..decision.demand.delays.size {
+        if is_within_budget(decision.demand, channel)
+            and not prefers(decision.demand, chosen, channel) {
+          any arc in decision.demand.request.route {
+            any earlier in 0..at { holds(decisions[earlier], arc, channel) }
+          }
+        }
+      }
+    }
+  }
+}
+
 // Picks the free channel with the most delay that the budget allows, which saves the cleaner
 // channels for tighter budgets. The lowest channel wins a tie.
 fn choose(demand: Demand, taken: Taken) -> Outcome {
@@ -70,6 +95,14 @@ fn choose(demand: Demand, taken: Taken) -> Outcome {
   claim if result is :crowded_out {
     every channel in 0..demand.delays.size {
       if is_within_budget(demand, channel) {
+        any arc in demand.request.route { taken.has((arc, channel)) }
+      }
+    }
+  }
+
+  claim if result is :placed(chosen) {
+    chosen < demand.delays.size and every channel in 0..demand.delays.size {
+      if is_within_budget(demand, channel) and not prefers(demand, chosen, channel) {
         any arc in demand.request.route { taken.has((arc, channel)) }
       }
     }
@@ -106,6 +139,7 @@ pub fn in_order(demands: [Demand]) -> List<Decision> {
   claim every decision in result { respects_budget(decision.demand, decision.outcome) }
   claim has_no_clash(result)
   claim wastes_no_channel(result)
+  claim saves_clean_channels(result)
 
   var decisions = List<Decision>(), taken = Taken()
   for demand in demands {

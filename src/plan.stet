@@ -63,6 +63,23 @@ fn route_delays(
   worst
 }
 
+// Whether no unplaced request could be placed even if every lower rate gave up its channel.
+spec fn never_loses_to_a_lower_rate(decisions: [Decision]) -> Bool {
+  every loser in decisions {
+    request = loser.demand.request
+    every channel, delay in loser.demand.delays {
+      if loser.outcome is not :placed(_) and delay <= request.budget_ps {
+        any arc in request.route {
+          any winner in decisions {
+            assign.holds(winner, arc, channel)
+              and winner.demand.request.rate_gbps >= request.rate_gbps
+          }
+        }
+      }
+    }
+  }
+}
+
 // Returns a decision for each request, from the highest rate to the lowest.
 pub fn make(network: Network) -> List<Decision> {
   // Every request has exactly one outcome.
@@ -85,6 +102,20 @@ pub fn make(network: Network) -> List<Decision> {
   }
 
   claim assign.wastes_no_channel(result)
+  claim assign.saves_clean_channels(result)
+
+  // Higher rates are decided first, and equal rates in the order that they're listed.
+  claim every later in 0..result.size, earlier in 0..later {
+    result[earlier].demand.request.rate_gbps >= result[later].demand.request.rate_gbps
+  }
+
+  claim keeps_ties(
+    result.map(decision => decision.demand.request),
+    network.requests,
+    (a, b) => a.rate_gbps > b.rate_gbps,
+  )
+
+  claim never_loses_to_a_lower_rate(result)
 
   arc_delays = network.arcs.map(arc => arc.delays(network.grid))
   by_rate = network.requests.sorted_by(request => -request.rate_gbps)

@@ -26,6 +26,12 @@ test "the highest rate goes first, and equal rates go in the order listed" {
     == [("b", :placed(0)), ("a", :placed(1)), ("slow", :crowded_out)]
 }
 
+test "a low rate can't take the only channel that a higher rate can use" {
+  arcs = [arc([(3.0, 0.0), (2.5, 45.0), (3.0, 0.0)])]
+  expect outcomes(arcs, [request("low", [0], 399.999, 3), request("high", [0], 400, 3)])
+    == [("high", :placed(1)), ("low", :crowded_out)]
+}
+
 test "a route is refused if its arcs pass alone but not together" {
   arcs = [arc([(3.0, 0.0)]), arc([(3.0, 0.0)])]
   expect outcomes(arcs, [request("r", [0, 1], 100, 5.999)]) == [("r", :over_budget)]
