@@ -27,8 +27,8 @@ fn main() -> u8 {
   }
 
   network = input.read(source) catch e { return report_error(2, e.message) }
-  decisions = plan.make(network)
-  io.with_stdout(print => print(report.text(network, decisions))) catch e {
+  text = report.text(plan.make(network))
+  io.with_stdout(print => print(text)) catch e {
     return report_error(3, "the output is incomplete: {e.text()}")
   }
 

@@ -26,6 +26,17 @@ spec fn measures(delays: [Picoseconds], network: Network, route: [ArcId]) -> Boo
   }
 }
 
+// Whether `arc_delays` has each arc's own figure on each channel.
+spec fn measures_arcs(arc_delays: [List<Picoseconds>], network: Network) -> Bool {
+  arc_delays.size == network.arcs.size and every arc, delays in arc_delays {
+    delays.size == network.grid.channels and every channel, delay in delays {
+      frequency = network.grid.frequency_thz(channel)
+      fiber.delay(network.arcs[arc].path(), frequency) returns _
+        and delay == fiber.delay(network.arcs[arc].path(), frequency)
+    }
+  }
+}
+
 // Returns the delay that's held against a budget, for each channel. One arc can cancel another's
 // delay, but a plan doesn't rely on that: the figure is never below any one arc's.
 fn route_delays(
@@ -33,14 +44,7 @@ fn route_delays(
   arc_delays: [List<Picoseconds>],
   route: [ArcId],
 ) -> List<Picoseconds> {
-  proved require arc_delays.size == network.arcs.size
-  proved require every arc, delays in arc_delays {
-    delays.size == network.grid.channels and every channel, delay in delays {
-      frequency = network.grid.frequency_thz(channel)
-      fiber.delay(network.arcs[arc].path(), frequency) returns _
-        and delay == fiber.delay(network.arcs[arc].path(), frequency)
-    }
-  }
+  proved require measures_arcs(arc_delays, network)
 
   claim measures(result, network, route)
 
@@ -80,42 +84,51 @@ spec fn never_loses_to_a_lower_rate(decisions: [Decision]) -> Bool {
   }
 }
 
-// Returns a decision for each request, from the highest rate to the lowest.
-pub fn make(network: Network) -> List<Decision> {
+// Only this module can make a Plan, so whatever is given one can rely on the claims below.
+pub type Plan {
+  pub readonly network: Network,
+  pub readonly arc_delays: List<List<Picoseconds>>,  // by arc, and then by channel
+  pub readonly decisions: List<Decision>,            // from the highest rate to the lowest
+}
+  claim measures_arcs(@arc_delays, @network)
+
   // Every request has exactly one outcome.
-  claim is_permutation(result.map(decision => decision.demand.request), network.requests)
+  claim is_permutation(@decisions.map(decision => decision.demand.request), @network.requests)
 
   // A lightpath is on a channel of the grid, and within its budget.
-  claim every decision in result {
+  claim every decision in @decisions {
     request = decision.demand.request
     if decision.outcome is :placed(channel) {
-      channel < network.grid.channels and fits(network, request.route, channel, request.budget_ps)
+      channel < @network.grid.channels and fits(@network, request.route, channel, request.budget_ps)
     }
   }
 
-  claim assign.has_no_clash(result)
+  claim assign.has_no_clash(@decisions)
 
   // A request is only turned away for the reason that's given.
-  claim every decision in result {
-    measures(decision.demand.delays, network, decision.demand.request.route)
+  claim every decision in @decisions {
+    measures(decision.demand.delays, @network, decision.demand.request.route)
       and assign.respects_budget(decision.demand, decision.outcome)
   }
 
-  claim assign.wastes_no_channel(result)
-  claim assign.saves_clean_channels(result)
+  claim assign.wastes_no_channel(@decisions)
+  claim assign.saves_clean_channels(@decisions)
 
   // Higher rates are decided first, and equal rates in the order that they're listed.
-  claim every later in 0..result.size, earlier in 0..later {
-    result[earlier].demand.request.rate_gbps >= result[later].demand.request.rate_gbps
+  claim every later in 0..@decisions.size, earlier in 0..later {
+    @decisions[earlier].demand.request.rate_gbps >= @decisions[later].demand.request.rate_gbps
   }
 
   claim keeps_ties(
-    result.map(decision => decision.demand.request),
-    network.requests,
+    @decisions.map(decision => decision.demand.request),
+    @network.requests,
     (a, b) => a.rate_gbps > b.rate_gbps,
   )
 
-  claim never_loses_to_a_lower_rate(result)
+  claim never_loses_to_a_lower_rate(@decisions)
+
+pub fn make(take network: Network) -> Plan {
+  claim identical(result.network, network)
 
   arc_delays = network.arcs.map(arc => arc.delays(network.grid))
   by_rate = network.requests.sorted_by(request => -request.rate_gbps)
@@ -126,7 +139,14 @@ pub fn make(network: Network) -> List<Decision> {
     demands.push(Demand { request, delays: route_delays(network, arc_delays, request.route) })
   }
 
-  assign.in_order(demands)
+  decisions = assign.in_order(demands)
+
+  // Without this step, the claim about budgets takes a long search.
+  prove every decision in decisions {
+    measures(decision.demand.delays, network, decision.demand.request.route)
+  }
+
+  Plan { network, arc_delays, decisions }
 }
 
 // A route that's travelled the other way has the same figure on every channel.

@@ -16,7 +16,7 @@ fn request(name: Str, route: [ArcId], rate_gbps: Rate, budget_ps: Budget) -> Req
 const two_channels = Grid { first_thz: 194.0, spacing_ghz: 200.0, channels: 2 }
 
 fn outcomes(arcs: [Arc], requests: [Request]) -> List<(Text, Outcome)> {
-  make(Network { grid: two_channels, arcs, requests })
+  make(Network { grid: two_channels, arcs, requests }).decisions
     .map(decision => (decision.demand.request.name, decision.outcome))
 }
 
@@ -80,7 +80,7 @@ test "a route has the same figures and outcome when the whole of it is travelled
     request("back", List.filled_by(hops, hop => hops + hop), 100, budget),
   ]
   grid = Grid { first_thz: 191.37, spacing_ghz: 37.5, channels: 3 }
-  decisions = make(Network { grid, arcs, requests })
+  decisions = make(Network { grid, arcs, requests }).decisions
   expect decisions[0].demand.delays == decisions[1].demand.delays
   expect decisions[0].outcome == decisions[1].outcome
 }

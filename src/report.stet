@@ -1,7 +1,8 @@
 // Lays out a plan as text.
 import unicode
 import ./assign { Decision, Demand }
-import ./network { ArcId, Channel, Grid, Network, Request }
+import ./network { ArcId, Channel }
+import ./plan { Plan }
 
 // The speed of light, in nanometers per picosecond. Divided by THz, it gives a wavelength in nm.
 const speed_of_light = 299_792.458
@@ -23,11 +24,11 @@ fn occupants(decisions: [Decision]) -> Map<(ArcId, Channel), Text> {
   names
 }
 
-fn arc_table(network: Network, id: ArcId, names: Map<(ArcId, Channel), Text>) -> Text {
-  arc = network.arcs[id]
+fn arc_table(plan: Plan, id: ArcId, names: Map<(ArcId, Channel), Text>) -> Text {
+  arc = plan.network.arcs[id]
   var rows: List<Row> = [["channel", "THz", "nm", "DGD ps", "lightpath"]]
-  for channel, delay in arc.delays(network.grid) {
-    frequency = network.grid.frequency_thz(channel)
+  for channel, delay in plan.arc_delays[id] {
+    frequency = plan.network.grid.frequency_thz(channel)
     wavelength = speed_of_light / frequency
     var row: Row = [
       channel_number(channel),
@@ -87,8 +88,8 @@ fn request_tables(decisions: [Decision]) -> List<Text> {
   ]
 }
 
-pub fn text(network: Network, decisions: [Decision]) -> Text {
-  names = occupants(decisions)
-  arc_tables = List.filled_by(network.arcs.size, id => arc_table(network, id, names))
-  (arc_tables + request_tables(decisions)).join("\n")
+pub fn text(plan: Plan) -> Text {
+  names = occupants(plan.decisions)
+  arc_tables = List.filled_by(plan.network.arcs.size, id => arc_table(plan, id, names))
+  (arc_tables + request_tables(plan.decisions)).join("\n")
 }

@@ -1,7 +1,6 @@
 // These tests read the printed report back, and hold it to the rules as a planner would.
 import ./fiber { Picoseconds, Span }
-import ./network { Arc, Direction }
-import ./plan
+import ./network { Arc, Direction, Grid, Network, Request }
 
 // Few values, so that requests often compete, and delays often tie with budgets.
 type Level = Int where 0 <= it <= 7
@@ -63,7 +62,7 @@ test "the printed report keeps every rule" (
     requests: List.filled_by(requests.size, at => requests[at].request("r{at}")),
   }
 
-  report = text(drawn, plan.make(drawn))
+  report = text(plan.make(drawn))
   sections = report.split_text("\n\n").map(section => rows_of(section))
   expect sections.size == 5
   tables = sections[..3]
