@@ -1,71 +1,8 @@
 // Plans a whole network: finds each request's delays, and assigns the highest rates first.
 import ./assign { Decision, Demand }
 import ./fiber { Picoseconds }
-import ./network { ArcId, Channel, Network, way_back_meets_the_spans_in_reverse }
-
-// Whether the delay on this channel is within the budget, from end to end and on each arc alone.
-spec fn fits(network: Network, route: [ArcId], channel: Channel, budget: Picoseconds) -> Bool {
-  frequency = network.grid.frequency_thz(channel)
-  fiber.delay(network.path(route), frequency) <= budget
-    and every arc in route { fiber.delay(network.arcs[arc].path(), frequency) <= budget }
-}
-
-// Whether the calls that `fits` makes all return. A proof knows nothing about one that doesn't.
-spec fn is_computed(network: Network, route: [ArcId], channel: Channel) -> Bool {
-  frequency = network.grid.frequency_thz(channel)
-  network.path(route) returns _
-    and fiber.delay(network.path(route), frequency) returns _
-    and every arc in route { fiber.delay(network.arcs[arc].path(), frequency) returns _ }
-}
-
-// Whether `delays` has, for each channel, the smallest budget that the route fits.
-spec fn measures(delays: [Picoseconds], network: Network, route: [ArcId]) -> Bool {
-  delays.size == network.grid.channels and every channel in 0..delays.size, budget: Picoseconds {
-    is_computed(network, route, channel)
-      and (delays[channel] <= budget) == fits(network, route, channel, budget)
-  }
-}
-
-// Whether `arc_delays` has each arc's own figure on each channel.
-spec fn measures_arcs(arc_delays: [List<Picoseconds>], network: Network) -> Bool {
-  arc_delays.size == network.arcs.size and every arc, delays in arc_delays {
-    delays.size == network.grid.channels and every channel, delay in delays {
-      frequency = network.grid.frequency_thz(channel)
-      fiber.delay(network.arcs[arc].path(), frequency) returns _
-        and delay == fiber.delay(network.arcs[arc].path(), frequency)
-    }
-  }
-}
-
-// Returns the delay that's held against a budget, for each channel. One arc can cancel another's
-// delay, but a plan doesn't rely on that: the figure is never below any one arc's.
-fn route_delays(
-  network: Network,
-  arc_delays: [List<Picoseconds>],
-  route: [ArcId],
-) -> List<Picoseconds> {
-  proved require measures_arcs(arc_delays, network)
-
-  claim measures(result, network, route)
-
-  path = network.path(route)
-  if route is [only] { return arc_delays[only] }
-
-  var worst = network.grid.delays(path)
-  for done, arc in route {
-    invariant worst.size == network.grid.channels
-    invariant every channel in 0..worst.size, budget: Picoseconds {
-      end_to_end = fiber.delay(path, network.grid.frequency_thz(channel))
-      (worst[channel] <= budget)
-        == (end_to_end <= budget
-          and every at in 0..done { arc_delays[route[at]][channel] <= budget })
-    }
-
-    worst = List.filled_by(worst.size, channel => max(worst[channel], arc_delays[arc][channel]))
-  }
-
-  worst
-}
+import ./measure { fits, measures, measures_arcs, route_delays }
+import ./network { Network }
 
 // Whether no unplaced request could be placed even if every lower rate gave up its channel.
 spec fn never_loses_to_a_lower_rate(decisions: [Decision]) -> Bool {
@@ -147,62 +84,4 @@ pub fn make(take network: Network) -> Plan {
   }
 
   Plan { network, arc_delays, decisions }
-}
-
-// A route that's travelled the other way has the same figure on every channel.
-pub proof fn way_back_has_the_same_figures(network: Network, there: Demand, back: Demand) {
-  require network.retraces(there.request.route, back.request.route)
-  require measures(there.delays, network, there.request.route)
-  require measures(back.delays, network, back.request.route)
-
-  claim there.delays == back.delays
-
-  prove every channel in 0..there.delays.size { there.delays[channel] == back.delays[channel] } by {
-    way_back_fits_too(
-      network,
-      there.request.route,
-      back.request.route,
-      channel,
-      there.delays[channel],
-    )
-    way_back_fits_too(
-      network,
-      there.request.route,
-      back.request.route,
-      channel,
-      back.delays[channel],
-    )
-  }
-}
-
-proof fn way_back_fits_too(
-  network: Network,
-  there: [ArcId],
-  back: [ArcId],
-  channel: Channel,
-  budget: Picoseconds,
-) {
-  require network.retraces(there, back), channel < network.grid.channels
-  require is_computed(network, there, channel), is_computed(network, back, channel)
-
-  claim fits(network, there, channel, budget) == fits(network, back, channel, budget)
-
-  frequency = network.grid.frequency_thz(channel)
-  way_back_meets_the_spans_in_reverse(network, there, back)
-  fiber.delay_is_the_same_from_either_end(network.path(there), frequency)
-  prove every hop, arc in there {
-    fiber.delay(network.arcs[arc].path(), frequency)
-      == fiber.delay(network.arcs[back[back.size - 1 - hop]].path(), frequency)
-  } by {
-    prove identical(
-      network.arcs[back[back.size - 1 - hop]].path(),
-      network.arcs[arc].path().reversed(),
-    )
-    fiber.delay_is_the_same_from_either_end(network.arcs[arc].path(), frequency)
-  }
-
-  prove every hop, arc in back {
-    fiber.delay(network.arcs[arc].path(), frequency)
-      == fiber.delay(network.arcs[there[back.size - 1 - hop]].path(), frequency)
-  }
 }

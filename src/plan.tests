@@ -1,6 +1,6 @@
 import ./assign { Outcome }
 import ./fiber { Span }
-import ./network { Arc, Budget, Direction, Grid, Rate, Request }
+import ./network { Arc, ArcId, Budget, Direction, Grid, Rate, Request }
 
 fn arc(spans: [(F64, F64)], direction: Direction = :forward) -> Arc {
   listed = spans.map(((strength_ps, axis_degrees)) => Span { strength_ps, axis_degrees })
