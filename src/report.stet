@@ -1,7 +1,8 @@
 // Lays out a plan as text.
 import unicode
-import ./assign { Decision, Demand }
-import ./network { ArcId, Channel }
+import ./assign { Decision, Demand, holds }
+import ./fiber
+import ./network { Arc, ArcId, Channel, Request }
 import ./plan { Plan }
 
 // The speed of light, in nanometers per picosecond. Divided by THz, it gives a wavelength in nm.
@@ -12,36 +13,105 @@ type Row = List<Text>
 // People count channels from 1.
 fn channel_number(channel: Channel) -> Text { "{channel + 1}" }
 
-// Returns the name of the lightpath on each channel of each arc that has one.
-fn occupants(decisions: [Decision]) -> Map<(ArcId, Channel), Text> {
-  var names = Map<(ArcId, Channel), Text>()
-  for decision in decisions {
+// The name of the lightpath on each channel of each arc that has one.
+type Occupants = Map<(ArcId, Channel), Text>
+
+// Whether `names` has every lightpath on each arc of its route, and nothing else.
+spec fn has_lightpaths(names: Occupants, decisions: [Decision]) -> Bool {
+  (every decision in decisions {
+    if decision.outcome is :placed(channel) {
+      every arc in decision.demand.request.route {
+        names.get((arc, channel)) == decision.demand.request.name
+      }
+    }
+  })
+    and every arc: ArcId, channel: Channel {
+      if names.has((arc, channel)) {
+        any decision in decisions { holds(decision, arc, channel) }
+      }
+    }
+}
+
+fn occupants(decisions: [Decision]) -> Occupants {
+  proved require assign.has_no_clash(decisions)
+
+  claim has_lightpaths(result, decisions)
+
+  var names = Occupants()
+  for done, decision in decisions {
+    invariant has_lightpaths(names, decisions[..done])
+
     :placed(channel) = decision.outcome else continue
-    request = decision.demand.request
-    for arc in request.route { names[(arc, channel)] = request.name }
+    occupy(edit names, decision.demand.request, channel)
   }
 
   names
 }
 
-fn arc_table(plan: Plan, id: ArcId, names: Map<(ArcId, Channel), Text>) -> Text {
-  arc = plan.network.arcs[id]
-  var rows: List<Row> = [["channel", "THz", "nm", "DGD ps", "lightpath"]]
-  for channel, delay in plan.arc_delays[id] {
-    frequency = plan.network.grid.frequency_thz(channel)
-    wavelength = speed_of_light / frequency
-    var row: Row = [
-      channel_number(channel),
-      frequency.to_fixed(5),
-      wavelength.to_fixed(2),
-      delay.text(),
-    ]
-    if names.get((id, channel)) is some(name) { row.push(name) }
-    rows.push(row)
+fn occupy(edit names: Occupants, request: Request, chosen: Channel) {
+  claim every arc: ArcId, channel: Channel {
+    if channel == chosen and request.route.has(arc) {
+      names.get((arc, channel)) == request.name
+    } else {
+      names.get((arc, channel)) == (old names).get((arc, channel))
+    }
   }
 
+  for arc in request.route { names[(arc, chosen)] = request.name }
+}
+
+// Whether the row has the channel's number, its frequency and the arc's delay on it, and then the
+// name of the lightpath that's there, if any is.
+spec fn shows_channel(row: Row, plan: Plan, arc: Int, channel: Int) -> Bool {
+  require 0 <= arc < plan.network.arcs.size, 0 <= channel < plan.network.grid.channels
+
+  frequency = plan.network.grid.frequency_thz(channel)
+  4 <= row.size <= 5
+    and row[0] == signed_decimal(channel + 1)
+    and row[1] == frequency.to_fixed(5)
+    and row[3] == fiber.delay(plan.network.arcs[arc].path(), frequency).text()
+    and (row.size == 4 or any decision in plan.decisions { holds(decision, arc, channel) })
+    and every decision in plan.decisions {
+      if holds(decision, arc, channel) { row.size == 5 and row[4] == decision.demand.request.name }
+    }
+}
+
+fn channel_row(plan: Plan, names: Occupants, arc: ArcId, channel: Channel) -> Row {
+  require arc < plan.network.arcs.size, channel < plan.network.grid.channels
+  proved require has_lightpaths(names, plan.decisions)
+
+  claim shows_channel(result, plan, arc, channel)
+
+  frequency = plan.network.grid.frequency_thz(channel)
+  wavelength = speed_of_light / frequency
+  var row: Row = [
+    channel_number(channel),
+    frequency.to_fixed(5),
+    wavelength.to_fixed(2),
+    plan.arc_delays[arc][channel].text(),
+  ]
+  if names.get((arc, channel)) is some(name) { row.push(name) }
+  row
+}
+
+// Returns a table for each arc, with a row for each channel.
+fn arc_rows(plan: Plan) -> List<List<Row>> {
+  claim result.size == plan.network.arcs.size
+  claim every arc, rows in result {
+    rows.size == plan.network.grid.channels
+      and every channel, row in rows { shows_channel(row, plan, arc, channel) }
+  }
+
+  names = occupants(plan.decisions)
+  List.filled_by(plan.network.arcs.size, arc => {
+    List.filled_by(plan.network.grid.channels, channel => channel_row(plan, names, arc, channel))
+  })
+}
+
+fn arc_table(arc: Arc, rows: [Row]) -> Text {
   heading = "Arc {arc.name} ({arc.spans.size.with_noun("span", "spans")}, {arc.direction.name})"
-  "{heading}\n{unicode.format_table(rows, [:right, :right, :right, :right])}"
+  header: Row = ["channel", "THz", "nm", "DGD ps", "lightpath"]
+  "{heading}\n{unicode.format_table([header] + rows, [:right, :right, :right, :right])}"
 }
 
 fn over_budget_reason(demand: Demand) -> Text {
@@ -89,7 +159,7 @@ fn request_tables(decisions: [Decision]) -> List<Text> {
 }
 
 pub fn text(plan: Plan) -> Text {
-  names = occupants(plan.decisions)
-  arc_tables = List.filled_by(plan.network.arcs.size, id => arc_table(plan, id, names))
+  rows = arc_rows(plan)
+  arc_tables = List.filled_by(rows.size, arc => arc_table(plan.network.arcs[arc], rows[arc]))
   (arc_tables + request_tables(plan.decisions)).join("\n")
 }
