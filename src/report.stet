@@ -1,7 +1,7 @@
 // Lays out a plan as text.
 import unicode
 import ./assign { Decision, Demand, holds }
-import ./fiber
+import ./fiber { Picoseconds }
 import ./network { Arc, ArcId, Channel, Request }
 import ./plan { Plan }
 
@@ -114,10 +114,57 @@ fn arc_table(arc: Arc, rows: [Row]) -> Text {
   "{heading}\n{unicode.format_table([header] + rows, [:right, :right, :right, :right])}"
 }
 
+// Whether `best` is the lowest of the channels that have the least delay.
+spec fn is_cleanest(delays: [Picoseconds], best: Int) -> Bool {
+  0 <= best < delays.size and every channel, delay in delays {
+    if channel < best { delay > delays[best] } else { delay >= delays[best] }
+  }
+}
+
+spec fn is_reason(cell: Str, decision: Decision) -> Bool {
+  delays = decision.demand.delays
+  usable = delays.count(delay => delay <= decision.demand.request.budget_ps)
+  if usable == 0 {
+    any best in 0..delays.size {
+      is_cleanest(delays, best)
+        and cell
+          == "over budget on every channel; the best is channel "
+            + signed_decimal(best + 1)
+            + " at "
+            + delays[best].text()
+            + " ps"
+    }
+  } else if usable == 1 {
+    cell == "the only channel within budget is taken"
+  } else {
+    cell == "all " + signed_decimal(usable) + " channels within budget are taken"
+  }
+}
+
+// Whether the row has the request's name, rate and budget, and then its channel and its delay
+// there, or else the reason that it has none.
+spec fn shows_request(row: Row, decision: Decision) -> Bool {
+  request = decision.demand.request
+  row.size >= 4
+    and row[0] == request.name
+    and row[1] == rate_text(request)
+    and row[2] == request.budget_ps.text()
+    and if decision.outcome is :placed(channel) {
+      row.size == 5
+        and row[3] == signed_decimal(channel + 1)
+        and decision.demand.delays.get(channel) is some(delay)
+        and row[4] == delay.text()
+    } else {
+      row.size == 4 and is_reason(row[3], decision)
+    }
+}
+
+fn rate_text(request: Request) -> Text { request.rate_gbps.text().without_trailing_zeros() }
+
 fn over_budget_reason(demand: Demand) -> Text {
   best = demand.delays.find_min_by(delay => delay) else panic("a grid has a channel")
   "over budget on every channel; the best is channel {channel_number(best)}"
-    + " at {demand.delays[best]} ps"
+    + " at {demand.delays[best].text()} ps"
 }
 
 fn crowded_out_reason(demand: Demand) -> Text {
@@ -129,6 +176,50 @@ fn crowded_out_reason(demand: Demand) -> Text {
   }
 }
 
+fn request_row(decision: Decision) -> Row {
+  proved require assign.respects_budget(decision.demand, decision.outcome)
+
+  claim shows_request(result, decision)
+
+  demand = decision.demand
+  request = demand.request
+  start: Row = [request.name, rate_text(request), request.budget_ps.text()]
+  match decision.outcome {
+    :placed(channel) => start + [channel_number(channel), demand.delays[channel].text()]
+    :over_budget => start + [over_budget_reason(demand)]
+    :crowded_out => start + [crowded_out_reason(demand)]
+  }
+}
+
+// Whether there's one row for each decision, in order.
+spec fn shows_requests(rows: [Row], decisions: [Decision]) -> Bool {
+  rows.size == decisions.size and every at, row in rows { shows_request(row, decisions[at]) }
+}
+
+data RequestRows { placed: List<Row>, unplaced: List<Row> }
+
+fn request_rows(plan: Plan) -> RequestRows {
+  claim shows_requests(result.placed, plan.decisions.filter(one => one.outcome is :placed(_)))
+  claim shows_requests(result.unplaced, plan.decisions.filter(one => one.outcome is not :placed(_)))
+
+  var placed = List<Row>(), unplaced = List<Row>()
+  for done, decision in plan.decisions {
+    invariant shows_requests(
+      placed,
+      plan.decisions[..done].filter(one => one.outcome is :placed(_)),
+    )
+    invariant shows_requests(
+      unplaced,
+      plan.decisions[..done].filter(one => one.outcome is not :placed(_)),
+    )
+
+    row = request_row(decision)
+    if decision.outcome is :placed(_) { placed.push(row) } else { unplaced.push(row) }
+  }
+
+  RequestRows { placed, unplaced }
+}
+
 // `last` aligns the columns that follow the name, the rate and the budget.
 fn request_table(title: Str, total: Int, header: Row, rows: [Row], last: unicode.Align) -> Text {
   heading = "{title}: {rows.size} of {total}\n"
@@ -136,30 +227,18 @@ fn request_table(title: Str, total: Int, header: Row, rows: [Row], last: unicode
   heading + unicode.format_table([header] + rows, [:left, :right, :right, last, last])
 }
 
-fn request_tables(decisions: [Decision]) -> List<Text> {
-  var placed = List<Row>(), unplaced = List<Row>()
-  for decision in decisions {
-    demand = decision.demand
-    request = demand.request
-    rate = request.rate_gbps.text().without_trailing_zeros()
-    start: Row = [request.name, rate, request.budget_ps.text()]
-    match decision.outcome {
-      :placed(channel) =>
-        placed.push(start + [channel_number(channel), demand.delays[channel].text()])
-      :over_budget => unplaced.push(start + [over_budget_reason(demand)])
-      :crowded_out => unplaced.push(start + [crowded_out_reason(demand)])
-    }
-  }
-
+fn request_tables(plan: Plan) -> List<Text> {
+  rows = request_rows(plan)
+  total = plan.decisions.size
   header: Row = ["request", "Gb/s", "budget ps"]
   [
-    request_table("Placed", decisions.size, header + ["channel", "DGD ps"], placed, :right),
-    request_table("Unplaced", decisions.size, header + ["reason"], unplaced, :left),
+    request_table("Placed", total, header + ["channel", "DGD ps"], rows.placed, :right),
+    request_table("Unplaced", total, header + ["reason"], rows.unplaced, :left),
   ]
 }
 
 pub fn text(plan: Plan) -> Text {
   rows = arc_rows(plan)
   arc_tables = List.filled_by(rows.size, arc => arc_table(plan.network.arcs[arc], rows[arc]))
-  (arc_tables + request_tables(plan.decisions)).join("\n")
+  (arc_tables + request_tables(plan)).join("\n")
 }

@@ -1,5 +1,5 @@
 // These tests read the printed report back, and hold it to the rules as a planner would.
-import ./fiber { Picoseconds, Span }
+import ./fiber { Span }
 import ./network { Arc, Direction, Grid, Network, Request }
 
 // Few values, so that requests often compete, and delays often tie with budgets.
