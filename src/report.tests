@@ -1,6 +1,6 @@
 // These tests read the printed report back, and hold it to the rules as a planner would.
-import ./fiber { Span }
-import ./network { Arc, Direction, Grid, Network, Request }
+import ./fiber { Picoseconds, Span }
+import ./network { ArcId, Channel, Direction, Grid, Network, Request }
 
 // Few values, so that requests often compete, and delays often tie with budgets.
 type Level = Int where 0 <= it <= 7

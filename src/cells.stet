@@ -1,0 +1,219 @@
+// What each cell of the report says.
+import ./assign { Decision, Demand, holds }
+import ./fiber { Picoseconds }
+import ./network { ArcId, Channel, Request }
+import ./plan { Plan }
+
+// The speed of light, in nanometers per picosecond. Divided by THz, it gives a wavelength in nm.
+const speed_of_light = 299_792.458
+
+pub type Row = List<Text>
+
+// People count channels from 1.
+fn channel_number(channel: Channel) -> Text { "{channel + 1}" }
+
+// The name of the lightpath on each channel of each arc that has one.
+type Occupants = Map<(ArcId, Channel), Text>
+
+// Whether `names` has every lightpath on each arc of its route, and nothing else.
+spec fn has_lightpaths(names: Occupants, decisions: [Decision]) -> Bool {
+  (every decision in decisions {
+    if decision.outcome is :placed(channel) {
+      every arc in decision.demand.request.route {
+        names.get((arc, channel)) == decision.demand.request.name
+      }
+    }
+  })
+    and every arc: ArcId, channel: Channel {
+      if names.has((arc, channel)) {
+        any decision in decisions { holds(decision, arc, channel) }
+      }
+    }
+}
+
+fn occupants(decisions: [Decision]) -> Occupants {
+  proved require assign.has_no_clash(decisions)
+
+  claim has_lightpaths(result, decisions)
+
+  var names = Occupants()
+  for done, decision in decisions {
+    invariant has_lightpaths(names, decisions[..done])
+
+    :placed(channel) = decision.outcome else continue
+    occupy(edit names, decision.demand.request, channel)
+  }
+
+  names
+}
+
+fn occupy(edit names: Occupants, request: Request, chosen: Channel) {
+  claim every arc: ArcId, channel: Channel {
+    if channel == chosen and request.route.has(arc) {
+      names.get((arc, channel)) == request.name
+    } else {
+      names.get((arc, channel)) == (old names).get((arc, channel))
+    }
+  }
+
+  for arc in request.route { names[(arc, chosen)] = request.name }
+}
+
+// Whether the row has the channel's number, its frequency and the arc's delay on it, and then the
+// name of the lightpath that's there, if any is.
+spec fn shows_channel(row: Row, plan: Plan, arc: Int, channel: Int) -> Bool {
+  require 0 <= arc < plan.network.arcs.size, 0 <= channel < plan.network.grid.channels
+
+  frequency = plan.network.grid.frequency_thz(channel)
+  4 <= row.size <= 5
+    and row[0] == signed_decimal(channel + 1)
+    and row[1] == frequency.to_fixed(5)
+    and row[3] == fiber.delay(plan.network.arcs[arc].path(), frequency).text()
+    and (row.size == 4 or any decision in plan.decisions { holds(decision, arc, channel) })
+    and every decision in plan.decisions {
+      if holds(decision, arc, channel) { row.size == 5 and row[4] == decision.demand.request.name }
+    }
+}
+
+fn channel_row(plan: Plan, names: Occupants, arc: ArcId, channel: Channel) -> Row {
+  require arc < plan.network.arcs.size, channel < plan.network.grid.channels
+  proved require has_lightpaths(names, plan.decisions)
+
+  claim shows_channel(result, plan, arc, channel)
+
+  frequency = plan.network.grid.frequency_thz(channel)
+  wavelength = speed_of_light / frequency
+  var row: Row = [
+    channel_number(channel),
+    frequency.to_fixed(5),
+    wavelength.to_fixed(2),
+    plan.arc_delays[arc][channel].text(),
+  ]
+  if names.get((arc, channel)) is some(name) { row.push(name) }
+  row
+}
+
+// Whether there's a table for each arc, with a row for each channel.
+spec fn shows_arcs(tables: [List<Row>], plan: Plan) -> Bool {
+  tables.size == plan.network.arcs.size and every arc, rows in tables {
+    rows.size == plan.network.grid.channels
+      and every channel, row in rows { shows_channel(row, plan, arc, channel) }
+  }
+}
+
+fn arc_rows(plan: Plan) -> List<List<Row>> {
+  claim shows_arcs(result, plan)
+
+  names = occupants(plan.decisions)
+  List.filled_by(plan.network.arcs.size, arc => {
+    List.filled_by(plan.network.grid.channels, channel => channel_row(plan, names, arc, channel))
+  })
+}
+
+// Whether `best` is the lowest of the channels that have the least delay.
+spec fn is_cleanest(delays: [Picoseconds], best: Int) -> Bool {
+  0 <= best < delays.size and every channel, delay in delays {
+    if channel < best { delay > delays[best] } else { delay >= delays[best] }
+  }
+}
+
+spec fn is_reason(cell: Str, decision: Decision) -> Bool {
+  delays = decision.demand.delays
+  usable = delays.count(delay => delay <= decision.demand.request.budget_ps)
+  if usable == 0 {
+    any best in 0..delays.size {
+      is_cleanest(delays, best)
+        and cell
+          == "over budget on every channel; the best is channel "
+            + signed_decimal(best + 1)
+            + " at "
+            + delays[best].text()
+            + " ps"
+    }
+  } else if usable == 1 {
+    cell == "the only channel within budget is taken"
+  } else {
+    cell == "all " + signed_decimal(usable) + " channels within budget are taken"
+  }
+}
+
+// Whether the row has the request's name, rate and budget, and then its channel and its delay
+// there, or else the reason that it has none.
+spec fn shows_request(row: Row, decision: Decision) -> Bool {
+  request = decision.demand.request
+  row.size >= 4
+    and row[0] == request.name
+    and row[1] == rate_text(request)
+    and row[2] == request.budget_ps.text()
+    and if decision.outcome is :placed(channel) {
+      row.size == 5
+        and row[3] == signed_decimal(channel + 1)
+        and decision.demand.delays.get(channel) is some(delay)
+        and row[4] == delay.text()
+    } else {
+      row.size == 4 and is_reason(row[3], decision)
+    }
+}
+
+fn rate_text(request: Request) -> Text { request.rate_gbps.text().without_trailing_zeros() }
+
+fn over_budget_reason(demand: Demand) -> Text {
+  best = demand.delays.find_min_by(delay => delay) else panic("a grid has a channel")
+  "over budget on every channel; the best is channel {channel_number(best)}"
+    + " at {demand.delays[best].text()} ps"
+}
+
+fn crowded_out_reason(demand: Demand) -> Text {
+  usable = demand.delays.count(delay => delay <= demand.request.budget_ps)
+  if usable == 1 {
+    "the only channel within budget is taken"
+  } else {
+    "all {usable} channels within budget are taken"
+  }
+}
+
+fn request_row(decision: Decision) -> Row {
+  proved require assign.respects_budget(decision.demand, decision.outcome)
+
+  claim shows_request(result, decision)
+
+  demand = decision.demand
+  request = demand.request
+  start: Row = [request.name, rate_text(request), request.budget_ps.text()]
+  match decision.outcome {
+    :placed(channel) => start + [channel_number(channel), demand.delays[channel].text()]
+    :over_budget => start + [over_budget_reason(demand)]
+    :crowded_out => start + [crowded_out_reason(demand)]
+  }
+}
+
+// Whether there's one row for each decision, in order.
+spec fn shows_requests(rows: [Row], decisions: [Decision]) -> Bool {
+  rows.size == decisions.size and every at, row in rows { shows_request(row, decisions[at]) }
+}
+
+// The rows of the report's tables, without their column titles.
+pub data Cells { arcs: List<List<Row>>, placed: List<Row>, unplaced: List<Row> }
+
+pub fn of(plan: Plan) -> Cells {
+  claim shows_arcs(result.arcs, plan)
+  claim shows_requests(result.placed, plan.decisions.filter(one => one.outcome is :placed(_)))
+  claim shows_requests(result.unplaced, plan.decisions.filter(one => one.outcome is not :placed(_)))
+
+  var placed = List<Row>(), unplaced = List<Row>()
+  for done, decision in plan.decisions {
+    invariant shows_requests(
+      placed,
+      plan.decisions[..done].filter(one => one.outcome is :placed(_)),
+    )
+    invariant shows_requests(
+      unplaced,
+      plan.decisions[..done].filter(one => one.outcome is not :placed(_)),
+    )
+
+    row = request_row(decision)
+    if decision.outcome is :placed(_) { placed.push(row) } else { unplaced.push(row) }
+  }
+
+  Cells { arcs: arc_rows(plan), placed, unplaced }
+}
