@@ -1,4 +1,6 @@
 // What each cell of the report says.
+part reading
+
 import ./assign { Decision, Demand, holds }
 import ./fiber { Picoseconds }
 import ./network { ArcId, Channel, Request }

@@ -1,0 +1,98 @@
+// The rules as a planner would check them, with only the network and the report's cells in hand.
+part of cells
+
+// Whether the cell reads as a delay that's within the budget.
+spec fn reads_within(cell: Str, budget: Picoseconds) -> Bool {
+  Picoseconds.read(cell) is some(delay) and delay <= budget
+}
+
+// Whether each arc of the route names this request on the channel, at a delay within its budget. A
+// row has room for one name, so no other lightpath can be there.
+spec fn reserves(report: Cells, request: Request, channel: Int) -> Bool {
+  every arc in request.route {
+    report.arcs.get(arc) is some(rows)
+      and rows.get(channel) is some(row)
+      and row.size == 5
+      and row[4] == request.name
+      and reads_within(row[3], request.budget_ps)
+  }
+}
+
+// Whether this row of the Placed table is the request's, and the arcs' tables bear it out.
+spec fn places(report: Cells, row: Row, request: Request, channel: Int) -> Bool {
+  row.size == 5
+    and row[0] == request.name
+    and row[3] == signed_decimal(channel + 1)
+    and reads_within(row[4], request.budget_ps)
+    and reserves(report, request, channel)
+}
+
+pub proof fn a_placed_request_is_within_budget_and_alone(plan: Plan) {
+  claim every row in of(plan).placed {
+    any request in plan.network.requests {
+      any channel in 0..plan.network.grid.channels { places(of(plan), row, request, channel) }
+    }
+  }
+
+  report = of(plan)
+  placed = plan.decisions.filter(one => one.outcome is :placed(_))
+  prove every decision in plan.decisions {
+    any request in plan.network.requests { identical(request, decision.demand.request) }
+  } by {
+    permutation_has_same_items(plan.decisions.map(one => one.demand.request), plan.network.requests)
+  }
+
+  prove every decision in plan.decisions {
+    if decision.outcome is :placed(channel) { reserves(report, decision.demand.request, channel) }
+  }
+
+  prove every at, row in report.placed {
+    any request in plan.network.requests {
+      any channel in 0..plan.network.grid.channels { places(report, row, request, channel) }
+    }
+  } by {
+    decision = placed[at]
+    prove any request in plan.network.requests { identical(request, decision.demand.request) }
+    prove decision.outcome is :placed(channel)
+      and channel < plan.network.grid.channels
+      and places(report, row, decision.demand.request, channel)
+  }
+}
+
+pub proof fn only_a_placed_request_has_a_channel(plan: Plan) {
+  claim every rows in of(plan).arcs {
+    every row in rows {
+      if row.size > 4 {
+        any placed in of(plan).placed {
+          placed.size == 5 and placed[0] == row[4] and placed[3] == row[0]
+        }
+      }
+    }
+  }
+}
+
+spec fn names_in(rows: [Row]) -> [Text] { rows.map(row => row.first() else "") }
+
+pub proof fn each_request_is_listed_once(plan: Plan) {
+  claim is_permutation(
+    names_in(of(plan).placed) + names_in(of(plan).unplaced),
+    plan.network.requests.map(request => request.name),
+  )
+
+  placed = plan.decisions.filter(one => one.outcome is :placed(_))
+  unplaced = plan.decisions.filter(one => one.outcome is not :placed(_))
+  requests = plan.decisions.map(one => one.demand.request)
+  prove identical(names_in(of(plan).placed), placed.map(one => one.demand.request.name))
+  prove identical(names_in(of(plan).unplaced), unplaced.map(one => one.demand.request.name))
+  permutation_partition(
+    plan.decisions,
+    one => one.outcome is :placed(_),
+    one => one.outcome is not :placed(_),
+  )
+  permutation_map(placed + unplaced, plan.decisions, one => one.demand.request.name)
+  permutation_map(requests, plan.network.requests, request => request.name)
+  prove identical(
+    requests.map(request => request.name),
+    plan.decisions.map(one => one.demand.request.name),
+  )
+}
