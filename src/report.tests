@@ -49,19 +49,50 @@ fn route_figure(
   max(worst, fiber.delay(spans, 193.0 + 0.125 * F64(channel)))
 }
 
-test "the printed report keeps every rule" (
-  arcs: [([DrawnSpan; 3], Direction); 3],
-  requests: List<DrawnRequest>,
-  channels: Channels,
-) {
-  drawn = Network {
+type DrawnArcs = [([DrawnSpan; 3], Direction); 3]
+
+fn network_of(arcs: DrawnArcs, requests: [DrawnRequest], channels: Channels) -> Network {
+  Network {
     grid: Grid { first_thz: 193.0, spacing_ghz: 125.0, channels },
-    arcs: arcs.map(((spans, direction)) => {
-      Arc { name: "a", spans: spans.map(span => span.span()), direction }
+    arcs: List.filled_by(arcs.size, at => {
+      (spans, direction) = arcs[at]
+      Arc { name: "a{at}", spans: spans.map(span => span.span()), direction }
     }),
     requests: List.filled_by(requests.size, at => requests[at].request("r{at}")),
   }
+}
 
+// The proofs stop at the cells, so this covers the rest of the way to the text.
+test "every cell is printed, in its place and under its own heading" (
+  arcs: DrawnArcs,
+  requests: List<DrawnRequest>,
+  channels: Channels,
+) {
+  made = plan.make(network_of(arcs, requests, channels))
+  rows = cells.of(made)
+  var expected = List<Text>()
+  for at, (_, direction) in arcs {
+    expected += ["Arc a{at} (3 spans, {direction.name})", "channel THz nm DGD ps lightpath"]
+    expected += rows.arcs[at].map(row => row.join(" ")) + [""]
+  }
+
+  expected.push("Placed: {rows.placed.size} of {requests.size}")
+  if not rows.placed.is_empty() { expected.push("request Gb/s budget ps channel DGD ps") }
+  expected += rows.placed.map(row => row.join(" ")) + [""]
+
+  expected.push("Unplaced: {rows.unplaced.size} of {requests.size}")
+  if not rows.unplaced.is_empty() { expected.push("request Gb/s budget ps reason") }
+  expected += rows.unplaced.map(row => row.join(" "))
+
+  expect text(made).lines().map(line => line.words().list().join(" ")) == expected
+}
+
+test "the printed report keeps every rule" (
+  arcs: DrawnArcs,
+  requests: List<DrawnRequest>,
+  channels: Channels,
+) {
+  drawn = network_of(arcs, requests, channels)
   report = text(plan.make(drawn))
   sections = report.split_text("\n\n").map(section => rows_of(section))
   expect sections.size == 5
