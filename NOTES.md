@@ -31,7 +31,8 @@
 - A delay that equals the budget is within it.
 - Rounding up ignores an excess of under 1e-9 ps, which is floating-point error.
 - The report lists arcs as the input does, and requests in the order that they were decided.
-- A name is printable text with no space at either end, and is unique among its kind. Case matters.
+- A name is printable text with a visible character, and no space of any kind at either end. It's
+  unique among its kind, and case matters.
 - An arc needs a span, and a route needs an arc. Neither may list the same one twice.
 - Nothing checks that a route's arcs join up.
 - An unknown field is refused. The first mistake in the input ends the run, with no report.

@@ -1,5 +1,6 @@
 // Reads a network from JSON, and replaces the names that link its parts with what they name.
 import json { Json }
+import unicode
 import ./fiber { Axis, Span, Strength }
 import ./network { Arc, Budget, Direction, Grid, Network, Rate, Request }
 
@@ -23,9 +24,10 @@ data Document {
 Document is Json
 
 fn is_name(text: Str) -> Bool {
-  not text.is_empty()
-    and text.trim() == text
-    and not text.char_list().any(char => char.is_unsafe_to_print())
+  chars = text.char_list()
+  unicode.trim(text) == text
+    and chars.any(char => not char.is_space() and not unicode.is_default_ignorable(char))
+    and not chars.any(char => char.is_unsafe_to_print())
 }
 
 // The position of each name in the document's list of one kind of thing.

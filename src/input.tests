@@ -45,6 +45,17 @@ test "a name has to be fit to print" {
   expect complaint(`"r2"`, `"Zürich 2"`) == "accepted"
 }
 
+test "a name can't be invisible, which would make its channel look free" {
+  expect complaint(`"r2"`, each(`"\u00a0"`, `"\u3000"`, `"\u200b"`, `"\u3164"`, `"\u200b \ufeff"`))
+    == `"requests[1].name": must be printable text with no space at either end`
+}
+
+test "a name can't end in any kind of space, which would make it look like another" {
+  expect complaint(`"r2"`, each(`"r1\u00a0"`, `"\u2003r1"`))
+    == `"requests[1].name": must be printable text with no space at either end`
+  expect complaint(`"r2"`, each(`"r\u00a02"`, `"東京"`, `"\u2764\ufe0f"`)) == "accepted"
+}
+
 test "a value out of range is refused" {
   expect complaint(`ps": 3`, each(`ps": -1`, `ps": 1001`, `ps": "NaN"`))
     == `"spans[0].strength_ps": must be 0 to 1000`
