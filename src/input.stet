@@ -33,9 +33,20 @@ fn is_name(text: Str) -> Bool {
 // The position of each name in the document's list of one kind of thing.
 type Index { kind: Text, positions: Map<Text, Size> }
 
+spec fn are_distinct(names: [Name]) -> Bool {
+  every later in 0..names.size, earlier in 0..later { names[earlier] != names[later] }
+}
+
 fn Index.new(kind: Str, names: [Name]) -> Index {
+  claim succeeds == are_distinct(names)
+  claim if succeeds {
+    every name, position in result.positions { position < names.size and names[position] == name }
+  }
+
   var positions = Map<Text, Size>()
   for position, name in names {
+    invariant every seen, at in positions { at < position and names[at] == seen }
+
     if positions.has(name) { fail Invalid { message: "two {kind}s are named \"{name}\"" } }
     positions[name] = position
   }
@@ -46,6 +57,10 @@ fn Index.new(kind: Str, names: [Name]) -> Index {
 // Looks up the names that `owner` lists. A repeat is refused, because light that passed through
 // the same fiber twice would collide with itself.
 fn Index.find_all(self, names: [Name], owner: Str) -> List<Size> {
+  claim if succeeds {
+    result.size == names.size and every at, name in names { @positions.get(name) == result[at] }
+  }
+
   var found = Set<Size>()
   for name in names {
     position = @positions.get(name)
@@ -64,8 +79,50 @@ fn SpanEntry.span(self) -> Span {
   Span { strength_ps: @strength_ps, axis_degrees: @axis_degrees }
 }
 
-pub fn read(source: [u8]) -> Network {
-  document = json.decode_strict<Document>(source) catch e { fail Invalid { message: "{e}" } }
+// Whether the arc has the entry's name and direction, and the spans that it names, in that order.
+spec fn is_arc_of(arc: Arc, entry: ArcEntry, spans: [SpanEntry]) -> Bool {
+  arc.name == entry.name
+    and arc.direction == entry.direction
+    and arc.spans.size == entry.spans.size
+    and every at, span in arc.spans {
+      any named in spans {
+        named.name == entry.spans[at]
+          and identical(span.strength_ps, named.strength_ps)
+          and identical(span.axis_degrees, named.axis_degrees)
+      }
+    }
+}
+
+// Whether the request has the entry's name, rate and budget, and the arcs that it names, in order.
+spec fn is_request_of(request: Request, entry: RequestEntry, arcs: [ArcEntry]) -> Bool {
+  request.name == entry.name
+    and request.rate_gbps == entry.rate_gbps
+    and request.budget_ps == entry.budget_ps
+    and request.route.size == entry.route.size
+    and every hop, arc in request.route { arc < arcs.size and arcs[arc].name == entry.route[hop] }
+}
+
+fn resolve(document: Document) -> Network {
+  // A name stands for just one thing, so the report can't mix two of them up.
+  claim if succeeds {
+    are_distinct(document.spans.map(span => span.name))
+      and are_distinct(document.arcs.map(arc => arc.name))
+      and are_distinct(document.requests.map(request => request.name))
+  }
+
+  // The network is the one that the document describes.
+  claim if succeeds { identical(result.grid, document.grid) }
+  claim if succeeds {
+    result.arcs.size == document.arcs.size
+      and every at, arc in result.arcs { is_arc_of(arc, document.arcs[at], document.spans) }
+  }
+
+  claim if succeeds {
+    result.requests.size == document.requests.size and every at, request in result.requests {
+      is_request_of(request, document.requests[at], document.arcs)
+    }
+  }
+
   span_index = Index("span", document.spans.map(span => span.name))
   arc_index = Index("arc", document.arcs.map(arc => arc.name))
 
@@ -86,4 +143,9 @@ pub fn read(source: [u8]) -> Network {
   })
 
   Network { grid: document.grid, arcs, requests }
+}
+
+pub fn read(source: [u8]) -> Network {
+  document = json.decode_strict<Document>(source) catch e { fail Invalid { message: "{e}" } }
+  resolve(document)
 }
