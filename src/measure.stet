@@ -43,6 +43,7 @@ pub fn route_delays(
   arc_delays: [List<Picoseconds>],
   route: [ArcId],
 ) -> List<Picoseconds> {
+  require route.all(arc => arc < network.arcs.size)
   proved require measures_arcs(arc_delays, network)
 
   claim measures(result, network, route)

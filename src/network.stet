@@ -70,6 +70,8 @@ pub fn Arc.delays(self, grid: Grid) -> List<Picoseconds> { grid.delays(@path()) 
 
 // Returns the spans of a whole route in the order that the light meets them.
 pub fn Network.path(self, route: [ArcId]) -> List<Span> {
+  require route.all(arc => arc < @arcs.size)
+
   // Each arc's spans come straight after those of the arcs before it, and there are no others.
   claim result.size == @span_count(route)
   claim every hop, arc in route {
