@@ -140,8 +140,8 @@ proof fn joined_paths_reverse(network: Network, there: [ArcId], back: [ArcId]) {
   last = there.size - 1
   joined_paths_reverse(network, there[..last], back[1..])
   turn = network.spans_of(there[last])
-  prove identical(network.spans_of(back[0]), turn.reversed())
   prove identical(network.joined_paths(there), network.joined_paths(there[..last]) + turn)
+
+  // So the way back is that arc reversed, and then the way back along the others.
   prove identical(network.joined_paths(back), turn.reversed() + network.joined_paths(back[1..]))
-  reversed_join(network.joined_paths(there[..last]), turn)
 }

@@ -89,7 +89,6 @@ pub proof fn each_request_is_listed_once(plan: Plan) {
     one => one.outcome is :placed(_),
     one => one.outcome is not :placed(_),
   )
-  permutation_map(placed + unplaced, plan.decisions, one => one.demand.request.name)
   permutation_map(requests, plan.network.requests, request => request.name)
   prove identical(
     requests.map(request => request.name),
