@@ -1,6 +1,7 @@
 // The differential group delay (DGD) of a chain of birefringent spans.
 //
 // Frequencies are in THz and delays in ps, so their product is a number of cycles.
+import hint
 import math { tau }
 import vectors { vec3 }
 import extra/dual { Dual }
@@ -35,6 +36,8 @@ fn Span.rotation(self, angular_frequency: Varying) -> Quat<Varying> {
 
 // Returns the delay, unrounded, of light that passes through the spans in order.
 fn one_way_delay(spans: [Span], frequency_thz: F64) -> Unrounded {
+  hint.no_inline()  // The loop is large, and two copies of it run about 15% slower than one.
+
   [angular_frequency] = Dual.variables([tau * frequency_thz])
   var composed = Quat<Varying>.identity()
   for span in spans { composed = span.rotation(angular_frequency).times(composed) }
