@@ -11,6 +11,9 @@
 - **Does the rule on reversing cover one arc in the middle of a route?** We take it to cover an
   arc's own figures, and those of a route that's travelled back as a whole. Reversing just one arc
   of several changes which spans meet, so that route's end-to-end delay can really change.
+- **Should a grid that runs past 1,000 THz be refused?** Only its first channel is limited, so its
+  last can be near a million THz. No fiber carries that, and there a figure for very strong spans
+  can be out by more than its last digit, either way. The spec gives no limit, so we accept it.
 - **Is linear birefringence enough?** We take a span's axis to be the angle of its slow axis, and
   its strength to be a delay that's the same at every frequency. Twisted fiber, whose axis is
   elliptical, can't be described.
@@ -24,6 +27,8 @@
 5. A request is never turned away while a channel within its budget is free along its route, and
    the reason that's given is true.
 6. The delay figure is how fast the composed rotation really turns with frequency.
+7. A request is never turned away because a lower rate holds a channel that it could use.
+8. The printed report says what the plan does, so these rules can be checked from it.
 
 ## Other rules
 - Requests with equal rates are placed in the order that they're listed.

@@ -71,21 +71,48 @@ of their routes.
 
 ## What's proved, and what's tested
 
-Proved, for any plan that the program finishes:
+Proved, for any run that finishes.
+
+The plan:
 - A lightpath is placed only on a channel whose computed delay is within its budget, both from end
   to end and on each arc.
 - Two lightpaths never share a channel on an arc that they both cross.
 - Every request has exactly one outcome: one channel of the grid, or unplaced.
-- Reversing an arc, by its direction or by listing its spans the other way, changes none of that
-  arc's delay figures.
+- Higher rates are decided first, and equal rates in the order listed. Each gets the free channel
+  with the most delay that its budget allows, and the lowest of those that tie.
 - A request is unplaced only if each channel is over its budget, or is held on part of its route by
-  a lightpath that was placed earlier. It's called over budget just when every channel is.
+  a lightpath of the same or a higher rate. It's called over budget just when every channel is.
+
+The figures:
+- Reversing an arc, by its direction or by listing its spans the other way, changes none of that
+  arc's delay figures. A route's figures are the same when the whole of it is travelled back.
+- A delay is taken at the grid's first frequency plus one spacing for each later channel, to within
+  10 kHz. It's taken over the route's arcs in order, with each arc's spans in its own direction.
+- A figure is the computed delay rounded up, by no more than 0.001 ps, apart from floating-point
+  error. Rounding can't panic for any delay from 0 to a whole second.
+
+The report, as far as the text of each cell:
+- An arc's table has each channel's number, frequency and delay, and names a lightpath just where
+  the plan put one.
+- Each request has one row, under Placed or under Unplaced. The row has its budget, and its channel
+  and delay, or else a reason whose count or best channel is right.
+- A placed request's name is on its channel in the table of every arc that it crosses, and each of
+  those printed delays is within its budget. No table names a request that isn't placed.
+- The report is made from the network that was read. Once the JSON is decoded, that network has the
+  spans, arcs and requests that the names stand for, and no two of a kind share a name.
+
+Checked on every run:
+- Names, and the ranges of numbers, as they're read.
+- That each computed delay is a number from 0 to a second, before it's rounded. The prover can't
+  follow sines and cosines, so the program panics if one isn't. No test has made that happen. The
+  program's own indexes and conversions are proved to stay in range, but its libraries' aren't
+  covered by that.
 
 Only tested:
 - That the computed delay is physically right. It's compared with cases worked by hand, and with the
-  textbook rule for concatenating spans. Finding a channel's frequency and a route's order of spans
-  is only tested too.
-- That higher rates go first, and which of the free channels is picked.
-- Reading the JSON, and that the printed report says what the plan does.
-
-Names and the ranges of numbers are checked as they're read.
+  textbook rule for concatenating spans, over the input's whole range of strengths and frequencies.
+  Up to 1,000 THz, chains of as many as 300 spans agreed to 0.0001 ps. A wide grid can run on to a
+  million THz, where floating-point error grows: 300 very strong spans were off by 0.04 ps there.
+- Decoding the JSON, and that valid input is accepted.
+- Laying the cells out under their headings, the wavelength column, how rates and frequencies are
+  written as digits, and the exit codes.
