@@ -1,7 +1,6 @@
 // The differential group delay (DGD) of a chain of birefringent spans.
 //
 // Frequencies are in THz and delays in ps, so their product is a number of cycles.
-import hint
 import math { tau }
 import vectors { vec3 }
 import extra/dual { Dual }
@@ -36,8 +35,6 @@ fn Span.rotation(self, angular_frequency: Varying) -> Quat<Varying> {
 
 // Returns the delay, unrounded, of light that passes through the spans in order.
 fn one_way_delay(spans: [Span], frequency_thz: F64) -> Unrounded {
-  hint.no_inline()  // The loop is large, and two copies of it run about 15% slower than one.
-
   [angular_frequency] = Dual.variables([tau * frequency_thz])
   var composed = Quat<Varying>.identity()
   for span in spans { composed = span.rotation(angular_frequency).times(composed) }
@@ -75,6 +72,11 @@ pub fn delay(spans: [Span], frequency_thz: F64) -> Picoseconds {
   claim never panics except [impossible_delay]
 
   // It's the larger of the delays from the two ends, rounded up.
+  claim result == max(
+    round_up(one_way_delay(spans, frequency_thz)),
+    round_up(one_way_delay(spans.reversed(), frequency_thz)),
+  )
+
   claim covers(result, one_way_delay(spans, frequency_thz))
     and covers(result, one_way_delay(spans.reversed(), frequency_thz))
   claim is_close(result, one_way_delay(spans, frequency_thz))
@@ -82,11 +84,16 @@ pub fn delay(spans: [Span], frequency_thz: F64) -> Picoseconds {
 
   // Fiber is reciprocal, so these two differ only by floating-point error. But that's enough to
   // round them differently now and then, so one of them alone wouldn't do.
-  there = round_up(one_way_delay(spans, frequency_thz))
-  back = round_up(one_way_delay(spans.reversed(), frequency_thz))
-  if there > back { there } else { back }
+  reversed = spans.reversed()
+  paths: [[Span]; 2] = [spans, reversed]
+
+  // With a call for each end, the large loop over spans is inlined twice, and runs 15% slower.
+  figures = paths.map(path => round_up(one_way_delay(path, frequency_thz)))
+  max(figures[0], figures[1])
 }
 
 pub proof fn delay_is_the_same_from_either_end(spans: [Span], frequency_thz: F64) {
-  claim delay(spans.reversed(), frequency_thz) == delay(spans, frequency_thz)
+  claim if delay(spans, frequency_thz) returns there {
+    if delay(spans.reversed(), frequency_thz) returns back { there == back }
+  }
 }
