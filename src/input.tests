@@ -56,6 +56,23 @@ test "a name can't end in any kind of space, which would make it look like anoth
   expect complaint(`"r2"`, each(`"r\u00a02"`, `"東京"`, `"\u2764\ufe0f"`)) == "accepted"
 }
 
+// Returns the complaint about the sample, once its two requests have these names, in JSON.
+fn complaint_about_pair(first: Str, second: Str) -> Text {
+  _ = read(sample.replace(`"r1"`, first).replace(`"r2"`, second)) catch e { return e.message }
+  "accepted"
+}
+
+fn alike(look: Str) -> Text {
+  "the names of requests[0] and requests[1] both look like \"{look}\""
+}
+
+test "two requests can't print alike, which would show one as both placed and unplaced" {
+  expect complaint_about_pair(`"bank"`, each(`"bank\u200b"`, `"\ufeffbank"`, `"ba\u00adnk"`))
+    == alike("bank")
+  expect complaint_about_pair(`"Z\u00fcrich"`, `"Zu\u0308rich"`) == alike("Zürich")
+  expect complaint_about_pair(`"bank 2"`, `"bank\u00a02"`) == alike("bank 2")
+}
+
 test "a value out of range is refused" {
   expect complaint(`ps": 3`, each(`ps": -1`, `ps": 1001`, `ps": "NaN"`))
     == `"spans[0].strength_ps": must be 0 to 1000`
