@@ -30,11 +30,29 @@ fn is_name(text: Str) -> Bool {
     and not chars.any(char => char.is_unsafe_to_print())
 }
 
+// Returns the name as a reader sees it: with nothing that's invisible, one kind of space, and one
+// way to write each accented letter.
+fn appearance(name: Str) -> Text {
+  var seen = ""
+  for char in name.chars {
+    if unicode.is_default_ignorable(char) or unicode.category(char) is :format { continue }
+    seen.push_char(if char.is_space() { ' ' } else { char })
+  }
+
+  unicode.nfc(seen.trim())
+}
+
 // The position of each name in the document's list of one kind of thing.
 type Index { kind: Text, positions: Map<Text, Size> }
 
 spec fn are_distinct(names: [Name]) -> Bool {
   every later in 0..names.size, earlier in 0..later { names[earlier] != names[later] }
+}
+
+spec fn look_distinct(names: [Name]) -> Bool {
+  every later in 0..names.size, earlier in 0..later {
+    appearance(names[earlier]) != appearance(names[later])
+  }
 }
 
 fn Index.new(kind: Str, names: [Name]) -> Index {
@@ -103,11 +121,18 @@ spec fn is_request_of(request: Request, entry: RequestEntry, arcs: [ArcEntry]) -
 }
 
 fn resolve(document: Document) -> Network {
-  // A name stands for just one thing, so the report can't mix two of them up.
+  // A name stands for just one thing.
   claim if succeeds {
     are_distinct(document.spans.map(span => span.name))
       and are_distinct(document.arcs.map(arc => arc.name))
       and are_distinct(document.requests.map(request => request.name))
+  }
+
+  // Nor can a reader of the report mix two of them up.
+  claim if succeeds {
+    look_distinct(document.spans.map(span => span.name))
+      and look_distinct(document.arcs.map(arc => arc.name))
+      and look_distinct(document.requests.map(request => request.name))
   }
 
   // The network is the one that the document describes.
