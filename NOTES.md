@@ -36,8 +36,10 @@
 - A delay that equals the budget is within it.
 - Rounding up ignores an excess of under 1e-9 ps, which is floating-point error.
 - The report lists arcs as the input does, and requests in the order that they were decided.
-- A name is printable text with a visible character, and no space of any kind at either end. It's
-  unique among its kind, and case matters.
+- A name is printable text with a visible character, and no space of any kind at either end.
+- No two names of a kind may look the same. So they can't differ only in invisible characters, in
+  the kind of space, or in how an accented letter was typed. Case matters, and so does the alphabet:
+  a Latin a isn't a Cyrillic one. A list has to spell a name exactly as it was declared.
 - An arc needs a span, and a route needs an arc. Neither may list the same one twice.
 - Nothing checks that a route's arcs join up.
 - An unknown field is refused. The first mistake in the input ends the run, with no report.

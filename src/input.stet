@@ -55,8 +55,26 @@ spec fn look_distinct(names: [Name]) -> Bool {
   }
 }
 
+fn refuse_look_alikes(kind: Str, names: [Name]) {
+  claim succeeds == look_distinct(names)
+
+  var positions = Map<Text, Size>()
+  for position, name in names {
+    invariant every seen, at in positions { at < position and appearance(names[at]) == seen }
+    invariant every at in 0..position { positions.get(appearance(names[at])) == at }
+
+    look = appearance(name)
+    if positions.get(look) is some(first) {
+      pair = "{kind}s[{first}] and {kind}s[{position}]"
+      fail Invalid { message: "the names of {pair} both look like \"{look}\"" }
+    }
+
+    positions[look] = position
+  }
+}
+
 fn Index.new(kind: Str, names: [Name]) -> Index {
-  claim succeeds == are_distinct(names)
+  claim succeeds == (are_distinct(names) and look_distinct(names))
   claim if succeeds {
     every name, position in result.positions { position < names.size and names[position] == name }
   }
@@ -69,6 +87,7 @@ fn Index.new(kind: Str, names: [Name]) -> Index {
     positions[name] = position
   }
 
+  refuse_look_alikes(kind, names)
   Index { kind, positions }
 }
 

@@ -73,6 +73,17 @@ test "two requests can't print alike, which would show one as both placed and un
   expect complaint_about_pair(`"bank 2"`, `"bank\u00a02"`) == alike("bank 2")
 }
 
+test "two spans or two arcs can't print alike" {
+  expect complaint(`"s2"`, `"s\u200b1"`) == `the names of spans[0] and spans[1] both look like "s1"`
+  expect complaint(`"west"`, `"east\u2060"`)
+    == `the names of arcs[0] and arcs[1] both look like "east"`
+}
+
+test "names that can be told apart are accepted" {
+  expect complaint_about_pair(`"Zurich"`, each(`"zurich"`, `"Z\u00fcrich"`, `"Zu rich"`))
+    == "accepted"
+}
+
 // The claim that names look distinct rests on `appearance`, so these hold that to what's seen.
 table Glyph | spellings: List<Text> {
   small_u   | ["u"]
