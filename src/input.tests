@@ -50,6 +50,11 @@ test "a name can't be invisible, which would make its channel look free" {
     == `"requests[1].name": must be printable text with no space at either end`
 }
 
+test "a name can't be a symbol that's drawn blank, or a mark that takes no room" {
+  expect complaint(`"r2"`, each(`"\u2800"`, `"\ud834\udd59"`, `"\ufff9"`, `"\u0301"`))
+    == `"requests[1].name": must be printable text with no space at either end`
+}
+
 test "a name can't end in any kind of space, which would make it look like another" {
   expect complaint(`"r2"`, each(`"r1\u00a0"`, `"\u2003r1"`))
     == `"requests[1].name": must be printable text with no space at either end`
