@@ -55,6 +55,24 @@ test "a name can't be a symbol that's drawn blank, or a mark that takes no room"
     == `"requests[1].name": must be printable text with no space at either end`
 }
 
+// Braille's empty cell, the null notehead and two Egyptian blanks. No property marks these.
+const drawn_blank: List<u32> = [0x2800, 0x1d159, 0x13441, 0x13442]
+
+test "any one character that makes a name is printable, takes up room and leaves a mark" {
+  set_time_limit(120s)
+  var names = 0
+  for code in u32(0)..=0x10ffff {
+    char = Char.of(code) else continue
+    if not is_name("{char}") { continue }
+
+    names += 1
+    expect unicode.is_printable(char) and unicode.display_width("{char}") > 0
+    expect appearance("{char}") != "" and not drawn_blank.has(code)
+  }
+
+  expect names > 150_000
+}
+
 test "a name can't end in any kind of space, which would make it look like another" {
   expect complaint(`"r2"`, each(`"r1\u00a0"`, `"\u2003r1"`))
     == `"requests[1].name": must be printable text with no space at either end`
