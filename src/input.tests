@@ -116,7 +116,7 @@ table Glyph | spellings: List<Text> {
   hangul    | ["\u{d55c}", "\u{1112}\u{1161}\u{11ab}"]
   two       | ["2"]
   squared   | ["\u{b2}"]
-  space     | [" ", "\u{a0}", "\u{2003}", "\u{202f}"]
+  space     | [" ", "\u{a0}", "\u{2003}", "\u{202f}", "\u{2800}"]
 }
 
 const unseen: List<Text> = [
