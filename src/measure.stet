@@ -48,6 +48,9 @@ pub fn route_delays(
 
   claim measures(result, network, route)
 
+  // This runs for every request, so its cost mustn't grow with the number of spans in an arc.
+  claim fiber.Span.rotation never called
+
   path = network.path(route)
   if route is [only] { return arc_delays[only] }
 
