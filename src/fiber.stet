@@ -19,6 +19,12 @@ pub data Span { strength_ps: Strength, axis_degrees: Axis }
 // A number, together with its derivative by angular frequency.
 type Varying = Dual<F64, 1>
 
+type Rotation = Quat<Varying>
+
+// What a chain of spans does to light of one frequency that enters at its first span, and at its
+// last. It can be joined to others without going through its spans again.
+pub type Stretch { onward: Rotation, back: Rotation }
+
 // A delay before it's rounded. It would take a billion of the strongest spans to reach the limit.
 type Unrounded = F64 where 0.0 <= it <= 1e12
 
@@ -27,17 +33,32 @@ const noise_ps = 1e-9
 
 // Returns the span's rotation of the Poincaré sphere. On the sphere, linear polarizations lie on
 // the equator, at twice their angle in the fiber.
-fn Span.rotation(self, angular_frequency: Varying) -> Quat<Varying> {
+fn Span.rotation(self, angular_frequency: Varying) -> Rotation {
   longitude = (2.0 * @axis_degrees).to_radians()
   angle = angular_frequency * @strength_ps
   Quat.from_rotation_vector(vec3(angle * longitude.cos(), angle * longitude.sin(), angle * 0.0))
 }
 
-// Returns the delay, unrounded, of light that passes through the spans in order.
-fn one_way_delay(spans: [Span], frequency_thz: F64) -> Unrounded {
+// Returns the rotation of light that passes through the spans in order.
+fn compose(spans: [Span], frequency_thz: F64) -> Rotation {
   [angular_frequency] = Dual.variables([tau * frequency_thz])
-  var composed = Quat<Varying>.identity()
+  var composed = Rotation.identity()
   for span in spans { composed = span.rotation(angular_frequency).times(composed) }
+  composed
+}
+
+pub fn Stretch.new(spans: [Span], frequency_thz: F64) -> Stretch {
+  claim never panics
+  claim identical(result.onward, compose(spans, frequency_thz))
+  claim identical(result.back, compose(spans.reversed(), frequency_thz))
+
+  Stretch { onward: compose(spans, frequency_thz), back: compose(spans.reversed(), frequency_thz) }
+}
+
+// Returns the delay, unrounded, of light that undergoes the rotations in order.
+fn one_way_delay(rotations: [Rotation]) -> Unrounded {
+  var composed = Rotation.identity()
+  for rotation in rotations { composed = rotation.times(composed) }
 
   // A rotation turns twice as fast as its unit quaternion moves.
   var speed_squared = 0.0
@@ -67,33 +88,56 @@ fn round_up(delay_ps: Unrounded) -> Picoseconds {
   Picoseconds.units(femtoseconds.to_int() else panic("an Unrounded is small enough"))
 }
 
-// Returns the delay figure of a chain of spans, which is the same from either end.
-pub fn delay(spans: [Span], frequency_thz: F64) -> Picoseconds {
+fn onward_delay(stretches: [Stretch]) -> Unrounded {
+  one_way_delay(stretches.map(stretch => stretch.onward))
+}
+
+fn back_delay(stretches: [Stretch]) -> Unrounded {
+  one_way_delay(stretches.reversed().map(stretch => stretch.back))
+}
+
+// Returns the delay figure of stretches that are joined end to end.
+pub fn joined_delay(stretches: [Stretch]) -> Picoseconds {
   claim never panics except [impossible_delay]
 
   // It's the larger of the delays from the two ends, rounded up.
-  claim result == max(
-    round_up(one_way_delay(spans, frequency_thz)),
-    round_up(one_way_delay(spans.reversed(), frequency_thz)),
-  )
-
-  claim covers(result, one_way_delay(spans, frequency_thz))
-    and covers(result, one_way_delay(spans.reversed(), frequency_thz))
-  claim is_close(result, one_way_delay(spans, frequency_thz))
-    or is_close(result, one_way_delay(spans.reversed(), frequency_thz))
+  claim covers(result, onward_delay(stretches)) and covers(result, back_delay(stretches))
+  claim is_close(result, onward_delay(stretches)) or is_close(result, back_delay(stretches))
 
   // Fiber is reciprocal, so these two differ only by floating-point error. But that's enough to
   // round them differently now and then, so one of them alone wouldn't do.
-  reversed = spans.reversed()
-  paths: [[Span]; 2] = [spans, reversed]
+  max(round_up(onward_delay(stretches)), round_up(back_delay(stretches)))
+}
 
-  // With a call for each end, the large loop over spans is inlined twice, and runs 15% slower.
-  figures = paths.map(path => round_up(one_way_delay(path, frequency_thz)))
-  max(figures[0], figures[1])
+// Returns the delay figure of one chain of spans. The claims about an arc's figures refer to this.
+pub fn delay(spans: [Span], frequency_thz: F64) -> Picoseconds {
+  joined_delay([Stretch(spans, frequency_thz)])
+}
+
+// Whether they're the same fiber, entered at opposite ends.
+pub spec fn mirrors(a: Stretch, b: Stretch) -> Bool {
+  identical(a.onward, b.back) and identical(a.back, b.onward)
+}
+
+pub proof fn joined_delay_is_the_same_from_either_end(out: [Stretch], home: [Stretch]) {
+  require home.size == out.size
+  require every at, stretch in out { mirrors(stretch, home[home.size - 1 - at]) }
+
+  claim if joined_delay(out) returns there {
+    if joined_delay(home) returns back { there == back }
+  }
+
+  prove identical(out.map(one => one.onward), home.reversed().map(one => one.back))
+  prove identical(home.map(one => one.onward), out.reversed().map(one => one.back))
 }
 
 pub proof fn delay_is_the_same_from_either_end(spans: [Span], frequency_thz: F64) {
   claim if delay(spans, frequency_thz) returns there {
     if delay(spans.reversed(), frequency_thz) returns back { there == back }
   }
+
+  joined_delay_is_the_same_from_either_end(
+    [Stretch(spans, frequency_thz)],
+    [Stretch(spans.reversed(), frequency_thz)],
+  )
 }

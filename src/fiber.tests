@@ -71,6 +71,10 @@ fn model_delay(spans: [Span], frequency_thz: F64) -> F64 {
   concatenate(spans, at => frequency_thz * spans[at].strength_ps)
 }
 
+fn unrounded(spans: [Span], frequency_thz: F64) -> F64 {
+  one_way_delay([compose(spans, frequency_thz)])
+}
+
 test "the delay from each end matches the concatenation rule" (
   drawn: List<DrawnSpan>,
   gigahertz: u16,
@@ -78,10 +82,25 @@ test "the delay from each end matches the concatenation rule" (
   spans = drawn.map(one => one.span())
   frequency = 170.0 + F64(gigahertz) / 1000.0
   expected = model_delay(spans, frequency)
-  expect (one_way_delay(spans, frequency) - expected).abs() < 1e-6
-  expect (one_way_delay(spans.reversed(), frequency) - expected).abs() < 1e-6
+  expect (unrounded(spans, frequency) - expected).abs() < 1e-6
+  expect (unrounded(spans.reversed(), frequency) - expected).abs() < 1e-6
 
   excess = F64(delay(spans, frequency).units) / 1000.0 - expected
+  expect -1e-6 < excess < 0.001 + 1e-6
+}
+
+test "stretches that are joined have the delay of all their spans in a row" (
+  drawn: List<List<DrawnSpan>>,
+  gigahertz: u16,
+) {
+  chains = drawn.map(chain => chain.map(one => one.span()))
+  frequency = 170.0 + F64(gigahertz) / 1000.0
+  expected = model_delay(chains.flat_map(chain => chain), frequency)
+  stretches = chains.map(chain => Stretch(chain, frequency))
+  expect (onward_delay(stretches) - expected).abs() < 1e-6
+  expect (back_delay(stretches) - expected).abs() < 1e-6
+
+  excess = F64(joined_delay(stretches).units) / 1000.0 - expected
   expect -1e-6 < excess < 0.001 + 1e-6
 }
 
@@ -102,7 +121,7 @@ fn errors(
   spans = femtoseconds.map(fs => span(F64(fs) / 1000.0, F64(rng.below(72_001) - 36_000) / 100.0))
   expected = concatenate(spans, at => F64(femtoseconds[at] * gigahertz % 1_000_000) / 1e6)
   frequency = F64(gigahertz) / 1000.0
-  found = [one_way_delay(spans, frequency), one_way_delay(spans.reversed(), frequency)]
+  found = [unrounded(spans, frequency), unrounded(spans.reversed(), frequency)]
   (spans, found.map(one => one - expected))
 }
 

@@ -1,5 +1,5 @@
 // The network that the planner describes, and the delay along its arcs.
-import ./fiber { Picoseconds, Span }
+import ./fiber { Picoseconds, Span, Stretch }
 
 // These ranges cover every band and every standard grid, with room to spare.
 pub type Terahertz = F64 where 100.0 <= it <= 1000.0, "must be 100 to 1000"
@@ -39,15 +39,6 @@ pub fn Grid.frequency_thz(self, channel: Channel) -> F64 {
   @first_thz + F64(channel) * @spacing_ghz / 1000.0
 }
 
-// Returns the delay of light that passes through the spans in order, for each channel.
-pub fn Grid.delays(self, spans: [Span]) -> List<Picoseconds> {
-  claim result.size == @channels
-  claim every channel, delay in result { delay == fiber.delay(spans, @frequency_thz(channel)) }
-  claim every channel in 0..@channels { fiber.delay(spans, @frequency_thz(channel)) returns _ }
-
-  List.filled_by(@channels, channel => fiber.delay(spans, @frequency_thz(channel)))
-}
-
 // The span that light meets after it has passed `step` others of this arc.
 spec fn Arc.span_at(self, step: Int) -> Span {
   require 0 <= step < @spans.size
@@ -66,35 +57,25 @@ pub fn Arc.path(self) -> List<Span> {
   }
 }
 
-pub fn Arc.delays(self, grid: Grid) -> List<Picoseconds> { grid.delays(@path()) }
-
-// Returns the spans of a whole route in the order that the light meets them.
-pub fn Network.path(self, route: [ArcId]) -> List<Span> {
-  require route.all(arc => arc < @arcs.size)
-
-  // Each arc's spans come straight after those of the arcs before it, and there are no others.
-  claim result.size == @span_count(route)
-  claim every hop, arc in route {
-    every step in 0..@arcs[arc].spans.size {
-      identical(result[@span_count(route[..hop]) + step], @arcs[arc].span_at(step))
-    }
+// Returns what the arc does to the light of each channel.
+pub fn Arc.stretches(self, grid: Grid) -> List<Stretch> {
+  claim result.size == grid.channels
+  claim every channel, stretch in result {
+    identical(stretch, Stretch(@path(), grid.frequency_thz(channel)))
   }
 
-  claim identical(result, @joined_paths(route))
-
-  route.flat_map(arc => @arcs[arc].path())
+  path = @path()
+  List.filled_by(grid.channels, channel => Stretch(path, grid.frequency_thz(channel)))
 }
 
-spec fn Network.span_count(self, route: [ArcId]) -> Int {
-  route.sum(arc => if arc < @arcs.size { @arcs[arc].spans.size } else { 0 })
-}
-
-pub proof fn direction_never_changes_a_delay(a: Arc, b: Arc, grid: Grid) {
+pub proof fn direction_never_changes_a_delay(a: Arc, b: Arc, frequency_thz: F64) {
   require identical(a.spans, b.spans) or identical(a.spans, b.spans.reversed())
 
-  claim if a.delays(grid) returns first {
-    if b.delays(grid) returns second { first == second }
+  claim if fiber.delay(a.path(), frequency_thz) returns first {
+    if fiber.delay(b.path(), frequency_thz) returns second { first == second }
   }
+
+  fiber.delay_is_the_same_from_either_end(a.path(), frequency_thz)
 }
 
 // Whether the arcs are the same fiber, travelled opposite ways.
@@ -108,40 +89,4 @@ pub spec fn Network.retraces(self, there: [ArcId], back: [ArcId]) -> Bool {
     opposite = back[back.size - 1 - hop]
     arc < @arcs.size and opposite < @arcs.size and are_opposite(@arcs[arc], @arcs[opposite])
   }
-}
-
-pub proof fn way_back_meets_the_spans_in_reverse(network: Network, there: [ArcId], back: [ArcId]) {
-  require network.retraces(there, back)
-
-  claim if network.path(there) returns out {
-    if network.path(back) returns home { identical(home, out.reversed()) }
-  }
-
-  joined_paths_reverse(network, there, back)
-}
-
-// `Network.path` with no limit on its length, for the induction below.
-spec fn Network.joined_paths(self, route: [ArcId]) -> [Span] {
-  route.flat_map(arc => @spans_of(arc))
-}
-
-spec fn Network.spans_of(self, id: ArcId) -> [Span] {
-  arc = @arcs.get(id) else return []
-  if arc.direction is :forward { arc.spans } else { arc.spans.reversed() }
-}
-
-proof fn joined_paths_reverse(network: Network, there: [ArcId], back: [ArcId]) {
-  require network.retraces(there, back)
-
-  claim identical(network.joined_paths(back), network.joined_paths(there).reversed())
-
-  // The last arc of the way there is the first of the way back.
-  if there.is_empty() { return }
-  last = there.size - 1
-  joined_paths_reverse(network, there[..last], back[1..])
-  turn = network.spans_of(there[last])
-  prove identical(network.joined_paths(there), network.joined_paths(there[..last]) + turn)
-
-  // So the way back is that arc reversed, and then the way back along the others.
-  prove identical(network.joined_paths(back), turn.reversed() + network.joined_paths(back[1..]))
 }

@@ -7,6 +7,10 @@ fn three_spans() -> List<Span> {
   ]
 }
 
+fn Arc.delays(self, grid: Grid) -> List<Picoseconds> {
+  @stretches(grid).map(stretch => fiber.joined_delay([stretch]))
+}
+
 test "an arc has a delay for each channel, in either direction" {
   arc = Arc { name: "a", spans: three_spans(), direction: each(Direction.all) }
   grid = Grid { first_thz: 194.0, spacing_ghz: 200.0, channels: 3 }
@@ -34,17 +38,4 @@ test "channels count up from the first, to the end of the widest grid" {
   expect dense.frequency_thz(0) == 191.25 and dense.frequency_thz(380) == 196.0
   expect Grid { first_thz: 1000.0, spacing_ghz: 100_000.0, channels: 10_000 }.frequency_thz(9999)
     == 1_000_900.0
-}
-
-test "light on a route meets its arcs in the route's order, and each in its own direction" {
-  [a, b, c, d] = [1.0, 2.0, 3.0, 4.0].map(strength_ps => Span { strength_ps, axis_degrees: 0.0 })
-    else panic("there are four")
-  arcs: List<Arc> = [
-    Arc { name: "ab", spans: [a, b], direction: :forward },
-    Arc { name: "dc", spans: [c, d], direction: :backward },
-  ]
-  grid = Grid { first_thz: 194.0, spacing_ghz: 200.0, channels: 1 }
-  network = Network { grid, arcs, requests: [] }
-  expect network.path([0, 1]) == [a, b, d, c]
-  expect network.path([1, 0]) == [d, c, a, b]
 }

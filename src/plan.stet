@@ -1,7 +1,7 @@
 // Plans a whole network: finds each request's delays, and assigns the highest rates first.
 import ./assign { Decision, Demand }
 import ./fiber { Picoseconds }
-import ./measure { fits, measures, measures_arcs, route_delays }
+import ./measure { Survey, fits, measures, measures_arcs, route_delays }
 import ./network { Network }
 
 // Whether no unplaced request could be placed even if every lower rate gave up its channel.
@@ -67,13 +67,13 @@ pub type Plan {
 pub fn make(take network: Network) -> Plan {
   claim identical(result.network, network)
 
-  arc_delays = network.arcs.map(arc => arc.delays(network.grid))
+  survey = Survey(network)
   by_rate = network.requests.sorted_by(request => -request.rate_gbps)
   var demands = List<Demand>()
   for done, request in by_rate {
     invariant demands.map(demand => demand.request) == by_rate[..done]
 
-    demands.push(Demand { request, delays: route_delays(network, arc_delays, request.route) })
+    demands.push(Demand { request, delays: route_delays(network, survey, request.route) })
   }
 
   decisions = assign.in_order(demands)
@@ -83,5 +83,5 @@ pub fn make(take network: Network) -> Plan {
     measures(decision.demand.delays, network, decision.demand.request.route)
   }
 
-  Plan { network, arc_delays, decisions }
+  Plan { network, arc_delays: survey.arc_delays, decisions }
 }

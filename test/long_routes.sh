@@ -25,6 +25,6 @@ awk -v nodes=60 -v spans=20 '
     print "]}"
   }' > ring.json
 
-# It takes about a second. Composing each request's spans afresh would take most of a minute.
+# It takes about 2 s. Composing each request's spans afresh would take most of a minute.
 (ulimit -t 15 && exec "$PROGRAM" ring.json > out) || { echo "it failed, or took over 15 s"; exit 1; }
 grep '^Placed: ' out
