@@ -145,11 +145,6 @@ proof fn way_back_fits_too(
     fiber.delay(network.arcs[arc].path(), frequency)
       == fiber.delay(network.arcs[back[back.size - 1 - hop]].path(), frequency)
   } by {
-    prove identical(
-      network.arcs[back[back.size - 1 - hop]].path(),
-      network.arcs[arc].path().reversed(),
-    )
-
     // Each arc's own figure is unchanged for the same reason as the whole route's.
     fiber.delay_is_the_same_from_either_end(network.arcs[arc].path(), frequency)
   }
