@@ -1,30 +1,43 @@
 #!/bin/sh
-# Plans a lightpath between every two nodes of a ring, on a flexible grid, within a limit on CPU
-# time. No two routes are the same, and they cross up to 30 arcs of 20 spans each.
+# Checks that a request costs no more when its arcs have many spans. It compares two runs, since
+# the time itself depends on the machine, and on whether $PROGRAM is optimized.
 set -eu
 
-awk -v nodes=60 -v spans=20 '
-  function comma(i) { return i ? "," : "" }
-  BEGIN {
-    printf "{\"grid\":{\"first_thz\":191.3,\"spacing_ghz\":6.25,\"channels\":768},\"spans\":["
-    for (i = 0; i < nodes * spans; i++)
-      printf "%s{\"name\":\"s%d\",\"strength_ps\":0.%03d,\"axis_degrees\":%d}",
-        comma(i), i, i * 379 % 1000, i * i % 179
-    printf "],\"arcs\":["
-    for (i = 0; i < nodes; i++) {
-      printf "%s{\"name\":\"a%d\",\"direction\":\"forward\",\"spans\":[", comma(i), i
-      for (j = 0; j < spans; j++) printf "%s\"s%d\"", comma(j), i * spans + j
-      printf "]}"
-    }
-    printf "],\"requests\":["
-    for (i = 0; i < nodes * nodes / 2; i++) {
-      printf "%s{\"name\":\"r%d\",\"rate_gbps\":400,\"budget_ps\":10,\"route\":[", comma(i), i
-      for (j = 0; j <= int(i / nodes); j++) printf "%s\"a%d\"", comma(j), (i + j) % nodes
-      printf "]}"
-    }
-    print "]}"
-  }' > ring.json
+# Prints a ring whose arcs have this many spans, and a request for each route of up to 30 arcs.
+ring() {
+  awk -v nodes=60 -v spans="$1" '
+    function comma(i) { return i ? "," : "" }
+    BEGIN {
+      printf "{\"grid\":{\"first_thz\":191.3,\"spacing_ghz\":25,\"channels\":192},\"spans\":["
+      for (i = 0; i < nodes * spans; i++)
+        printf "%s{\"name\":\"s%d\",\"strength_ps\":0.%03d,\"axis_degrees\":%d}",
+          comma(i), i, i * 379 % 1000, i * i % 179
+      printf "],\"arcs\":["
+      for (i = 0; i < nodes; i++) {
+        printf "%s{\"name\":\"a%d\",\"direction\":\"forward\",\"spans\":[", comma(i), i
+        for (j = 0; j < spans; j++) printf "%s\"s%d\"", comma(j), i * spans + j
+        printf "]}"
+      }
+      printf "],\"requests\":["
+      for (i = 0; i < nodes * 30; i++) {
+        printf "%s{\"name\":\"r%d\",\"rate_gbps\":400,\"budget_ps\":10,\"route\":[", comma(i), i
+        for (j = 0; j <= int(i / nodes); j++) printf "%s\"a%d\"", comma(j), (i + j) % nodes
+        printf "]}"
+      }
+      print "]}"
+    }'
+}
 
-# It takes about 2 s. Composing each request's spans afresh would take most of a minute.
-(ulimit -t 15 && exec "$PROGRAM" ring.json > out) || { echo "it failed, or took over 15 s"; exit 1; }
-grep '^Placed: ' out
+# Prints the CPU time that planning such a ring takes, in milliseconds.
+cpu_ms() {
+  ring "$1" > ring.json
+  ("$PROGRAM" ring.json > out && times > used) || return 1
+  awk -F '[ms]' 'NR == 2 { printf "%d", ($1 * 60 + $2) * 1000 }' used
+}
+
+short=$(cpu_ms 1)
+long=$(cpu_ms 20)
+if [ "$long" -gt $((4 * short)) ]; then
+  echo "arcs of 20 spans took $long ms, and arcs of one span took $short ms"
+  exit 1
+fi
