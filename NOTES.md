@@ -10,10 +10,17 @@
   Spans have no endpoints, so the program can't tell those cases apart.
 - **Does the rule on reversing cover one arc in the middle of a route?** We take it to cover an
   arc's own figures, and those of a route that's travelled back as a whole. Reversing just one arc
-  of several changes which spans meet, so that route's end-to-end delay can really change.
+  of several changes which spans meet, so that route's end-to-end delay can really change. Take an
+  arc of 3 ps at 0° and 2.5 ps at 45°, and then one of 3 ps at 0°. At 194.2 THz the route has 3.906
+  ps, or 6.5 ps with its first arc reversed, so a budget of 4 ps fits only one way. Holding budgets
+  against the sum of the arcs' figures would ignore direction, but refuse lightpaths that do fit.
 - **Should a grid that runs past 1,000 THz be refused?** Only its first channel is limited, so its
   last can be near a million THz. No fiber carries that, and there a figure for very strong spans
-  can be out by more than its last digit, either way. The spec gives no limit, so we accept it.
+  can be out by more than its last digit, either way. So a lightpath can be placed where its true
+  delay is 0.02 ps over budget. The spec gives no limit, so we accept such a grid.
+- **Should a placed lightpath be moved to make room for another?** The spec doesn't ask for the
+  most lightpaths, so none is. With two equal channels, requests over arcs A, C, B+C and A+B, in
+  that order, lose the last one, though all four could fit.
 - **Is linear birefringence enough?** We take a span's axis to be the angle of its slow axis, and
   its strength to be a delay that's the same at every frequency. Twisted fiber, whose axis is
   elliptical, can't be described.
@@ -36,7 +43,8 @@
 - A delay that equals the budget is within it.
 - Rounding up ignores an excess of under 1e-9 ps, which is floating-point error.
 - The report lists arcs as the input does, and requests in the order that they were decided.
-- A name is printable text with a visible character, and no space of any kind at either end.
+- A name is printable text with a visible character, and no space of any kind at either end. A blank
+  symbol, a private-use character or a mark with no width doesn't count as visible.
 - No two names of a kind may look the same. So they can't differ only in invisible characters, in
   the kind of space, or in how an accented letter was typed. Case matters, and so does the alphabet:
   a Latin a isn't a Cyrillic one. A list has to spell a name exactly as it was declared.

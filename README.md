@@ -31,7 +31,7 @@ That prints a table of channels for each arc, and then what became of each reque
     studio    100      2.100  the only channel within budget is taken
 
 The exit code is 0 once the report is printed, even if some requests are unplaced. It's 2 for input
-that can't be used, and 3 if the output couldn't be written.
+that can't be used, 3 if the output couldn't be written, and 141 if its reader went away.
 
 ## The input
 
@@ -85,9 +85,11 @@ The plan:
 
 The figures:
 - Reversing an arc, by its direction or by listing its spans the other way, changes none of that
-  arc's delay figures. A route's figures are the same when the whole of it is travelled back.
+  arc's delay figures. A route's figures are the same when the whole of it is travelled back. But
+  reversing just one arc of a longer route can change that route's end-to-end delay.
 - A delay is taken at the grid's first frequency plus one spacing for each later channel, to within
-  10 kHz. It's taken over the route's arcs in order, with each arc's spans in its own direction.
+  10 kHz. It's computed from the route's arcs in order, and each arc's spans in its own direction.
+  Composing their rotations is only tested.
 - A figure is the computed delay rounded up, by no more than 0.001 ps, apart from floating-point
   error. Rounding can't panic for any delay from 0 to a whole second.
 
@@ -99,7 +101,8 @@ The report, as far as the text of each cell:
 - A placed request's name is on its channel in the table of every arc that it crosses, and each of
   those printed delays is within its budget. No table names a request that isn't placed.
 - The report is made from the network that was read. Once the JSON is decoded, that network has the
-  spans, arcs and requests that the names stand for, and no two of a kind share a name.
+  spans, arcs and requests that the names stand for, and no two of a kind share a name or
+  have names that look the same. Working out how a name looks is only tested.
 
 Checked on every run:
 - Names, and the ranges of numbers, as they're read.
@@ -113,6 +116,6 @@ Only tested:
   textbook rule for concatenating spans, over the input's whole range of strengths and frequencies.
   Up to 1,000 THz, chains of as many as 300 spans agreed to 0.0001 ps. A wide grid can run on to a
   million THz, where floating-point error grows: 300 very strong spans were off by 0.04 ps there.
-- Decoding the JSON, and that valid input is accepted.
+- Decoding the JSON, that valid input is accepted, and that every name can be seen.
 - Laying the cells out under their headings, the wavelength column, how rates and frequencies are
   written as digits, and the exit codes.
