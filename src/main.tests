@@ -49,3 +49,35 @@ test "a reader that goes away ends the tool with 141" with scenarios {
     expect process.wait_for_exit(1m) == 141
   })
 }
+
+// Returns a network on the example's four spans. `arcs` and `requests` are the items of its lists.
+fn metro_with(channels: Int, arcs: Str, requests: Str) -> Text {
+  (grid_and_spans, _) = metro.cut_text(`"arcs"`)
+  grid_and_spans.replace(`"channels": 4`, "\"channels\": {channels}")
+    + "\"arcs\": [{arcs}], \"requests\": [{requests}]}"
+}
+
+test "arcs that pass a span the same way can't both use a channel" with scenarios {
+  input = metro_with(
+    2,
+    `{"name": "express", "spans": ["dock", "river", "mill"], "direction": "forward"},`
+      + `{"name": "local", "spans": ["dock"], "direction": "forward"}`,
+    `{"name": "bank", "route": ["express"], "rate_gbps": 400, "budget_ps": 2.1},`
+      + `{"name": "studio", "route": ["local"], "rate_gbps": 100, "budget_ps": 5},`
+      + `{"name": "campus", "route": ["local"], "rate_gbps": 10, "budget_ps": 5}`,
+  )
+  outcomes = """
+    Placed: 2 of 3
+    request  Gb/s  budget ps  channel  DGD ps
+    bank      400      2.100        2   2.081
+    studio    100      5.000        1   1.820
+
+    Unplaced: 1 of 3
+    request  Gb/s  budget ps  reason
+    campus     10      5.000  all 2 channels within budget are taken
+
+    """
+  with_tool(() => {
+    expect run_command("-", input: input).stdout.ends_with(outcomes)
+  })
+}
