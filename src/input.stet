@@ -128,6 +128,7 @@ fn SpanEntry.span(self) -> Span {
 spec fn is_arc_of(arc: Arc, entry: ArcEntry, spans: [SpanEntry]) -> Bool {
   arc.name == entry.name
     and arc.direction == entry.direction
+    and arc.span_names == entry.spans
     and arc.spans.size == entry.spans.size
     and every at, span in arc.spans {
       any named in spans {
@@ -184,7 +185,7 @@ fn resolve(document: Document) -> Network {
   arcs = document.arcs.map(arc => {
     positions = span_index.find_all(arc.spans, "arc \"{arc.name}\"")
     spans = positions.map(position => document.spans[position].span())
-    Arc { name: arc.name, spans, direction: arc.direction }
+    Arc { name: arc.name, spans, span_names: arc.spans.map(name => name), direction: arc.direction }
   })
 
   requests = document.requests.map(request => Request {

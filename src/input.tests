@@ -14,8 +14,8 @@ test "names are resolved in the order that they're listed" {
   expect read(sample) == Network {
     grid: Grid { first_thz: 194.0, spacing_ghz: 200.0, channels: 3 },
     arcs: [
-      Arc { name: "east", spans: [s2, s1], direction: :forward },
-      Arc { name: "west", spans: [s1], direction: :backward },
+      Arc { name: "east", spans: [s2, s1], span_names: ["s2", "s1"], direction: :forward },
+      Arc { name: "west", spans: [s1], span_names: ["s1"], direction: :backward },
     ],
     requests: [
       Request { name: "r1", route: [1, 0], rate_gbps: 100, budget_ps: 7.25 },

@@ -20,8 +20,10 @@ pub data Grid { first_thz: Terahertz, spacing_ghz: Spacing, channels: ChannelCou
 
 pub type Direction = forward | backward
 
-// `spans` is in the order that the planner listed them, whatever the direction.
-pub data Arc { name: Text, spans: List<Span>, direction: Direction }
+// `spans` is in the order that the planner listed them, whatever the direction. Two spans can have
+// the same strength and axis, so only `span_names` says which fiber each one is.
+pub data Arc { name: Text, spans: List<Span>, span_names: List<Text>, direction: Direction }
+  where span_names.size == spans.size
 
 pub data Request { name: Text, route: List<ArcId>, rate_gbps: Rate, budget_ps: Budget }
 

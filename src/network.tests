@@ -1,3 +1,5 @@
+import ./helpers { lone_arc }
+
 // The outer spans add up at 194 THz, and cancel at 194.2 THz.
 fn three_spans() -> List<Span> {
   [
@@ -12,15 +14,15 @@ fn Arc.delays(self, grid: Grid) -> List<Picoseconds> {
 }
 
 test "an arc has a delay for each channel, in either direction" {
-  arc = Arc { name: "a", spans: three_spans(), direction: each(Direction.all) }
+  arc = lone_arc("a", three_spans(), each(Direction.all))
   grid = Grid { first_thz: 194.0, spacing_ghz: 200.0, channels: 3 }
   expect arc.delays(grid).map(delay => delay.text()) == ["6.500", "2.500", "6.500"]
 }
 
 test "light on a backward arc meets the last span first" {
   spans = copy three_spans()[..2]
-  expect Arc { name: "a", spans, direction: :forward }.path() == spans
-  expect Arc { name: "a", spans, direction: :backward }.path() == [spans[1], spans[0]]
+  expect lone_arc("a", spans, :forward).path() == spans
+  expect lone_arc("a", spans, :backward).path() == [spans[1], spans[0]]
 }
 
 test "reversing an arc leaves its figures alone, for any spans and frequencies" (
@@ -29,7 +31,7 @@ test "reversing an arc leaves its figures alone, for any spans and frequencies" 
   spacing_ghz: Spacing,
 ) {
   grid = Grid { first_thz, spacing_ghz, channels: 4 }
-  forward = Arc { name: "a", spans, direction: :forward }
+  forward = lone_arc("a", spans, :forward)
   expect Arc { ..forward, direction: :backward }.delays(grid) == forward.delays(grid)
 }
 

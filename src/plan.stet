@@ -2,7 +2,26 @@
 import ./assign { Decision, Demand }
 import ./fiber { Picoseconds }
 import ./measure { Survey, fits, measures, measures_arcs, route_delays }
-import ./network { Network }
+import ./network { Arc, ArcId, Direction, Network }
+
+spec fn passes(arcs: [Arc], route: [ArcId], span: Str, direction: Direction) -> Bool {
+  any arc in route {
+    arc < arcs.size and arcs[arc].direction == direction and arcs[arc].span_names.has(span)
+  }
+}
+
+// Whether no two lightpaths use the same channel in the same span in the same direction.
+spec fn has_no_collision(decisions: [Decision], arcs: [Arc]) -> Bool {
+  every later in 0..decisions.size, earlier in 0..later {
+    if decisions[later].outcome is :placed(_)
+        and decisions[earlier].outcome == decisions[later].outcome {
+      every span: Text, direction: Direction {
+        not (passes(arcs, decisions[earlier].demand.request.route, span, direction)
+          and passes(arcs, decisions[later].demand.request.route, span, direction))
+      }
+    }
+  }
+}
 
 // Whether no unplaced request could be placed even if every lower rate gave up its channel.
 spec fn never_loses_to_a_lower_rate(decisions: [Decision]) -> Bool {
@@ -41,6 +60,7 @@ pub type Plan {
   }
 
   claim assign.has_no_clash(@decisions)
+  claim has_no_collision(@decisions, @network.arcs)
 
   // A request is only turned away for the reason that's given.
   claim every decision in @decisions {

@@ -1,10 +1,16 @@
 import ./assign { Outcome }
 import ./fiber { Span }
+import ./helpers { lone_arc }
 import ./network { Arc, ArcId, Budget, Direction, Grid, Rate, Request }
 
 fn arc(spans: [(F64, F64)], direction: Direction = :forward) -> Arc {
   listed = spans.map(((strength_ps, axis_degrees)) => Span { strength_ps, axis_degrees })
-  Arc { name: "a", spans: listed, direction }
+  lone_arc("a", listed, direction)
+}
+
+// Gives each arc a fiber to itself.
+fn apart(arcs: [Arc]) -> List<Arc> {
+  List.filled_by(arcs.size, at => lone_arc("a{at}", arcs[at].spans, arcs[at].direction))
 }
 
 fn request(name: Str, route: [ArcId], rate_gbps: Rate, budget_ps: Budget) -> Request {
@@ -16,7 +22,7 @@ fn request(name: Str, route: [ArcId], rate_gbps: Rate, budget_ps: Budget) -> Req
 const two_channels = Grid { first_thz: 194.0, spacing_ghz: 200.0, channels: 2 }
 
 fn outcomes(arcs: [Arc], requests: [Request]) -> List<(Text, Outcome)> {
-  make(Network { grid: two_channels, arcs, requests }).decisions
+  make(Network { grid: two_channels, arcs: apart(arcs), requests }).decisions
     .map(decision => (decision.demand.request.name, decision.outcome))
 }
 
@@ -74,7 +80,7 @@ test "a route has the same figures and outcome when the whole of it is travelled
   budget: Budget,
 ) {
   hops = drawn.size
-  arcs = drawn.map(one => one.there()) + drawn.reversed().map(one => one.back())
+  arcs = apart(drawn.map(one => one.there()) + drawn.reversed().map(one => one.back()))
   requests: List<Request> = [
     request("there", List.filled_by(hops, hop => hop), 100, budget),
     request("back", List.filled_by(hops, hop => hops + hop), 100, budget),

@@ -1,5 +1,6 @@
 // These tests read the printed report back, and hold it to the rules as a planner would.
 import ./fiber { Picoseconds, Span }
+import ./helpers { lone_arc }
 import ./network { ArcId, Channel, Direction, Grid, Network, Request }
 
 // Few values, so that requests often compete, and delays often tie with budgets.
@@ -56,7 +57,7 @@ fn network_of(arcs: DrawnArcs, requests: [DrawnRequest], channels: Channels) -> 
     grid: Grid { first_thz: 193.0, spacing_ghz: 125.0, channels },
     arcs: List.filled_by(arcs.size, at => {
       (spans, direction) = arcs[at]
-      Arc { name: "a{at}", spans: spans.map(span => span.span()), direction }
+      lone_arc("a{at}", spans.map(span => span.span()), direction)
     }),
     requests: List.filled_by(requests.size, at => requests[at].request("r{at}")),
   }
