@@ -4,10 +4,6 @@
 - **Which delay counts for a lightpath that crosses several arcs?** The spec doesn't say. The
   end-to-end delay can be above every arc's own, or below them where arcs cancel each other. We
   take the safer reading: the end-to-end delay and each arc's own must all be within the budget.
-- **Do two arcs that list the same span compete for channels?** The spec only forbids sharing a
-  channel on an arc, so they don't, and the two directions of a fiber can use the same channel.
-  But so can two arcs that overlap in the same direction, which would collide in a real fiber.
-  Spans have no endpoints, so the program can't tell those cases apart.
 - **Does the rule on reversing cover one arc in the middle of a route?** We take it to cover an
   arc's own figures, and those of a route that's travelled back as a whole. Reversing just one arc
   of several changes which spans meet, so that route's end-to-end delay can really change. Take an
@@ -27,7 +23,8 @@
 
 ## Rules that must always hold
 1. A lightpath is placed only on a channel whose computed delay is within its budget.
-2. Two lightpaths never share a channel on any arc they both cross.
+2. Two lightpaths never share a channel on any arc they both cross, and never use the same channel
+   in the same span in the same direction.
 3. Every request is either placed on one channel in the grid or reported unplaced, never both.
 4. Reversing an arc's direction never changes the delay figure for any channel. Nor does travelling
    a whole route the other way.

@@ -54,9 +54,12 @@ required, except that `requests` may be left out.
 | | `rate_gbps` | Its rate, above 0, with up to three decimals |
 | | `budget_ps` | The most DGD that it can stand, with up to three decimals |
 
-Each arc has a set of channels to itself, even if another arc lists the same spans. So where
-lightpaths share a stretch of fiber in one direction, make that stretch one arc, and put it in each
-of their routes.
+An arc's `direction` is the way that light passes each of its spans. Two arcs *overlap* when they
+list the same span and have the same `direction`, whatever the order of their lists. Arcs with
+opposite directions never overlap.
+
+Spans have no endpoints, so the program can't tell from a list's order which way the light goes.
+**List a stretch's spans in the same order in every arc, and use `direction` for the way back.**
 
 ## How it decides
 
@@ -65,6 +68,9 @@ of their routes.
   between channels, and then it's sensitive to a femtosecond's change in a strength.
 - A lightpath keeps one channel along its whole route. The delay that counts is the largest of its
   end-to-end delay and each of its arcs' own.
+- A channel is free for a request if no lightpath holds it on an arc of the route, or on an arc that
+  overlaps one of those. Otherwise it's taken. Overlap isn't passed on: if A and C both overlap B,
+  but not each other, they can use the same channel.
 - Higher rates are placed first. Each request gets the free channel with the most delay that its
   budget allows, which saves the cleaner ones for tighter budgets. A placed lightpath is never
   moved, so where routes have several arcs, another arrangement may fit more of them.

@@ -1,6 +1,7 @@
 // Gives channels to requests, one request at a time.
 import ./fiber { Picoseconds }
-import ./network { ArcId, Channel, Request }
+import ./network { Arc, ArcId, Channel, Request }
+import ./overlap { Overlaps, are_overlapping }
 
 // A request, and the delay that it would have on each channel of the grid.
 pub data Demand { request: Request, delays: List<Picoseconds> }
@@ -8,16 +9,27 @@ pub data Demand { request: Request, delays: List<Picoseconds> }
 pub type Outcome =
   | placed(Channel)
   | over_budget  // No channel is within the budget.
-  | crowded_out  // Some are, but earlier requests hold each of them on part of the route.
+  | crowded_out  // Some are, but earlier requests have taken each of them on part of the route.
 
 pub data Decision { demand: Demand, outcome: Outcome }
 
-// The channels that are in use on each arc.
+// The channels that aren't free on each arc, because they're in use there or on an overlapping arc.
 type Taken = Set<(ArcId, Channel)>
 
 // Whether the decision puts a lightpath on this channel of this arc.
 pub spec fn holds(decision: Decision, arc: ArcId, channel: Int) -> Bool {
   decision.outcome is :placed(own) and own == channel and decision.demand.request.route.has(arc)
+}
+
+// Whether the decision puts a lightpath on this channel of an arc that overlaps this one.
+pub spec fn blocks(arcs: [Arc], decision: Decision, arc: ArcId, channel: Int) -> Bool {
+  decision.outcome is :placed(own)
+    and own == channel
+    and any crossed in decision.demand.request.route { are_overlapping(arcs, crossed, arc) }
+}
+
+pub spec fn takes(arcs: [Arc], decision: Decision, arc: ArcId, channel: Int) -> Bool {
+  holds(decision, arc, channel) or blocks(arcs, decision, arc, channel)
 }
 
 spec fn is_within_budget(demand: Demand, channel: Int) -> Bool {
@@ -33,25 +45,25 @@ pub spec fn respects_budget(demand: Demand, outcome: Outcome) -> Bool {
   }
 }
 
-pub spec fn has_no_clash(decisions: [Decision]) -> Bool {
+pub spec fn has_no_clash(arcs: [Arc], decisions: [Decision]) -> Bool {
   every later in 0..decisions.size, earlier in 0..later {
     if decisions[later].outcome is :placed(channel) {
       every arc in decisions[later].demand.request.route {
-        not holds(decisions[earlier], arc, channel)
+        not takes(arcs, decisions[earlier], arc, channel)
       }
     }
   }
 }
 
-// Whether, for each request that's crowded out, every channel within its budget really is held by
+// Whether, for each request that's crowded out, every channel within its budget really is taken by
 // an earlier request somewhere on its route.
-pub spec fn wastes_no_channel(decisions: [Decision]) -> Bool {
+pub spec fn wastes_no_channel(arcs: [Arc], decisions: [Decision]) -> Bool {
   every at, decision in decisions {
     if decision.outcome is :crowded_out {
       every channel in 0..decision.demand.delays.size {
         if is_within_budget(decision.demand, channel) {
           any arc in decision.demand.request.route {
-            any earlier in 0..at { holds(decisions[earlier], arc, channel) }
+            any earlier in 0..at { takes(arcs, decisions[earlier], arc, channel) }
           }
         }
       }
@@ -68,15 +80,15 @@ spec fn prefers(demand: Demand, chosen: Int, other: Int) -> Bool {
 }
 
 // Whether each lightpath only passed over a preferred channel within its budget because an earlier
-// request held that one somewhere on its route.
-pub spec fn saves_clean_channels(decisions: [Decision]) -> Bool {
+// request took that one somewhere on its route.
+pub spec fn saves_clean_channels(arcs: [Arc], decisions: [Decision]) -> Bool {
   every at, decision in decisions {
     if decision.outcome is :placed(chosen) {
       chosen < decision.demand.delays.size and every channel in 0..decision.demand.delays.size {
         if is_within_budget(decision.demand, channel)
             and not prefers(decision.demand, chosen, channel) {
           any arc in decision.demand.request.route {
-            any earlier in 0..at { holds(decisions[earlier], arc, channel) }
+            any earlier in 0..at { takes(arcs, decisions[earlier], arc, channel) }
           }
         }
       }
@@ -123,33 +135,41 @@ fn choose(demand: Demand, taken: Taken) -> Outcome {
   outcome
 }
 
-fn occupy(edit taken: Taken, route: [ArcId], chosen: Channel) {
+fn occupy(edit taken: Taken, arcs: [ArcId], chosen: Channel) {
   claim every arc: ArcId, channel: Channel {
     taken.has((arc, channel))
-      == ((old taken).has((arc, channel)) or (channel == chosen and route.has(arc)))
+      == ((old taken).has((arc, channel)) or (channel == chosen and arcs.has(arc)))
   }
 
-  for arc in route { taken.add((arc, chosen)) }
+  for arc in arcs { taken.add((arc, chosen)) }
 }
 
 // Decides the demands in order, so the earlier ones have priority.
-pub fn in_order(demands: [Demand]) -> List<Decision> {
+pub fn in_order(demands: [Demand], overlaps: Overlaps) -> List<Decision> {
+  proved require every demand in demands {
+    every arc in demand.request.route { arc < overlaps.arcs.size }
+  }
+
   claim result.size == demands.size
   claim every at, decision in result { decision.demand == demands[at] }
   claim every decision in result { respects_budget(decision.demand, decision.outcome) }
-  claim has_no_clash(result)
-  claim wastes_no_channel(result)
-  claim saves_clean_channels(result)
+  claim has_no_clash(overlaps.arcs, result)
+  claim wastes_no_channel(overlaps.arcs, result)
+  claim saves_clean_channels(overlaps.arcs, result)
 
   var decisions = List<Decision>(), taken = Taken()
   for demand in demands {
     invariant every arc: ArcId, channel: Channel {
       taken.has((arc, channel))
-        == any at in 0..decisions.size { holds(decisions[at], arc, channel) }
+        == any at in 0..decisions.size { takes(overlaps.arcs, decisions[at], arc, channel) }
     }
 
     outcome = choose(demand, taken)
-    if outcome is :placed(channel) { occupy(edit taken, demand.request.route, channel) }
+    if outcome is :placed(channel) {
+      route = demand.request.route
+      occupy(edit taken, route + overlaps.along(route).into_list(), channel)
+    }
+
     decisions.push(Decision { demand, outcome })
   }
 

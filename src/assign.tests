@@ -1,3 +1,5 @@
+import ./helpers { arc_over }
+
 fn demand(route: [ArcId], budget_ps: u8, delays: [u8]) -> Demand {
   request = Request { name: "r", route, rate_gbps: 100, budget_ps: whole(budget_ps) }
   Demand { request, delays: delays.map(delay => whole(delay)) }
@@ -5,8 +7,10 @@ fn demand(route: [ArcId], budget_ps: u8, delays: [u8]) -> Demand {
 
 fn whole(picoseconds: u8) -> Picoseconds { Picoseconds.units(1000 * Int(picoseconds)) }
 
+// Arcs 0 and 1 are apart, and arc 2 overlaps them both.
 fn outcomes(demands: [Demand]) -> List<Outcome> {
-  in_order(demands).map(decision => decision.outcome)
+  overlaps = Overlaps([arc_over(["a"]), arc_over(["b"]), arc_over(["a", "b"])])
+  in_order(demands, overlaps).map(decision => decision.outcome)
 }
 
 test "a delay may equal the budget, but not exceed it" {
@@ -27,6 +31,16 @@ test "a channel is reused on other arcs, and a route needs it on all of its own"
   expect outcomes([demand([0], 5, [3]), demand([1], 5, [3])]) == [:placed(0), :placed(0)]
   expect outcomes([demand([0], 5, [3, 9]), demand([1], 5, [9, 3]), demand([0, 1], 5, [3, 3])])
     == [:placed(0), :placed(1), :crowded_out]
+}
+
+test "a channel that's held on an overlapping arc is taken" {
+  expect outcomes([demand([2], 5, [3]), demand([each(0, 1)], 5, [3])]) == [:placed(0), :crowded_out]
+  expect outcomes([demand([1], 5, [3, 2]), demand([2], 5, [3, 2])]) == [:placed(0), :placed(1)]
+}
+
+test "two arcs that only overlap a third can use the same channel" {
+  expect outcomes([demand([0], 5, [3]), demand([2], 5, [3]), demand([1], 5, [3])])
+    == [:placed(0), :crowded_out, :placed(0)]
 }
 
 test "a request that isn't placed holds nothing" {

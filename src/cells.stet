@@ -33,11 +33,10 @@ spec fn has_lightpaths(names: Occupants, decisions: [Decision]) -> Bool {
     }
 }
 
-fn occupants(decisions: [Decision]) -> Occupants {
-  proved require assign.has_no_clash(decisions)
+fn occupants(plan: Plan) -> Occupants {
+  claim has_lightpaths(result, plan.decisions)
 
-  claim has_lightpaths(result, decisions)
-
+  decisions = plan.decisions
   var names = Occupants()
   for done, decision in decisions {
     invariant has_lightpaths(names, decisions[..done])
@@ -106,7 +105,7 @@ spec fn shows_arcs(tables: [List<Row>], plan: Plan) -> Bool {
 fn arc_rows(plan: Plan) -> List<List<Row>> {
   claim shows_arcs(result, plan)
 
-  names = occupants(plan.decisions)
+  names = occupants(plan)
   List.filled_by(plan.network.arcs.size, arc => {
     List.filled_by(plan.network.grid.channels, channel => channel_row(plan, names, arc, channel))
   })

@@ -3,7 +3,9 @@ import ./assign { Decision, Demand }
 import ./fiber { Picoseconds }
 import ./measure { Survey, fits, measures, measures_arcs, route_delays }
 import ./network { Arc, ArcId, Direction, Network }
+import ./overlap { Overlaps }
 
+// Whether light on the route goes through the span in this direction.
 spec fn passes(arcs: [Arc], route: [ArcId], span: Str, direction: Direction) -> Bool {
   any arc in route {
     arc < arcs.size and arcs[arc].direction == direction and arcs[arc].span_names.has(span)
@@ -11,7 +13,7 @@ spec fn passes(arcs: [Arc], route: [ArcId], span: Str, direction: Direction) -> 
 }
 
 // Whether no two lightpaths use the same channel in the same span in the same direction.
-spec fn has_no_collision(decisions: [Decision], arcs: [Arc]) -> Bool {
+spec fn has_no_collision(arcs: [Arc], decisions: [Decision]) -> Bool {
   every later in 0..decisions.size, earlier in 0..later {
     if decisions[later].outcome is :placed(_)
         and decisions[earlier].outcome == decisions[later].outcome {
@@ -24,14 +26,14 @@ spec fn has_no_collision(decisions: [Decision], arcs: [Arc]) -> Bool {
 }
 
 // Whether no unplaced request could be placed even if every lower rate gave up its channel.
-spec fn never_loses_to_a_lower_rate(decisions: [Decision]) -> Bool {
+spec fn never_loses_to_a_lower_rate(arcs: [Arc], decisions: [Decision]) -> Bool {
   every loser in decisions {
     request = loser.demand.request
     every channel, delay in loser.demand.delays {
       if loser.outcome is not :placed(_) and delay <= request.budget_ps {
         any arc in request.route {
           any winner in decisions {
-            assign.holds(winner, arc, channel)
+            assign.takes(arcs, winner, arc, channel)
               and winner.demand.request.rate_gbps >= request.rate_gbps
           }
         }
@@ -59,8 +61,8 @@ pub type Plan {
     }
   }
 
-  claim assign.has_no_clash(@decisions)
-  claim has_no_collision(@decisions, @network.arcs)
+  claim assign.has_no_clash(@network.arcs, @decisions)
+  claim has_no_collision(@network.arcs, @decisions)
 
   // A request is only turned away for the reason that's given.
   claim every decision in @decisions {
@@ -68,8 +70,8 @@ pub type Plan {
       and assign.respects_budget(decision.demand, decision.outcome)
   }
 
-  claim assign.wastes_no_channel(@decisions)
-  claim assign.saves_clean_channels(@decisions)
+  claim assign.wastes_no_channel(@network.arcs, @decisions)
+  claim assign.saves_clean_channels(@network.arcs, @decisions)
 
   // Higher rates are decided first, and equal rates in the order that they're listed.
   claim every later in 0..@decisions.size, earlier in 0..later {
@@ -82,7 +84,7 @@ pub type Plan {
     (a, b) => a.rate_gbps > b.rate_gbps,
   )
 
-  claim never_loses_to_a_lower_rate(@decisions)
+  claim never_loses_to_a_lower_rate(@network.arcs, @decisions)
 
 pub fn make(take network: Network) -> Plan {
   claim identical(result.network, network)
@@ -96,7 +98,7 @@ pub fn make(take network: Network) -> Plan {
     demands.push(Demand { request, delays: route_delays(network, survey, request.route) })
   }
 
-  decisions = assign.in_order(demands)
+  decisions = assign.in_order(demands, Overlaps(network.arcs))
 
   // Without this step, the claim about budgets takes a long search.
   prove every decision in decisions {

@@ -1,0 +1,88 @@
+// Finds the arcs that overlap, which is to pass the same span in the same direction.
+import ./network { Arc, ArcId, Direction }
+
+// One way through one span, by its name. Each of its channels has room for one lightpath.
+pub type Lane = (Text, Direction)
+
+pub spec fn passes(arcs: [Arc], arc: Int, lane: Lane) -> Bool {
+  0 <= arc < arcs.size and arcs[arc].direction == lane.1 and arcs[arc].span_names.has(lane.0)
+}
+
+pub spec fn are_overlapping(arcs: [Arc], a: Int, b: Int) -> Bool {
+  a != b and any lane: Lane { passes(arcs, a, lane) and passes(arcs, b, lane) }
+}
+
+// The arcs that pass each lane.
+type Users = Map<Lane, List<ArcId>>
+
+spec fn has_users(users: Users, arcs: [Arc]) -> Bool {
+  every lane: Lane, arc: ArcId {
+    (users.get(lane) is some(listed) and listed.has(arc)) == passes(arcs, arc, lane)
+  }
+}
+
+// This goes by lanes, since the pairs of arcs that overlap can grow with the square of the input.
+pub type Overlaps {
+  pub readonly arcs: ProofOnly<List<Arc>>,
+  users: Users,
+
+  // The lanes that each arc shares with another. The rest of its spans cost a request nothing.
+  shared: List<List<Lane>>,
+}
+  claim has_users(@users, @arcs)
+  claim @shared.size == @arcs.size and every arc, lanes in @shared {
+    every lane: Lane {
+      lanes.has(lane)
+        == (passes(@arcs, arc, lane)
+          and any other: ArcId { other != arc and passes(@arcs, other, lane) })
+    }
+  }
+
+fn users_of(arcs: [Arc]) -> Users {
+  claim has_users(result, arcs)
+
+  var users = Users()
+  for id, arc in arcs {
+    invariant has_users(users, arcs[..id])
+
+    for span in arc.span_names { users.get_or_insert((span, arc.direction), []).push(id) }
+  }
+
+  users
+}
+
+fn arcs_in(users: Users, lane: Lane) -> [ArcId] {
+  users.get(lane) else panic("each lane of an arc is listed")
+}
+
+pub fn Overlaps.new(arcs: [Arc]) -> Overlaps {
+  claim identical(result.arcs, arcs)
+
+  users = users_of(arcs)
+  shared = List.filled_by(arcs.size, id => {
+    lanes = arcs[id].span_names.map(span => (span, arcs[id].direction))
+    lanes.filter(lane => arcs_in(users, lane).any(other => other != id))
+  })
+
+  Overlaps { arcs: proof_only(arcs), users, shared }
+}
+
+// Returns the arcs that overlap any arc of the route.
+pub fn Overlaps.along(self, route: [ArcId]) -> Set<ArcId> {
+  proved require every arc in route { arc < @arcs.size }
+
+  claim every other: ArcId {
+    result.has(other) == any arc in route { are_overlapping(@arcs, arc, other) }
+  }
+
+  var found = Set<ArcId>()
+  for arc in route {
+    for lane in @shared[arc] {
+      for other in arcs_in(@users, lane) {
+        if other != arc { found.add(other) }
+      }
+    }
+  }
+
+  found
+}
