@@ -33,6 +33,7 @@
 6. The delay figure is how fast the composed rotation really turns with frequency.
 7. A request is never turned away because a lower rate holds a channel that it could use.
 8. The printed report says what the plan does, so these rules can be checked from it.
+9. A channel has no name beside it in an arc's table just when it's free there.
 
 ## Other rules
 - Requests with equal rates are placed in the order that they're listed.

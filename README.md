@@ -30,6 +30,15 @@ That prints a table of channels for each arc, and then what became of each reque
     lab       800      1.000  over budget on every channel; the best is channel 2 at 2.081 ps
     studio    100      2.100  the only channel within budget is taken
 
+The table of an arc that overlaps another (see below) has a last column, `blocked by`. Where no
+lightpath holds a channel on this arc, but one does on an overlapping arc, it names the first that
+was given it. So a channel with no name beside it is free.
+
+    Arc local (1 span, forward)
+    channel        THz       nm  DGD ps  lightpath  blocked by
+          1  193.10000  1552.52   1.820  studio
+          2  193.20000  1551.72   1.820             bank
+
 The exit code is 0 once the report is printed, even if some requests are unplaced. It's 2 for input
 that can't be used, 3 if the output couldn't be written, and 141 if its reader went away.
 

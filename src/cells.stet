@@ -1,9 +1,9 @@
 // What each cell of the report says.
 part reading
 
-import ./assign { Decision, Demand, holds }
+import ./assign { Decision, Demand, blocks, holds }
 import ./fiber { Picoseconds }
-import ./network { ArcId, Channel, Request }
+import ./network { Arc, ArcId, Channel, Request }
 import ./plan { Plan }
 
 // The speed of light, in nanometers per picosecond. Divided by THz, it gives a wavelength in nm.
@@ -60,25 +60,84 @@ fn occupy(edit names: Occupants, request: Request, chosen: Channel) {
   for arc in request.route { names[(arc, chosen)] = request.name }
 }
 
+// For each channel of each arc, the first lightpath that was given it on an overlapping arc.
+type Blockers = Map<(ArcId, Channel), Text>
+
+spec fn is_first_blocker(
+  name: Str,
+  arcs: [Arc],
+  decisions: [Decision],
+  arc: ArcId,
+  channel: Int,
+) -> Bool {
+  any at, decision in decisions {
+    name == decision.demand.request.name
+      and blocks(arcs, decision, arc, channel)
+      and every earlier in 0..at { not blocks(arcs, decisions[earlier], arc, channel) }
+  }
+}
+
+spec fn has_blockers(names: Blockers, arcs: [Arc], decisions: [Decision]) -> Bool {
+  every arc: ArcId, channel: Channel {
+    if names.get((arc, channel)) is some(name) {
+      is_first_blocker(name, arcs, decisions, arc, channel)
+    } else {
+      every decision in decisions { not blocks(arcs, decision, arc, channel) }
+    }
+  }
+}
+
+fn blockers(plan: Plan) -> Blockers {
+  claim has_blockers(result, plan.network.arcs, plan.decisions)
+
+  var names = Blockers()
+  for done, decision in plan.decisions {
+    invariant has_blockers(names, plan.network.arcs, plan.decisions[..done])
+
+    :placed(channel) = decision.outcome else continue
+    request = decision.demand.request
+    for arc in plan.overlaps.along(request.route) {
+      if not names.has((arc, channel)) { names[(arc, channel)] = request.name }
+    }
+  }
+
+  names
+}
+
 // Whether the row has the channel's number, its frequency and the arc's delay on it, and then the
-// name of the lightpath that's there, if any is.
+// name of the lightpath that's there, or else an empty cell and the first one that blocks it. So it
+// has no name just when the channel is free.
 spec fn shows_channel(row: Row, plan: Plan, arc: Int, channel: Int) -> Bool {
   require 0 <= arc < plan.network.arcs.size, 0 <= channel < plan.network.grid.channels
 
   frequency = plan.network.grid.frequency_thz(channel)
-  4 <= row.size <= 5
+  arcs = plan.network.arcs
+  row.size >= 4
     and row[0] == signed_decimal(channel + 1)
     and row[1] == frequency.to_fixed(5)
     and row[3] == fiber.delay(plan.network.arcs[arc].path(), frequency).text()
-    and (row.size == 4 or any decision in plan.decisions { holds(decision, arc, channel) })
+    and (row.size == 4)
+      == (every decision in plan.decisions { not assign.takes(arcs, decision, arc, channel) })
+    and (row.size == 4
+      or (any decision in plan.decisions { holds(decision, arc, channel) })
+      or (row.size == 6
+        and row[4] == ""
+        and is_first_blocker(row[5], arcs, plan.decisions, arc, channel)))
     and every decision in plan.decisions {
       if holds(decision, arc, channel) { row.size == 5 and row[4] == decision.demand.request.name }
     }
 }
 
-fn channel_row(plan: Plan, names: Occupants, arc: ArcId, channel: Channel) -> Row {
+fn channel_row(
+  plan: Plan,
+  names: Occupants,
+  blocked_by: Blockers,
+  arc: ArcId,
+  channel: Channel,
+) -> Row {
   require arc < plan.network.arcs.size, channel < plan.network.grid.channels
   proved require has_lightpaths(names, plan.decisions)
+  proved require has_blockers(blocked_by, plan.network.arcs, plan.decisions)
 
   claim shows_channel(result, plan, arc, channel)
 
@@ -90,7 +149,12 @@ fn channel_row(plan: Plan, names: Occupants, arc: ArcId, channel: Channel) -> Ro
     wavelength.to_fixed(2),
     plan.arc_delays[arc][channel].text(),
   ]
-  if names.get((arc, channel)) is some(name) { row.push(name) }
+  if names.get((arc, channel)) is some(name) {
+    row.push(name)
+  } else if blocked_by.get((arc, channel)) is some(name) {
+    row += ["", name]
+  }
+
   row
 }
 
@@ -106,8 +170,11 @@ fn arc_rows(plan: Plan) -> List<List<Row>> {
   claim shows_arcs(result, plan)
 
   names = occupants(plan)
+  blocked_by = blockers(plan)
   List.filled_by(plan.network.arcs.size, arc => {
-    List.filled_by(plan.network.grid.channels, channel => channel_row(plan, names, arc, channel))
+    List.filled_by(plan.network.grid.channels, channel => {
+      channel_row(plan, names, blocked_by, arc, channel)
+    })
   })
 }
 

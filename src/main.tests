@@ -57,6 +57,12 @@ fn metro_with(channels: Int, arcs: Str, requests: Str) -> Text {
     + "\"arcs\": [{arcs}], \"requests\": [{requests}]}"
 }
 
+fn expect_report(input: Str, stdout: Str) {
+  with_tool(() => {
+    expect run_command("-", input: input) == CommandResult { stdout }
+  })
+}
+
 test "arcs that pass a span the same way can't both use a channel" with scenarios {
   input = metro_with(
     2,
@@ -66,7 +72,17 @@ test "arcs that pass a span the same way can't both use a channel" with scenario
       + `{"name": "studio", "route": ["local"], "rate_gbps": 100, "budget_ps": 5},`
       + `{"name": "campus", "route": ["local"], "rate_gbps": 10, "budget_ps": 5}`,
   )
-  outcomes = """
+  expected = """
+    Arc express (3 spans, forward)
+    channel        THz       nm  DGD ps  lightpath  blocked by
+          1  193.10000  1552.52   3.168             studio
+          2  193.20000  1551.72   2.081  bank
+
+    Arc local (1 span, forward)
+    channel        THz       nm  DGD ps  lightpath  blocked by
+          1  193.10000  1552.52   1.820  studio
+          2  193.20000  1551.72   1.820             bank
+
     Placed: 2 of 3
     request  Gb/s  budget ps  channel  DGD ps
     bank      400      2.100        2   2.081
@@ -77,7 +93,97 @@ test "arcs that pass a span the same way can't both use a channel" with scenario
     campus     10      5.000  all 2 channels within budget are taken
 
     """
-  with_tool(() => {
-    expect run_command("-", input: input).stdout.ends_with(outcomes)
-  })
+  expect_report(input, expected)
+}
+
+test "a table names the first lightpath to block a channel, and never one going back"
+    with scenarios {
+  input = metro_with(
+    3,
+    `{"name": "express", "spans": ["dock", "river", "mill"], "direction": "forward"},`
+      + `{"name": "home", "spans": ["dock", "river", "mill"], "direction": "backward"},`
+      + `{"name": "near", "spans": ["dock"], "direction": "forward"},`
+      + `{"name": "far", "spans": ["river", "mill"], "direction": "forward"}`,
+    `{"name": "clinic", "route": ["near"], "rate_gbps": 100, "budget_ps": 5},`
+      + `{"name": "school", "route": ["far"], "rate_gbps": 400, "budget_ps": 5},`
+      + `{"name": "bank", "route": ["express"], "rate_gbps": 40, "budget_ps": 2.1},`
+      + `{"name": "lab", "route": ["express"], "rate_gbps": 10, "budget_ps": 2.1},`
+      + `{"name": "studio", "route": ["express"], "rate_gbps": 10, "budget_ps": 2.11},`
+      + `{"name": "bank-return", "route": ["home"], "rate_gbps": 40, "budget_ps": 2.1}`,
+  )
+  expected = """
+    Arc express (3 spans, forward)
+    channel        THz       nm  DGD ps  lightpath  blocked by
+          1  193.10000  1552.52   3.168             school
+          2  193.20000  1551.72   2.081  bank
+          3  193.30000  1550.92   2.102  studio
+
+    Arc home (3 spans, backward)
+    channel        THz       nm  DGD ps  lightpath
+          1  193.10000  1552.52   3.168
+          2  193.20000  1551.72   2.081  bank-return
+          3  193.30000  1550.92   2.102
+
+    Arc near (1 span, forward)
+    channel        THz       nm  DGD ps  lightpath  blocked by
+          1  193.10000  1552.52   1.820  clinic
+          2  193.20000  1551.72   1.820             bank
+          3  193.30000  1550.92   1.820             studio
+
+    Arc far (2 spans, forward)
+    channel        THz       nm  DGD ps  lightpath  blocked by
+          1  193.10000  1552.52   1.816  school
+          2  193.20000  1551.72   1.816             bank
+          3  193.30000  1550.92   1.816             studio
+
+    Placed: 5 of 6
+    request      Gb/s  budget ps  channel  DGD ps
+    school        400      5.000        1   1.816
+    clinic        100      5.000        1   1.820
+    bank           40      2.100        2   2.081
+    bank-return    40      2.100        2   2.081
+    studio         10      2.110        3   2.102
+
+    Unplaced: 1 of 6
+    request  Gb/s  budget ps  reason
+    lab        10      2.100  the only channel within budget is taken
+
+    """
+  expect_report(input, expected)
+}
+
+test "a channel that's only blocked on an arc doesn't block it on the next" with scenarios {
+  input = metro_with(
+    1,
+    `{"name": "a", "spans": ["dock", "river"], "direction": "backward"},`
+      + `{"name": "b", "spans": ["river", "mill"], "direction": "backward"},`
+      + `{"name": "c", "spans": ["mill", "hill"], "direction": "backward"}`,
+    `{"name": "bank", "route": ["a"], "rate_gbps": 400, "budget_ps": 9},`
+      + `{"name": "lab", "route": ["b"], "rate_gbps": 100, "budget_ps": 9},`
+      + `{"name": "campus", "route": ["c"], "rate_gbps": 10, "budget_ps": 9}`,
+  )
+  expected = """
+    Arc a (2 spans, backward)
+    channel        THz       nm  DGD ps  lightpath  blocked by
+          1  193.10000  1552.52   3.230  bank
+
+    Arc b (2 spans, backward)
+    channel        THz       nm  DGD ps  lightpath  blocked by
+          1  193.10000  1552.52   1.816             bank
+
+    Arc c (2 spans, backward)
+    channel        THz       nm  DGD ps  lightpath  blocked by
+          1  193.10000  1552.52   0.663  campus
+
+    Placed: 2 of 3
+    request  Gb/s  budget ps  channel  DGD ps
+    bank      400      9.000        1   3.230
+    campus     10      9.000        1   0.663
+
+    Unplaced: 1 of 3
+    request  Gb/s  budget ps  reason
+    lab       100      9.000  the only channel within budget is taken
+
+    """
+  expect_report(input, expected)
 }

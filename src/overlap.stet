@@ -67,6 +67,14 @@ pub fn Overlaps.new(arcs: [Arc]) -> Overlaps {
   Overlaps { arcs: proof_only(arcs), users, shared }
 }
 
+pub fn Overlaps.involve(self, arc: ArcId) -> Bool {
+  proved require arc < @arcs.size
+
+  claim result == any other: ArcId { are_overlapping(@arcs, arc, other) }
+
+  not @shared[arc].is_empty()
+}
+
 // Returns the arcs that overlap any arc of the route.
 pub fn Overlaps.along(self, route: [ArcId]) -> Set<ArcId> {
   proved require every arc in route { arc < @arcs.size }

@@ -45,9 +45,11 @@ spec fn never_loses_to_a_lower_rate(arcs: [Arc], decisions: [Decision]) -> Bool 
 // Only this module can make a Plan, so whatever is given one can rely on the claims below.
 pub type Plan {
   pub readonly network: Network,
+  pub readonly overlaps: Overlaps,
   pub readonly arc_delays: List<List<Picoseconds>>,  // by arc, and then by channel
   pub readonly decisions: List<Decision>,            // from the highest rate to the lowest
 }
+  claim identical(@overlaps.arcs, @network.arcs)
   claim measures_arcs(@arc_delays, @network)
 
   // Every request has exactly one outcome.
@@ -98,12 +100,13 @@ pub fn make(take network: Network) -> Plan {
     demands.push(Demand { request, delays: route_delays(network, survey, request.route) })
   }
 
-  decisions = assign.in_order(demands, Overlaps(network.arcs))
+  overlaps = Overlaps(network.arcs)
+  decisions = assign.in_order(demands, overlaps)
 
   // Without this step, the claim about budgets takes a long search.
   prove every decision in decisions {
     measures(decision.demand.delays, network, decision.demand.request.route)
   }
 
-  Plan { network, arc_delays: survey.arc_delays, decisions }
+  Plan { network, overlaps, arc_delays: survey.arc_delays, decisions }
 }

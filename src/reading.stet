@@ -64,7 +64,7 @@ pub proof fn only_a_placed_request_has_a_channel(plan: Plan) {
     every row in rows {
       if row.size > 4 {
         any placed in of(plan).placed {
-          placed.size == 5 and placed[0] == row[4] and placed[3] == row[0]
+          placed.size == 5 and placed[0] == row[row.size - 1] and placed[3] == row[0]
         }
       }
     }

@@ -1,6 +1,5 @@
 // These tests read the printed report back, and hold it to the rules as a planner would.
 import ./fiber { Picoseconds, Span }
-import ./helpers { lone_arc }
 import ./network { ArcId, Channel, Direction, Grid, Network, Request }
 
 // Few values, so that requests often compete, and delays often tie with budgets.
@@ -8,7 +7,9 @@ type Level = Int where 0 <= it <= 7
 type Channels = Int where 1 <= it <= 4
 type DrawnArc = Int where 0 <= it <= 2
 
-data DrawnSpan { strength: Level, axis: Level }
+// A common span is the same fiber as the other arcs' common spans at that place in their lists.
+data DrawnSpan { strength: Level, axis: Level, is_common: Bool }
+
 data DrawnRequest { first: DrawnArc, more: List<DrawnArc>, rate: Level, budget: Level }
 
 fn DrawnSpan.span(self) -> Span {
@@ -23,12 +24,28 @@ fn DrawnRequest.request(self, name: Str) -> Request {
 
 fn rate_of(level: Level) -> network.Rate { network.Gigabits.units(100_000 * (level + 1)) }
 
-// Returns the words of each row of a section, without its heading and its column titles.
+// Returns the words of each row of a section, without its heading, its column titles or anything
+// under "blocked by".
 fn rows_of(section: Str) -> List<Row> {
   section.lines()
+    .map(line => line.first_bytes(blocked_by_column(section) else line.size))
     .filter(line => not line.starts_with("Placed") and not line.starts_with("Arc"))
     .map(line => line.words().map(word => "{word}"))
     .filter(row => row[0] != "Unplaced:" and row[0] != "request" and row[0] != "channel")
+}
+
+fn blocked_by_column(section: Str) -> Int? { (try section.lines().get(1)).find_bytes("blocked by") }
+
+// Returns what's under "blocked by" for each channel, or none if the table has no such column.
+fn blockers_in(section: Str) -> List<Text>? {
+  column = try blocked_by_column(section)
+  section.lines()[2..].map(line => "{line[min(column, line.size)..]}")
+}
+
+fn overlap(a: Arc, b: Arc) -> Bool {
+  a.name != b.name
+    and a.direction == b.direction
+    and a.span_names.any(span => b.span_names.has(span))
 }
 
 fn figure(cell: Str) -> Picoseconds { Picoseconds.read(cell) else panic("{cell} isn't a delay") }
@@ -57,7 +74,19 @@ fn network_of(arcs: DrawnArcs, requests: [DrawnRequest], channels: Channels) -> 
     grid: Grid { first_thz: 193.0, spacing_ghz: 125.0, channels },
     arcs: List.filled_by(arcs.size, at => {
       (spans, direction) = arcs[at]
-      lone_arc("a{at}", spans.map(span => span.span()), direction)
+      Arc {
+        name: "a{at}",
+        spans: List.filled_by(
+          3,
+          place => arcs[if spans[place].is_common { 0 } else { at }].0[place].span(),
+        ),
+        span_names: List.filled_by(3, place => if spans[place].is_common {
+          "s{place}"
+        } else {
+          "s{place}.{at}"
+        }),
+        direction,
+      }
     }),
     requests: List.filled_by(requests.size, at => requests[at].request("r{at}")),
   }
@@ -69,12 +98,14 @@ test "every cell is printed, in its place and under its own heading" (
   requests: List<DrawnRequest>,
   channels: Channels,
 ) {
-  made = plan.make(network_of(arcs, requests, channels))
+  drawn = network_of(arcs, requests, channels)
+  made = plan.make(drawn)
   rows = cells.of(made)
   var expected = List<Text>()
   for at, (_, direction) in arcs {
-    expected += ["Arc a{at} (3 spans, {direction.name})", "channel THz nm DGD ps lightpath"]
-    expected += rows.arcs[at].map(row => row.join(" ")) + [""]
+    last = if drawn.arcs.any(other => overlap(drawn.arcs[at], other)) { " blocked by" } else { "" }
+    expected += ["Arc a{at} (3 spans, {direction.name})", "channel THz nm DGD ps lightpath{last}"]
+    expected += rows.arcs[at].map(row => row.filter(cell => cell != "").join(" ")) + [""]
   }
 
   expected.push("Placed: {rows.placed.size} of {requests.size}")
@@ -96,6 +127,7 @@ test "the printed report keeps every rule" (
   drawn = network_of(arcs, requests, channels)
   report = text(plan.make(drawn))
   sections = report.split_text("\n\n").map(section => rows_of(section))
+  blockers = report.split_text("\n\n").map(section => blockers_in(section))
   expect sections.size == 5
   tables = sections[..3]
   placed = sections[3]
@@ -123,10 +155,36 @@ test "the printed report keeps every rule" (
     rivals = drawn.requests.filter(rival => rival.rate_gbps >= request.rate_gbps)
     for channel, delay in figures {
       if delay > request.budget_ps { continue }
-      expect request.route.any(
-        arc => rivals.any(rival => tables[arc][channel].get(4) == rival.name)
-      )
+      expect request.route.any(arc => rivals.any(rival => {
+        tables[arc][channel].get(4) == rival.name
+          or (blockers[arc] is some(names) and names[channel] == rival.name)
+      }))
     }
+  }
+}
+
+test "no two lightpaths meet in a span, and a table names the first that blocks a channel" (
+  arcs: DrawnArcs,
+  requests: List<DrawnRequest>,
+  channels: Channels,
+) {
+  drawn = network_of(arcs, requests, channels)
+  sections = text(plan.make(drawn)).split_text("\n\n").list()
+  tables = sections[..3].map(section => rows_of(section))
+  placed_in_order = rows_of(sections[3]).map(row => row[0])
+  for at, arc in drawn.arcs {
+    overlapping = [0, 1, 2].filter(other => overlap(arc, drawn.arcs[other]))
+    expected: List<Text> = List.filled_by(channels, channel => {
+      rivals = overlapping.filter_map(other => tables[other][channel].get(4))
+      if tables[at][channel].get(4) is some(own) {
+        expect rivals.all(rival => rival == own)
+        return ""
+      }
+
+      placed_in_order.first_where(name => rivals.has(name)) else ""
+    })
+
+    expect blockers_in(sections[at]) == if overlapping.is_empty() { none } else { expected }
   }
 }
 
