@@ -187,3 +187,42 @@ test "a channel that's only blocked on an arc doesn't block it on the next" with
     """
   expect_report(input, expected)
 }
+
+test "a route that would pass a span twice the same way is refused" with scenarios {
+  input = metro_with(
+    2,
+    `{"name": "express", "spans": ["dock", "river", "mill"], "direction": "forward"},`
+      + `{"name": "tail", "spans": ["mill", "hill"], "direction": "forward"}`,
+    `{"name": "campus", "route": ["express", "tail"], "rate_gbps": 10, "budget_ps": 10}`,
+  )
+  stderr = "drift: request \"campus\" would pass span \"mill\" twice in the same direction\n"
+  with_tool(() => {
+    expect run_command("-", input: input) == CommandResult { exit_code: 2, stderr }
+  })
+}
+
+test "a route may go out and back over the same spans" with scenarios {
+  input = metro_with(
+    1,
+    `{"name": "out", "spans": ["dock", "river"], "direction": "forward"},`
+      + `{"name": "home", "spans": ["dock", "river"], "direction": "backward"}`,
+    `{"name": "loop", "route": ["out", "home"], "rate_gbps": 100, "budget_ps": 20}`,
+  )
+  expected = """
+    Arc out (2 spans, forward)
+    channel        THz       nm  DGD ps  lightpath
+          1  193.10000  1552.52   3.230  loop
+
+    Arc home (2 spans, backward)
+    channel        THz       nm  DGD ps  lightpath
+          1  193.10000  1552.52   3.230  loop
+
+    Placed: 1 of 1
+    request  Gb/s  budget ps  channel  DGD ps
+    loop      100     20.000        1   5.791
+
+    Unplaced: 0 of 1
+
+    """
+  expect_report(input, expected)
+}
