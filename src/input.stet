@@ -3,6 +3,7 @@ import json { Json }
 import unicode
 import ./fiber { Axis, Span, Strength }
 import ./network { Arc, Budget, Direction, Grid, Network, Rate, Request }
+import ./overlap { Lane, passes_twice }
 
 // What's wrong with the input, in words for the planner.
 pub data Invalid { message: Text }
@@ -173,6 +174,13 @@ fn resolve(document: Document) -> Network {
   claim if succeeds {
     result.requests.size == document.requests.size and every at, request in result.requests {
       is_request_of(request, document.requests[at], document.arcs)
+    }
+  }
+
+  // No lightpath can collide with itself.
+  claim if succeeds {
+    every request in result.requests {
+      every lane: Lane { not passes_twice(result.arcs, request.route, lane) }
     }
   }
 

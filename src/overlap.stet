@@ -12,6 +12,13 @@ pub spec fn are_overlapping(arcs: [Arc], a: Int, b: Int) -> Bool {
   a != b and any lane: Lane { passes(arcs, a, lane) and passes(arcs, b, lane) }
 }
 
+// Whether light on the route goes through the lane more than once, and so collides with itself.
+pub spec fn passes_twice(arcs: [Arc], route: [ArcId], lane: Lane) -> Bool {
+  any later in 0..route.size, earlier in 0..later {
+    passes(arcs, route[earlier], lane) and passes(arcs, route[later], lane)
+  }
+}
+
 // The arcs that pass each lane.
 type Users = Map<Lane, List<ArcId>>
 
