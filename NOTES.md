@@ -24,7 +24,7 @@
 ## Rules that must always hold
 1. A lightpath is placed only on a channel whose computed delay is within its budget.
 2. Two lightpaths never share a channel on any arc they both cross, and never use the same channel
-   in the same span in the same direction.
+   in the same span in the same direction. Nor does one pass a span twice in the same direction.
 3. Every request is either placed on one channel in the grid or reported unplaced, never both.
 4. Reversing an arc's direction never changes the delay figure for any channel. Nor does travelling
    a whole route the other way.

@@ -70,6 +70,9 @@ opposite directions never overlap.
 Spans have no endpoints, so the program can't tell from a list's order which way the light goes.
 **List a stretch's spans in the same order in every arc, and use `direction` for the way back.**
 
+A route with two arcs that overlap would collide with itself, and is refused. A route out and back
+over the same spans, forward and then backward, is allowed.
+
 ## How it decides
 
 - At frequency f, a span turns the polarization about its axis by 2π × f × strength. A channel's

@@ -3,7 +3,7 @@ import json { Json }
 import unicode
 import ./fiber { Axis, Span, Strength }
 import ./network { Arc, Budget, Direction, Grid, Network, Rate, Request }
-import ./overlap { Lane, passes_twice }
+import ./overlap { Lane, Overlaps, passes_twice }
 
 // What's wrong with the input, in words for the planner.
 pub data Invalid { message: Text }
@@ -149,6 +149,30 @@ spec fn is_request_of(request: Request, entry: RequestEntry, arcs: [ArcEntry]) -
     and every hop, arc in request.route { arc < arcs.size and arcs[arc].name == entry.route[hop] }
 }
 
+spec fn passes_no_lane_twice(arcs: [Arc], requests: [Request]) -> Bool {
+  every request in requests {
+    every lane: Lane { not passes_twice(arcs, request.route, lane) }
+  }
+}
+
+fn refuse_self_collisions(arcs: [Arc], requests: [Request]) {
+  proved require every request in requests {
+    route = request.route
+    (every arc in route { arc < arcs.size })
+      and every later in 0..route.size, earlier in 0..later { route[earlier] != route[later] }
+  }
+
+  claim succeeds == passes_no_lane_twice(arcs, requests)
+
+  overlaps = Overlaps(arcs)
+  for request in requests {
+    (span, _) = overlaps.repeated_lane(request.route) else continue
+    fail Invalid {
+      message: "request \"{request.name}\" would pass span \"{span}\" twice in the same direction",
+    }
+  }
+}
+
 fn resolve(document: Document) -> Network {
   // A name stands for just one thing.
   claim if succeeds {
@@ -178,11 +202,7 @@ fn resolve(document: Document) -> Network {
   }
 
   // No lightpath can collide with itself.
-  claim if succeeds {
-    every request in result.requests {
-      every lane: Lane { not passes_twice(result.arcs, request.route, lane) }
-    }
-  }
+  claim if succeeds { passes_no_lane_twice(result.arcs, result.requests) }
 
   span_index = Index("span", document.spans.map(span => span.name))
   arc_index = Index("arc", document.arcs.map(arc => arc.name))
@@ -203,6 +223,7 @@ fn resolve(document: Document) -> Network {
     budget_ps: request.budget_ps,
   })
 
+  refuse_self_collisions(arcs, requests)
   Network { grid: document.grid, arcs, requests }
 }
 

@@ -101,3 +101,28 @@ pub fn Overlaps.along(self, route: [ArcId]) -> Set<ArcId> {
 
   found
 }
+
+// Returns a lane that two arcs of the route both pass, if there is one.
+pub fn Overlaps.repeated_lane(self, route: [ArcId]) -> Lane? {
+  proved require every arc in route { arc < @arcs.size }
+  proved require every later in 0..route.size, earlier in 0..later {
+    route[earlier] != route[later]
+  }
+
+  claim if result is some(lane) {
+    passes_twice(@arcs, route, lane)
+  } else {
+    every lane: Lane { not passes_twice(@arcs, route, lane) }
+  }
+
+  var passed = Set<Lane>()
+  for arc in route {
+    for lane in @shared[arc] {
+      if passed.has(lane) { return lane }
+    }
+
+    passed.extend(@shared[arc])
+  }
+
+  none
+}

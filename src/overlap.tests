@@ -20,3 +20,14 @@ test "overlap isn't passed on" {
   overlaps = Overlaps([arc_over(["a", "b"]), arc_over(["b", "c"]), arc_over(["c", "d"])])
   expect overlaps.along([0]) == Set.of([1]) and overlaps.along([1]) == Set.of([0, 2])
 }
+
+test "a route repeats a lane if any two of its arcs overlap, next to each other or not" {
+  overlaps = Overlaps([arc_over(["a", "b"]), arc_over(["a", "b"], :backward), arc_over(["c", "b"])])
+  expect overlaps.repeated_lane(each([0, 2], [2, 0], [0, 1, 2])) == ("b", :forward)
+  expect overlaps.repeated_lane(each([0], [0, 1], [1, 2])) is none
+}
+
+test "a route may have two arcs that only overlap a third" {
+  overlaps = Overlaps([arc_over(["a"]), arc_over(["b"]), arc_over(["a", "b"])])
+  expect overlaps.repeated_lane([0, 1]) is none
+}
