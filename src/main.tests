@@ -226,3 +226,49 @@ test "a route may go out and back over the same spans" with scenarios {
     """
   expect_report(input, expected)
 }
+
+// Returns a network with one arc over these spans, and one request on it.
+fn one_arc_on(grid: Str, spans: [(F64, Int)], budget_ps: Str) -> Text {
+  entries = List.filled_by(spans.size, at => {
+    "\{\"name\": \"s{at}\", \"strength_ps\": {spans[at].0}, \"axis_degrees\": {spans[at].1}}"
+  })
+
+  names = List.filled_by(spans.size, at => "\"s{at}\"")
+  "\{\"grid\": {grid}, \"spans\": [{entries.join(", ")}],"
+    + "\"arcs\": [\{\"name\": \"spur\", \"direction\": \"forward\", \"spans\": [{names.join(", ")}]}],"
+    + `"requests": [{"name": "bank", "route": ["spur"], "rate_gbps": 400,`
+    + "\"budget_ps\": {budget_ps}}]}"
+}
+
+test "a grid that runs past 1000 THz is refused" with scenarios {
+  grid = each(
+    // The delay on its last channel is 1637.27602 ps, but would be computed as within the budget.
+    `{"first_thz": 193.1, "spacing_ghz": 99999.7, "channels": 477}`,
+    `{"first_thz": 1000, "spacing_ghz": 1, "channels": 2}`,
+  )
+  input = one_arc_on(grid, [(999.123, 0), (987.654, 40), (976.543, 105)], "1637.276")
+  stderr = "drift: \"grid\": its last channel must be at most 1000 THz\n"
+  with_tool(() => {
+    expect run_command("-", input: input) == CommandResult { exit_code: 2, stderr }
+  })
+}
+
+test "a grid may end at 1000 THz" with scenarios {
+  input = one_arc_on(`{"first_thz": 999.7, "spacing_ghz": 100, "channels": 4}`, [(0.91, 20)], "1")
+  expected = """
+    Arc spur (1 span, forward)
+    channel         THz      nm  DGD ps  lightpath
+          1   999.70000  299.88   0.910  bank
+          2   999.80000  299.85   0.910
+          3   999.90000  299.82   0.910
+          4  1000.00000  299.79   0.910
+
+    Placed: 1 of 1
+    request  Gb/s  budget ps  channel  DGD ps
+    bank      400      1.000        1   0.910
+
+    Unplaced: 0 of 1
+
+    """
+  expect_report(input, expected)
+}
