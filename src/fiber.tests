@@ -1,4 +1,6 @@
 import random
+import ./input
+import ./network { ChannelCount, Grid }
 
 fn span(strength_ps: Strength, axis_degrees: Axis) -> Span { Span { strength_ps, axis_degrees } }
 
@@ -116,11 +118,11 @@ fn errors(
   count: Size,
   strongest_fs: Int,
   gigahertz: Gigahertz,
+  frequency: F64,  // the same in THz, as the program has it
 ) -> (List<Span>, List<F64>) {
   femtoseconds = List.filled_by(count, _ => rng.below(strongest_fs + 1))
   spans = femtoseconds.map(fs => span(F64(fs) / 1000.0, F64(rng.below(72_001) - 36_000) / 100.0))
   expected = concatenate(spans, at => F64(femtoseconds[at] * gigahertz % 1_000_000) / 1e6)
-  frequency = F64(gigahertz) / 1000.0
   found = [unrounded(spans, frequency), unrounded(spans.reversed(), frequency)]
   (spans, found.map(one => one - expected))
 }
@@ -139,7 +141,7 @@ test "the concatenation rule holds at every strength and frequency that the inpu
   var rng = random.new(1)
   for count in 1..=12 {
     for gigahertz in [100_000 + rng.below(top - 100_000), top] {
-      (spans, found) = errors(edit rng, count, strongest_fs, gigahertz)
+      (spans, found) = errors(edit rng, count, strongest_fs, gigahertz, F64(gigahertz) / 1000.0)
       expect found.all(error => error.abs() <= float_error(spans, F64(gigahertz) / 1000.0))
     }
   }
@@ -148,9 +150,40 @@ test "the concatenation rule holds at every strength and frequency that the inpu
 test "up to 1000 THz, even hundreds of the strongest spans are right to a tenth of a step" {
   var rng = random.new(2)
   for gigahertz in [100_000, 193_100, 654_321, 1_000_000] {
-    (_, found) = errors(edit rng, each(3, 30, 300), 1_000_000, gigahertz)
+    (_, found) = errors(edit rng, each(3, 30, 300), 1_000_000, gigahertz, F64(gigahertz) / 1000.0)
     expect found.all(error => error.abs() < 0.0001)
   }
+}
+
+type FirstGigahertz = Int where 100_000 <= it <= 1_000_000
+type SpacingGigahertz = Int where 1 <= it <= 100_000
+
+// Returns the grid as it's read, after cutting its channels back until it's accepted.
+fn accepted_grid(first: FirstGigahertz, spacing: SpacingGigahertz, most: ChannelCount) -> Grid {
+  var channels: Int = most
+  while channels > 0 {
+    fields = "\"first_thz\": {F64(first) / 1000.0}, \"spacing_ghz\": {spacing}"
+    source = "\{\"grid\": \{{fields}, \"channels\": {channels}}, \"spans\": [], \"arcs\": []}"
+    return input.read(source).grid catch _ {
+      channels = channels * 9 / 10
+      continue
+    }
+  }
+
+  panic("a grid of one channel is accepted")
+}
+
+test "to the end of any grid that's accepted, the strongest spans are right to a tenth of a step" (
+  first: FirstGigahertz,
+  spacing: SpacingGigahertz,
+  channels: ChannelCount,
+  seed: u32,
+) {
+  grid = accepted_grid(first, spacing, channels)
+  last = grid.channels - 1
+  var rng = random.new(seed)
+  (_, found) = errors(edit rng, 100, 1_000_000, first + last * spacing, grid.frequency_thz(last))
+  expect found.all(error => error.abs() < 0.0001)
 }
 
 test "the figure matches the concatenation rule for spans with any digits" (
