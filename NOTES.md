@@ -10,10 +10,6 @@
   arc of 3 ps at 0° and 2.5 ps at 45°, and then one of 3 ps at 0°. At 194.2 THz the route has 3.906
   ps, or 6.5 ps with its first arc reversed, so a budget of 4 ps fits only one way. Holding budgets
   against the sum of the arcs' figures would ignore direction, but refuse lightpaths that do fit.
-- **Should a grid that runs past 1,000 THz be refused?** Only its first channel is limited, so its
-  last can be near a million THz. No fiber carries that, and there a figure for very strong spans
-  can be out by more than its last digit, either way. So a lightpath can be placed where its true
-  delay is 0.02 ps over budget. The spec gives no limit, so we accept such a grid.
 - **Should a placed lightpath be moved to make room for another?** The spec doesn't ask for the
   most lightpaths, so none is. With two equal channels, requests over arcs A, C, B+C and A+B, in
   that order, lose the last one, though all four could fit.

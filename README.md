@@ -51,7 +51,7 @@ required, except that `requests` may be left out.
 |-|-|-|
 | `grid` | `first_thz` | The frequency of channel 1, from 100 to 1,000 |
 | | `spacing_ghz` | The step up to the next channel, from 1 to 100,000 |
-| | `channels` | How many there are, from 1 to 10,000 |
+| | `channels` | How many there are, from 1 to 10,000. The last can't be above 1,000 THz, as it's printed to five decimals |
 | each of `spans` | `name` | |
 | | `strength_ps` | The span's own delay between its slow and fast axes, from 0 to 1,000. That's Δn × length / c |
 | | `axis_degrees` | The angle of its slow axis, from -360 to 360 |
@@ -132,8 +132,8 @@ Checked on every run:
 Only tested:
 - That the computed delay is physically right. It's compared with cases worked by hand, and with the
   textbook rule for concatenating spans, over the input's whole range of strengths and frequencies.
-  Up to 1,000 THz, chains of as many as 300 spans agreed to 0.0001 ps. A wide grid can run on to a
-  million THz, where floating-point error grows: 300 very strong spans were off by 0.04 ps there.
+  Chains of as many as 300 of the strongest spans agreed to 0.0001 ps. A budget is held against the
+  computed delay, so the true one can be over it by that much.
 - Decoding the JSON, that valid input is accepted, and that every name can be seen.
 - Laying the cells out under their headings, the wavelength column, how rates and frequencies are
   written as digits, and the exit codes.

@@ -106,7 +106,7 @@ test "stretches that are joined have the delay of all their spans in a row" (
   expect -1e-6 < excess < 0.001 + 1e-6
 }
 
-// The last channel of the widest grid that the input allows.
+// A grid stops at 1000 THz. Going far past that checks how the error grows.
 const highest_gigahertz = 1_000_900_000
 
 type Gigahertz = Int where 100_000 <= it <= highest_gigahertz
@@ -135,7 +135,7 @@ fn float_error(spans: [Span], frequency_thz: F64) -> F64 {
   1e-9 + total_ps * (tau * frequency_thz * total_ps) * 2.0 * F64.epsilon()
 }
 
-test "the concatenation rule holds at every strength and frequency that the input allows" {
+test "the concatenation rule holds at every strength, and far past the highest frequency" {
   strongest_fs = each(1, 1000, 30_000, 1_000_000)
   top = each(100_001, 250_000, 1_000_000, 30_000_000, highest_gigahertz)
   var rng = random.new(1)

@@ -168,6 +168,14 @@ test "a value out of range is refused" {
   expect complaint("backward", "up") == `"arcs[1].direction": must be forward or backward`
 }
 
+test "a grid is accepted if its last channel prints as 1000.00000, and no higher" {
+  grid = `"first_thz": 194, "spacing_ghz": 200, "channels": 3`
+  expect complaint(grid, `"first_thz": 1000, "spacing_ghz": 100000, "channels": 1`) == "accepted"
+  expect complaint(grid, `"first_thz": 999.000004, "spacing_ghz": 500, "channels": 3`) == "accepted"
+  expect complaint(grid, `"first_thz": 999.000006, "spacing_ghz": 500, "channels": 3`)
+    == `"grid": its last channel must be at most 1000 THz`
+}
+
 test "a misspelled field is refused, so that its requests aren't lost" {
   expect complaint("requests", "lightpaths") == "line 11: the name at column 3 isn't allowed here"
 }

@@ -16,7 +16,13 @@ pub type Channel = Size
 // A position in the network's list of arcs.
 pub type ArcId = Size
 
+// The highest frequency that prints as 1000.00000. Floating-point error in a delay grows with the
+// frequency, and far above this it can put a lightpath over its budget.
+const highest_thz = 1000.000_005
+
 pub data Grid { first_thz: Terahertz, spacing_ghz: Spacing, channels: ChannelCount }
+  where channel_thz(first_thz, spacing_ghz, channels - 1) <= highest_thz,
+    "its last channel must be at most 1000 THz"
 
 pub type Direction = forward | backward
 
@@ -30,6 +36,10 @@ pub data Request { name: Text, route: List<ArcId>, rate_gbps: Rate, budget_ps: B
 pub data Network { grid: Grid, arcs: List<Arc>, requests: List<Request> }
   where requests.all(request => request.route.all(arc => arc < arcs.size))
 
+fn channel_thz(first_thz: Terahertz, spacing_ghz: Spacing, channel: Channel) -> F64 {
+  first_thz + F64(channel) * spacing_ghz / 1000.0
+}
+
 pub fn Grid.frequency_thz(self, channel: Channel) -> F64 {
   // The first channel is where the planner put it, and each is one spacing above the last.
   claim if channel == 0 { result == @first_thz }
@@ -38,7 +48,10 @@ pub fn Grid.frequency_thz(self, channel: Channel) -> F64 {
     (gigahertz_above_first - F64(channel) * @spacing_ghz).abs() <= 1e-5
   }
 
-  @first_thz + F64(channel) * @spacing_ghz / 1000.0
+  // No channel is past the limit.
+  claim if channel < @channels { result < 1000.00001 }
+
+  channel_thz(@first_thz, @spacing_ghz, channel)
 }
 
 // The span that light meets after it has passed `step` others of this arc.

@@ -30,7 +30,10 @@ test "reversing an arc leaves its figures alone, for any spans and frequencies" 
   first_thz: Terahertz,
   spacing_ghz: Spacing,
 ) {
-  grid = Grid { first_thz, spacing_ghz, channels: 4 }
+  // Four channels, or as many of them as are within the limit.
+  channels =
+    1 + [1, 2, 3].count(channel => channel_thz(first_thz, spacing_ghz, channel) <= highest_thz)
+  grid = Grid { first_thz, spacing_ghz, channels }
   forward = lone_arc("a", spans, :forward)
   expect Arc { ..forward, direction: :backward }.delays(grid) == forward.delays(grid)
 }
@@ -38,6 +41,13 @@ test "reversing an arc leaves its figures alone, for any spans and frequencies" 
 test "channels count up from the first, to the end of the widest grid" {
   dense = Grid { first_thz: 191.25, spacing_ghz: 12.5, channels: 400 }
   expect dense.frequency_thz(0) == 191.25 and dense.frequency_thz(380) == 196.0
-  expect Grid { first_thz: 1000.0, spacing_ghz: 100_000.0, channels: 10_000 }.frequency_thz(9999)
-    == 1_000_900.0
+  widest = Grid { first_thz: 100.0, spacing_ghz: 100_000.0, channels: 10 }
+  expect widest.frequency_thz(9) == 1000.0
+  longest = Grid { first_thz: 375.0625, spacing_ghz: 62.5, channels: 10_000 }
+  expect longest.frequency_thz(9999) == 1000.0
+}
+
+test "the limit on a grid is the last frequency that prints as 1000.00000" {
+  expect highest_thz.to_fixed(5) == "1000.00000"
+  expect highest_thz.nextafter(2000.0).to_fixed(5) == "1000.00001"
 }
