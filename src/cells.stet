@@ -96,12 +96,33 @@ fn blockers(plan: Plan) -> Blockers {
 
     :placed(channel) = decision.outcome else continue
     request = decision.demand.request
-    for arc in plan.overlaps.along(request.route) {
-      if not names.has((arc, channel)) { names[(arc, channel)] = request.name }
-    }
+    block(edit names, plan.overlaps.along(request.route), channel, request.name)
   }
 
   names
+}
+
+fn block(edit names: Blockers, arcs: Set<ArcId>, chosen: Channel, name: Str) {
+  claim every arc: ArcId, channel: Channel {
+    if channel == chosen and arcs.has(arc) and not (old names).has((arc, channel)) {
+      names.get((arc, channel)) == name
+    } else {
+      names.get((arc, channel)) == (old names).get((arc, channel))
+    }
+  }
+
+  for blocked in arcs {
+    invariant every arc: ArcId, channel: Channel {
+      is_done = channel == chosen and arcs.has(arc) and not _rest.has(arc)
+      if is_done and not (old names).has((arc, channel)) {
+        names.get((arc, channel)) == name
+      } else {
+        names.get((arc, channel)) == (old names).get((arc, channel))
+      }
+    }
+
+    if not names.has((blocked, chosen)) { names[(blocked, chosen)] = name }
+  }
 }
 
 // Whether the row has the channel's number, its frequency and the arc's delay on it, and then the

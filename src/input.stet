@@ -3,7 +3,7 @@ import json { Json }
 import unicode
 import ./fiber { Axis, Span, Strength }
 import ./network { Arc, Budget, Direction, Grid, Network, Rate, Request }
-import ./overlap { Lane, Overlaps, passes_twice }
+import ./overlap { Lane, Overlaps, has_no_repeat, passes_twice }
 
 // What's wrong with the input, in words for the planner.
 pub data Invalid { message: Text }
@@ -107,6 +107,8 @@ fn Index.find_all(self, names: [Name], owner: Str) -> List<Size> {
     result.size == names.size and every at, name in names { @positions.get(name) == result[at] }
   }
 
+  claim if succeeds { has_no_repeat(result) }
+
   var found = Set<Size>()
   for name in names {
     position = @positions.get(name)
@@ -157,9 +159,7 @@ spec fn passes_no_lane_twice(arcs: [Arc], requests: [Request]) -> Bool {
 
 fn refuse_self_collisions(arcs: [Arc], requests: [Request]) {
   proved require every request in requests {
-    route = request.route
-    (every arc in route { arc < arcs.size })
-      and every later in 0..route.size, earlier in 0..later { route[earlier] != route[later] }
+    has_no_repeat(request.route) and every arc in request.route { arc < arcs.size }
   }
 
   claim succeeds == passes_no_lane_twice(arcs, requests)

@@ -52,7 +52,15 @@ fn users_of(arcs: [Arc]) -> Users {
   for id, arc in arcs {
     invariant has_users(users, arcs[..id])
 
-    for span in arc.span_names { users.get_or_insert((span, arc.direction), []).push(id) }
+    for done, span in arc.span_names {
+      invariant every lane: Lane, user: ArcId {
+        (users.get(lane) is some(listed) and listed.has(user))
+          == (passes(arcs[..id], user, lane)
+            or (user == id and lane.1 == arc.direction and arc.span_names[..done].has(lane.0)))
+      }
+
+      users.get_or_insert((span, arc.direction), []).push(id)
+    }
   }
 
   users
@@ -82,6 +90,26 @@ pub fn Overlaps.involve(self, arc: ArcId) -> Bool {
   not @shared[arc].is_empty()
 }
 
+// Returns the arcs that overlap this one.
+fn Overlaps.beside(self, arc: ArcId) -> Set<ArcId> {
+  proved require arc < @arcs.size
+
+  claim every other: ArcId { result.has(other) == are_overlapping(@arcs, arc, other) }
+
+  var found = Set<ArcId>()
+  lanes = @shared[arc]
+  for done, lane in lanes {
+    invariant every other: ArcId {
+      found.has(other) == any at in 0..done { passes(@arcs, other, lanes[at]) }
+    }
+
+    found.extend(arcs_in(@users, lane))
+  }
+
+  found.swap_remove(arc)
+  found
+}
+
 // Returns the arcs that overlap any arc of the route.
 pub fn Overlaps.along(self, route: [ArcId]) -> Set<ArcId> {
   proved require every arc in route { arc < @arcs.size }
@@ -91,23 +119,25 @@ pub fn Overlaps.along(self, route: [ArcId]) -> Set<ArcId> {
   }
 
   var found = Set<ArcId>()
-  for arc in route {
-    for lane in @shared[arc] {
-      for other in arcs_in(@users, lane) {
-        if other != arc { found.add(other) }
-      }
+  for done, arc in route {
+    invariant every other: ArcId {
+      found.has(other) == any at in 0..done { are_overlapping(@arcs, route[at], other) }
     }
+
+    found.add_all(@beside(arc))
   }
 
   found
 }
 
+pub spec fn has_no_repeat(positions: [Size]) -> Bool {
+  every later in 0..positions.size, earlier in 0..later { positions[earlier] != positions[later] }
+}
+
 // Returns a lane that two arcs of the route both pass, if there is one.
 pub fn Overlaps.repeated_lane(self, route: [ArcId]) -> Lane? {
   proved require every arc in route { arc < @arcs.size }
-  proved require every later in 0..route.size, earlier in 0..later {
-    route[earlier] != route[later]
-  }
+  proved require has_no_repeat(route)
 
   claim if result is some(lane) {
     passes_twice(@arcs, route, lane)
@@ -116,11 +146,16 @@ pub fn Overlaps.repeated_lane(self, route: [ArcId]) -> Lane? {
   }
 
   var passed = Set<Lane>()
-  for arc in route {
-    for lane in @shared[arc] {
-      if passed.has(lane) { return lane }
+  for done, arc in route {
+    invariant every lane: Lane {
+      passed.has(lane) == any hop in 0..done { @shared[route[hop]].has(lane) }
     }
 
+    invariant every later in 0..done, earlier in 0..later, lane: Lane {
+      not (passes(@arcs, route[earlier], lane) and passes(@arcs, route[later], lane))
+    }
+
+    if @shared[arc].first_where(lane => passed.has(lane)) is some(lane) { return lane }
     passed.extend(@shared[arc])
   }
 

@@ -25,6 +25,26 @@ spec fn has_no_collision(arcs: [Arc], decisions: [Decision]) -> Bool {
   }
 }
 
+proof fn no_clash_is_no_collision(arcs: [Arc], decisions: [Decision]) {
+  require assign.has_no_clash(arcs, decisions)
+
+  claim has_no_collision(arcs, decisions)
+
+  prove every a: ArcId, b: ArcId, span: Text {
+    if a != b
+        and a < arcs.size
+        and b < arcs.size
+        and arcs[a].direction == arcs[b].direction
+        and arcs[a].span_names.has(span)
+        and arcs[b].span_names.has(span) {
+      overlap.are_overlapping(arcs, a, b)
+    }
+  } by {
+    prove overlap.passes(arcs, a, (span, arcs[a].direction))
+      and overlap.passes(arcs, b, (span, arcs[a].direction))
+  }
+}
+
 // Whether no unplaced request could be placed even if every lower rate gave up its channel.
 spec fn never_loses_to_a_lower_rate(arcs: [Arc], decisions: [Decision]) -> Bool {
   every loser in decisions {
@@ -108,5 +128,6 @@ pub fn make(take network: Network) -> Plan {
     measures(decision.demand.delays, network, decision.demand.request.route)
   }
 
+  proof no_clash_is_no_collision(network.arcs, decisions)
   Plan { network, overlaps, arc_delays: survey.arc_delays, decisions }
 }
