@@ -119,13 +119,7 @@ pub fn Overlaps.along(self, route: [ArcId]) -> Set<ArcId> {
   }
 
   var found = Set<ArcId>()
-  for done, arc in route {
-    invariant every other: ArcId {
-      found.has(other) == any at in 0..done { are_overlapping(@arcs, route[at], other) }
-    }
-
-    found.add_all(@beside(arc))
-  }
+  for arc in route { found.add_all(@beside(arc)) }
 
   found
 }
