@@ -1,0 +1,58 @@
+#!/bin/sh
+# Runs $PROGRAM on large rings whose arcs overlap, and checks the report against the spans.
+set -eu
+
+# Prints a ring with an arc each way for every run of spans up to a given length. An arc's name has
+# its direction, its first span and its length, and a request's name begins with its arc's.
+ring() {
+  awk -v channels="$1" -v spans="$2" -v longest="$3" -v requests="$4" '
+    function comma(i) { return i ? "," : "" }
+    function direction(i) { return i % 2 ? "backward" : "forward" }
+    function first(i) { return int(i / 2) % spans }
+    function count(i) { return 1 + int(i / 2 / spans) }
+    function arc(i) { return direction(i) "-" first(i) "-" count(i) }
+    BEGIN {
+      printf "{\"grid\":{\"first_thz\":191.3,\"spacing_ghz\":6.25,\"channels\":%d},", channels
+      printf "\"spans\":["
+      for (i = 0; i < spans; i++)
+        printf "%s{\"name\":\"s%d\",\"strength_ps\":0.%02d,\"axis_degrees\":%d}",
+          comma(i), i, i * 37 % 100, i * 67 % 180
+      printf "],\"arcs\":["
+      arcs = 2 * spans * longest
+      for (i = 0; i < arcs; i++) {
+        printf "%s{\"name\":\"%s\",\"direction\":\"%s\",\"spans\":[", comma(i), arc(i), direction(i)
+        for (j = 0; j < count(i); j++) printf "%s\"s%d\"", comma(j), (first(i) + j) % spans
+        printf "]}"
+      }
+      printf "],\"requests\":["
+      for (i = 0; i < requests; i++)
+        printf "%s{\"name\":\"%s-%d\",\"route\":[\"%s\"],\"rate_gbps\":%d,\"budget_ps\":%d}",
+          comma(i), arc(i % arcs), i, arc(i % arcs), 100 * (1 + i % 3), 1 + i % 7
+      print "]}"
+    }'
+}
+
+# Reads the report twice: for the spans that the lightpaths use, and then for the arcs' tables.
+check() {
+  ring "$@" | "$PROGRAM" - > out
+  awk -v spans="$2" '
+    function lane(part, at) { return part[1] " s" (part[2] + at) % spans }
+    /^(Arc|Placed:|Unplaced:) / { section = $1; arc = $2; getline; next }
+    NF == 0 { next }
+    NR == FNR && section == "Placed:" {
+      placed++
+      split($1, part, "-")
+      for (at = 0; at < part[3]; at++)
+        if (used[lane(part, at), $4]++) { print $1 " collides in " lane(part, at); bad = 1 }
+    }
+    NR != FNR && section == "Arc" {
+      split(arc, part, "-")
+      is_taken = 0
+      for (at = 0; at < part[3]; at++) if ((lane(part, at), $1) in used) is_taken = 1
+      if (is_taken != (NF == 5)) { print "wrong row for " arc ": " $0; bad = 1 }
+    }
+    END { exit bad || !placed }' out out
+}
+
+check 96 60 15 10000
+check 10000 4 3 200
