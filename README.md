@@ -94,12 +94,14 @@ Proved, for any run that finishes.
 The plan:
 - A lightpath is placed only on a channel whose computed delay is within its budget, both from end
   to end and on each arc.
-- Two lightpaths never share a channel on an arc that they both cross.
+- Two lightpaths never share a channel on an arc that they both cross, and never use the same channel
+  in the same span in the same direction. A span's direction is taken to be its arc's.
 - Every request has exactly one outcome: one channel of the grid, or unplaced.
 - Higher rates are decided first, and equal rates in the order listed. Each gets the free channel
   with the most delay that its budget allows, and the lowest of those that tie.
-- A request is unplaced only if each channel is over its budget, or is held on part of its route by
-  a lightpath of the same or a higher rate. It's called over budget just when every channel is.
+- A request is unplaced only if each channel is over its budget, or is held by a lightpath of the
+  same or a higher rate, on an arc of its route or one that overlaps it. It's called over budget
+  just when every channel is.
 
 The figures:
 - Reversing an arc, by its direction or by listing its spans the other way, changes none of that
@@ -108,12 +110,14 @@ The figures:
 - A delay is taken at the grid's first frequency plus one spacing for each later channel, to within
   10 kHz. It's computed from the route's arcs in order, and each arc's spans in its own direction.
   Composing their rotations is only tested.
+- No channel is as high as 1000.00001 THz.
 - A figure is the computed delay rounded up, by no more than 0.001 ps, apart from floating-point
   error. Rounding can't panic for any delay from 0 to a whole second.
 
 The report, as far as the text of each cell:
 - An arc's table has each channel's number, frequency and delay, and names a lightpath just where
-  the plan put one.
+  the plan put one. Otherwise it names the first that was given the channel on an overlapping arc,
+  in the next cell. So a channel has no name just when it's free.
 - Each request has one row, under Placed or under Unplaced. The row has its budget, and its channel
   and delay, or else a reason whose count or best channel is right.
 - A placed request's name is on its channel in the table of every arc that it crosses, and each of
@@ -121,9 +125,11 @@ The report, as far as the text of each cell:
 - The report is made from the network that was read. Once the JSON is decoded, that network has the
   spans, arcs and requests that the names stand for, and no two of a kind share a name or
   have names that look the same. Working out how a name looks is only tested.
+- No route in that network passes a span twice in the same direction, and the check for that refuses
+  no other route.
 
 Checked on every run:
-- Names, and the ranges of numbers, as they're read.
+- Names, the ranges of numbers and the grid's last channel, as they're read.
 - That each computed delay is a number from 0 to a second, before it's rounded. The prover can't
   follow sines and cosines, so the program panics if one isn't. No test has made that happen. The
   program's own indexes and conversions are proved to stay in range, but its libraries' aren't
@@ -135,5 +141,5 @@ Only tested:
   Chains of as many as 300 of the strongest spans agreed to 0.0001 ps. A budget is held against the
   computed delay, so the true one can be over it by that much.
 - Decoding the JSON, that valid input is accepted, and that every name can be seen.
-- Laying the cells out under their headings, the wavelength column, how rates and frequencies are
-  written as digits, and the exit codes.
+- Laying the cells out under their headings, which tables have the heading `blocked by`, the
+  wavelength column, how rates and frequencies are written as digits, and the exit codes.
