@@ -134,6 +134,8 @@ Checked on every run:
   follow sines and cosines, so the program panics if one isn't. No test has made that happen. The
   program's own indexes and conversions are proved to stay in range, but its libraries' aren't
   covered by that.
+- That a span is in the program's own list of who passes it, when it's looked up there. That panics
+  too, and no test has made it happen.
 
 Only tested:
 - That the computed delay is physically right. It's compared with cases worked by hand, and with the

@@ -28,6 +28,7 @@ pub spec fn blocks(arcs: [Arc], decision: Decision, arc: ArcId, channel: Int) ->
     and any crossed in decision.demand.request.route { are_overlapping(arcs, crossed, arc) }
 }
 
+// Whether the decision leaves this channel of this arc no longer free.
 pub spec fn takes(arcs: [Arc], decision: Decision, arc: ArcId, channel: Int) -> Bool {
   holds(decision, arc, channel) or blocks(arcs, decision, arc, channel)
 }

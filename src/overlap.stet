@@ -82,6 +82,7 @@ pub fn Overlaps.new(arcs: [Arc]) -> Overlaps {
   Overlaps { arcs: proof_only(arcs), users, shared }
 }
 
+// Returns whether any other arc overlaps this one.
 pub fn Overlaps.involve(self, arc: ArcId) -> Bool {
   proved require arc < @arcs.size
 
