@@ -5,19 +5,21 @@ None.
 
 ## Rules that must always hold
 1. A lightpath is placed only on a channel whose computed delay is within its budget, both from end
-   to end and on each arc.
-2. Two lightpaths never share a channel on any arc they both cross, and never use the same channel
-   in the same span in the same direction. Nor does one pass a span twice in the same direction.
-3. Every request is either placed on one channel in the grid or reported unplaced, never both.
+   to end and on each arc, at every frequency that's checked across its width.
+2. Two lightpaths never share a channel on any arc they both cross, and their slots never overlap in
+   the same span in the same direction. Nor does one pass a span twice in the same direction.
+3. Every request is either placed on one channel in the grid or reported unplaced, never both. No
+   slot sticks out of the grid.
 4. Reversing an arc's direction never changes that arc's delay figure for any channel, and
    travelling a whole route the other way never changes the route's. Reversing just one arc of a
    longer route may change that route's figure.
-5. A request is never turned away while a channel within its budget is free along its route, and
-   the reason that's given is true.
+5. A request is never turned away while a channel within its budget is free for its slot along its
+   route, and the reason that's given is true of the channels where its slot is inside the grid.
 6. The delay figure is how fast the composed rotation really turns with frequency.
 7. A request is never turned away because a lower rate holds a channel that it could use.
 8. The printed report says what the plan does, so these rules can be checked from it.
-9. A channel has no name beside it in an arc's table just when it's free there.
+9. A channel has no name beside it in an arc's table just when it's free there for a slot of one
+   spacing.
 
 ## Other rules
 - A placed lightpath is never moved to make room for another.
@@ -27,6 +29,10 @@ None.
 - Among free channels with equal delay, the lowest is chosen.
 - A delay that equals the budget is within it.
 - Rounding up ignores an excess of under 1e-9 ps, which is floating-point error.
+- A width has no such allowance. 100 GHz takes four spacings of 33.333333333333, since three fall
+  just short. Digits of a spacing past the 15th may not count.
+- A `width_ghz` of `null` is the same as none.
+- A signal's edge may be below 100 THz or above 1,000 THz. Those limits are on channels' centers.
 - The report lists arcs as the input does, and requests in the order that they were decided.
 - A name is printable text with a visible character, and no space of any kind at either end. A blank
   symbol, a private-use character or a mark with no width doesn't count as visible.
