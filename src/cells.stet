@@ -226,25 +226,32 @@ spec fn is_reason(cell: Str, decision: Decision) -> Bool {
   }
 }
 
-// Whether the row has the request's name, rate and budget, and then its channel and its delay
-// there, or else the reason that it has none.
-spec fn shows_request(row: Row, decision: Decision) -> Bool {
+// Whether the row has the request's name, its rate, its width if the table has widths, and its
+// budget. Then come its channel and its delay there, or else the reason that it has none.
+spec fn shows_request(row: Row, decision: Decision, has_widths: Bool) -> Bool {
   request = decision.demand.request
-  row.size >= 4
+  budget_at = if has_widths { 3 } else { 2 }
+  row.size >= budget_at + 2
     and row[0] == request.name
     and row[1] == rate_text(request)
-    and row[2] == request.budget_ps.text()
+    and (not has_widths or row[2] == width_text(request))
+    and row[budget_at] == request.budget_ps.text()
     and if decision.outcome is :placed(channel) {
-      row.size == 5
-        and row[3] == signed_decimal(channel + 1)
+      row.size == budget_at + 3
+        and row[budget_at + 1] == signed_decimal(channel + 1)
         and decision.demand.delays.get(channel) is some(delay)
-        and row[4] == delay.text()
+        and row[budget_at + 2] == delay.text()
     } else {
-      row.size == 4 and is_reason(row[3], decision)
+      row.size == budget_at + 2 and is_reason(row[budget_at + 1], decision)
     }
 }
 
 fn rate_text(request: Request) -> Text { request.rate_gbps.text().without_trailing_zeros() }
+
+fn width_text(request: Request) -> Text {
+  width = request.width_ghz else return "-"
+  width.text().without_trailing_zeros()
+}
 
 fn over_budget_reason(demand: Demand) -> Text {
   best = demand.delays.find_min_by(delay => delay) else panic("a grid has a channel")
@@ -261,14 +268,16 @@ fn crowded_out_reason(demand: Demand) -> Text {
   }
 }
 
-fn request_row(decision: Decision) -> Row {
+fn request_row(decision: Decision, has_widths: Bool) -> Row {
   proved require assign.respects_budget(decision.demand, decision.outcome)
 
-  claim shows_request(result, decision)
+  claim shows_request(result, decision, has_widths)
 
   demand = decision.demand
   request = demand.request
-  start: Row = [request.name, rate_text(request), request.budget_ps.text()]
+  var start: Row = [request.name, rate_text(request)]
+  if has_widths { start.push(width_text(request)) }
+  start.push(request.budget_ps.text())
   match decision.outcome {
     :placed(channel) => start + [channel_number(channel), demand.delays[channel].text()]
     :over_budget => start + [over_budget_reason(demand)]
@@ -277,8 +286,9 @@ fn request_row(decision: Decision) -> Row {
 }
 
 // Whether there's one row for each decision, in order.
-spec fn shows_requests(rows: [Row], decisions: [Decision]) -> Bool {
-  rows.size == decisions.size and every at, row in rows { shows_request(row, decisions[at]) }
+spec fn shows_requests(rows: [Row], decisions: [Decision], has_widths: Bool) -> Bool {
+  rows.size == decisions.size
+    and every at, row in rows { shows_request(row, decisions[at], has_widths) }
 }
 
 // The rows of the report's tables, without their column titles.
@@ -286,21 +296,32 @@ pub data Cells { arcs: List<List<Row>>, placed: List<Row>, unplaced: List<Row> }
 
 pub fn of(plan: Plan) -> Cells {
   claim shows_arcs(result.arcs, plan)
-  claim shows_requests(result.placed, plan.decisions.filter(one => one.outcome is :placed(_)))
-  claim shows_requests(result.unplaced, plan.decisions.filter(one => one.outcome is not :placed(_)))
+  claim shows_requests(
+    result.placed,
+    plan.decisions.filter(one => one.outcome is :placed(_)),
+    plan.network.has_widths(),
+  )
+  claim shows_requests(
+    result.unplaced,
+    plan.decisions.filter(one => one.outcome is not :placed(_)),
+    plan.network.has_widths(),
+  )
 
+  has_widths = plan.network.has_widths()
   var placed = List<Row>(), unplaced = List<Row>()
   for done, decision in plan.decisions {
     invariant shows_requests(
       placed,
       plan.decisions[..done].filter(one => one.outcome is :placed(_)),
+      has_widths,
     )
     invariant shows_requests(
       unplaced,
       plan.decisions[..done].filter(one => one.outcome is not :placed(_)),
+      has_widths,
     )
 
-    row = request_row(decision)
+    row = request_row(decision, has_widths)
     if decision.outcome is :placed(_) { placed.push(row) } else { unplaced.push(row) }
   }
 

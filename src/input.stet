@@ -2,7 +2,7 @@
 import json { Json }
 import unicode
 import ./fiber { Axis, Span, Strength }
-import ./network { Arc, Budget, Direction, Grid, Network, Rate, Request }
+import ./network { Arc, Budget, Direction, Grid, Network, Rate, Request, Width }
 import ./overlap { Lane, Overlaps, has_no_repeat, passes_twice }
 
 // What's wrong with the input, in words for the planner.
@@ -13,7 +13,14 @@ type Names = List<Name> where not it.is_empty(), "can't be empty"
 
 data SpanEntry { name: Name, strength_ps: Strength, axis_degrees: Axis }
 data ArcEntry { name: Name, spans: Names, direction: Direction }
-data RequestEntry { name: Name, route: Names, rate_gbps: Rate, budget_ps: Budget }
+
+data RequestEntry {
+  name: Name,
+  route: Names,
+  rate_gbps: Rate,
+  budget_ps: Budget,
+  width_ghz: Width?,
+}
 
 data Document {
   grid: Grid,
@@ -142,11 +149,12 @@ spec fn is_arc_of(arc: Arc, entry: ArcEntry, spans: [SpanEntry]) -> Bool {
     }
 }
 
-// Whether the request has the entry's name, rate and budget, and the arcs that it names, in order.
+// Whether the request has the entry's name and numbers, and the arcs that it names, in order.
 spec fn is_request_of(request: Request, entry: RequestEntry, arcs: [ArcEntry]) -> Bool {
   request.name == entry.name
     and request.rate_gbps == entry.rate_gbps
     and request.budget_ps == entry.budget_ps
+    and request.width_ghz == entry.width_ghz
     and request.route.size == entry.route.size
     and every hop, arc in request.route { arc < arcs.size and arcs[arc].name == entry.route[hop] }
 }
@@ -221,6 +229,7 @@ fn resolve(document: Document) -> Network {
     route: arc_index.find_all(request.route, "request \"{request.name}\""),
     rate_gbps: request.rate_gbps,
     budget_ps: request.budget_ps,
+    width_ghz: request.width_ghz,
   })
 
   refuse_self_collisions(arcs, requests)

@@ -168,6 +168,17 @@ test "a value out of range is refused" {
   expect complaint("backward", "up") == `"arcs[1].direction": must be forward or backward`
 }
 
+test "a width is above 0 and at most 1000, with up to three decimals" {
+  expect complaint("7.25", `7.25, "width_ghz": ` + each("0.001", "37.5", "1000", "null"))
+    == "accepted"
+  expect complaint("7.25", `7.25, "width_ghz": ` + each("0", "-75", "1000.001"))
+    == `"requests[0].width_ghz": must be above 0 and at most 1000`
+  expect complaint("7.25", `7.25, "width_ghz": 37.5001`)
+    == `"requests[0].width_ghz": must have at most 3 digits after the point`
+  expect complaint("7.25", `7.25, "width_ghz": ` + each("1e30", "1e-30", `"wide"`))
+    .starts_with(`"requests[0].width_ghz": `)
+}
+
 test "a grid is accepted if its last channel prints as 1000.00000, and no higher" {
   grid = `"first_thz": 194, "spacing_ghz": 200, "channels": 3`
   expect complaint(grid, `"first_thz": 1000, "spacing_ghz": 100000, "channels": 1`) == "accepted"

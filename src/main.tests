@@ -272,3 +272,42 @@ test "a grid may end at 1000 THz" with scenarios {
     """
   expect_report(input, expected)
 }
+
+const east: Str = `{"name": "east", "spans": ["dock", "river", "mill"], "direction": "forward"}`
+const spur: Str = `{"name": "spur", "spans": ["hill"], "direction": "forward"}`
+
+// Returns a request in JSON. `route` has the names of its arcs, with spaces between them.
+fn signal(name: Str, route: Str, rate_gbps: Int, budget_ps: F64, width_ghz: F64? = none) -> Text {
+  arcs = route.words().map(arc => "\"{arc}\"").join(", ")
+  width = if width_ghz is some(given) { ", \"width_ghz\": {given}" } else { "" }
+  "\{\"name\": \"{name}\", \"route\": [{arcs}], \"rate_gbps\": {rate_gbps},"
+    + " \"budget_ps\": {budget_ps}{width}}"
+}
+
+test "a width that's out of range is refused" with scenarios {
+  input = metro_with(4, east, signal("bank", "east", 400, 3.0, each(0.0, 1000.001)))
+  stderr = "drift: \"requests[0].width_ghz\": must be above 0 and at most 1000\n"
+  with_tool(() => {
+    expect run_command("-", input: input) == CommandResult { exit_code: 2, stderr }
+  })
+}
+
+test "one width, even an unplaced request's, gives both tables of requests the column"
+    with scenarios {
+  requests = [signal("bank", "spur", 400, 1.0), signal("lab", "spur", 100, 1.0, 37.5)]
+  expected = """
+    Arc spur (1 span, forward)
+    channel        THz       nm  DGD ps  lightpath
+          1  193.10000  1552.52   0.910  bank
+
+    Placed: 1 of 2
+    request  Gb/s  width GHz  budget ps  channel  DGD ps
+    bank      400          -      1.000        1   0.910
+
+    Unplaced: 1 of 2
+    request  Gb/s  width GHz  budget ps  reason
+    lab       100       37.5      1.000  the only channel within budget is taken
+
+    """
+  expect_report(metro_with(1, spur, requests.join(",")), expected)
+}

@@ -10,6 +10,9 @@ pub type Gigabits = Decimal(3)
 pub type Rate = Gigabits where it > 0
 pub type Budget = Picoseconds where it >= 0
 
+pub type Gigahertz = Decimal(3)
+pub type Width = Gigahertz where 0 < it <= 1000, "must be above 0 and at most 1000"
+
 // A position in the grid. It counts from 0 here, and from 1 in the report.
 pub type Channel = Size
 
@@ -31,10 +34,22 @@ pub type Direction = forward | backward
 pub data Arc { name: Text, spans: List<Span>, span_names: List<Text>, direction: Direction }
   where span_names.size == spans.size
 
-pub data Request { name: Text, route: List<ArcId>, rate_gbps: Rate, budget_ps: Budget }
+pub data Request {
+  name: Text,
+  route: List<ArcId>,
+  rate_gbps: Rate,
+  budget_ps: Budget,
+  width_ghz: Width? = none,
+}
 
 pub data Network { grid: Grid, arcs: List<Arc>, requests: List<Request> }
   where requests.all(request => request.route.all(arc => arc < arcs.size))
+
+pub fn Network.has_widths(self) -> Bool {
+  claim result == any request in @requests { request.width_ghz is not none }
+
+  @requests.any(request => request.width_ghz is not none)
+}
 
 fn channel_thz(first_thz: Terahertz, spacing_ghz: Spacing, channel: Channel) -> F64 {
   first_thz + F64(channel) * spacing_ghz / 1000.0

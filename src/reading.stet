@@ -18,12 +18,13 @@ spec fn reserves(report: Cells, request: Request, channel: Int) -> Bool {
   }
 }
 
-// Whether this row of the Placed table is the request's, and the arcs' tables bear it out.
+// Whether this row of the Placed table is the request's, and the arcs' tables bear it out. Its last
+// two cells are the channel and the delay, and a width may come before them.
 spec fn places(report: Cells, row: Row, request: Request, channel: Int) -> Bool {
-  row.size == 5
+  5 <= row.size <= 6
     and row[0] == request.name
-    and row[3] == signed_decimal(channel + 1)
-    and reads_within(row[4], request.budget_ps)
+    and row[row.size - 2] == signed_decimal(channel + 1)
+    and reads_within(row[row.size - 1], request.budget_ps)
     and reserves(report, request, channel)
 }
 
@@ -64,7 +65,9 @@ pub proof fn only_a_placed_request_has_a_channel(plan: Plan) {
     every row in rows {
       if row.size > 4 {
         any placed in of(plan).placed {
-          placed.size == 5 and placed[0] == row[row.size - 1] and placed[3] == row[0]
+          5 <= placed.size <= 6
+            and placed[0] == row[row.size - 1]
+            and placed[placed.size - 2] == row[0]
         }
       }
     }

@@ -11,11 +11,15 @@ fn arc_table(arc: Arc, rows: [Row], has_overlap: Bool) -> Text {
   "{heading}\n{unicode.format_table([header] + rows, [:right, :right, :right, :right])}"
 }
 
-// `last` aligns the columns that follow the name, the rate and the budget.
+// The name is aligned left, and the numbers after it right. `last` aligns the last column.
 fn request_table(title: Str, total: Int, header: Row, rows: [Row], last: unicode.Align) -> Text {
   heading = "{title}: {rows.size} of {total}\n"
   if rows.is_empty() { return heading }
-  heading + unicode.format_table([header] + rows, [:left, :right, :right, last, last])
+  alignments: List<unicode.Align> = List.filled_by(header.size, column => {
+    if column == 0 { :left } else if column == header.size - 1 { last } else { :right }
+  })
+
+  heading + unicode.format_table([header] + rows, alignments)
 }
 
 pub fn text(plan: Plan) -> Text {
@@ -26,7 +30,9 @@ pub fn text(plan: Plan) -> Text {
   })
 
   total = plan.network.requests.size
-  header: Row = ["request", "Gb/s", "budget ps"]
+  var header: Row = ["request", "Gb/s"]
+  if plan.network.has_widths() { header.push("width GHz") }
+  header.push("budget ps")
   placed = request_table("Placed", total, header + ["channel", "DGD ps"], rows.placed, :right)
   unplaced = request_table("Unplaced", total, header + ["reason"], rows.unplaced, :left)
   (arc_tables + [placed, unplaced]).join("\n")
