@@ -274,6 +274,7 @@ test "a grid may end at 1000 THz" with scenarios {
 }
 
 const east: Str = `{"name": "east", "spans": ["dock", "river", "mill"], "direction": "forward"}`
+const west: Str = `{"name": "west", "spans": ["dock", "river", "mill"], "direction": "backward"}`
 const spur: Str = `{"name": "spur", "spans": ["hill"], "direction": "forward"}`
 
 // Returns a request in JSON. `route` has the names of its arcs, with spaces between them.
@@ -310,4 +311,74 @@ test "one width, even an unplaced request's, gives both tables of requests the c
 
     """
   expect_report(metro_with(1, spur, requests.join(",")), expected)
+}
+
+test "the delay across a signal's width is held against its budget, and picks its channel"
+    with scenarios {
+  requests = [
+    signal("bank", "east", 400, 2.1, 75.0),
+    signal("bank-return", "west", 400, 3.0, 75.0),
+    signal("studio", "east", 100, 2.1),
+    signal("lab", "west", 100, 3.0, 37.5),
+  ]
+  expected = """
+    Arc east (3 spans, forward)
+    channel        THz       nm  DGD ps  lightpath
+          1  193.10000  1552.52   3.168
+          2  193.20000  1551.72   2.081  studio
+          3  193.30000  1550.92   2.102
+          4  193.40000  1550.12   3.184
+
+    Arc west (3 spans, backward)
+    channel        THz       nm  DGD ps  lightpath
+          1  193.10000  1552.52   3.168
+          2  193.20000  1551.72   2.081  lab
+          3  193.30000  1550.92   2.102  bank-return
+          4  193.40000  1550.12   3.184
+
+    Placed: 3 of 4
+    request      Gb/s  width GHz  budget ps  channel  DGD ps
+    bank-return   400         75      3.000        3   2.542
+    studio        100          -      2.100        2   2.081
+    lab           100       37.5      3.000        2   2.289
+
+    Unplaced: 1 of 4
+    request  Gb/s  width GHz  budget ps  reason
+    bank      400         75      2.100  over budget on every channel; the best is channel 2 at 2.516 ps
+
+    """
+  expect_report(metro_with(4, "{east}, {west}", requests.join(",")), expected)
+}
+
+test "a width counts from end to end on a route, however small it is" with scenarios {
+  requests = [
+    signal("campus", "east spur", 100, 3.2, 50.0),
+    signal("tiny", "east spur", 10, 3.3, 0.001),
+    signal("full", "spur", 10, 1.0, 100.0),
+  ]
+  expected = """
+    Arc east (3 spans, forward)
+    channel        THz       nm  DGD ps  lightpath
+          1  193.10000  1552.52   3.168
+          2  193.20000  1551.72   2.081
+          3  193.30000  1550.92   2.102  campus
+          4  193.40000  1550.12   3.184  tiny
+
+    Arc spur (1 span, forward)
+    channel        THz       nm  DGD ps  lightpath
+          1  193.10000  1552.52   0.910  full
+          2  193.20000  1551.72   0.910
+          3  193.30000  1550.92   0.910  campus
+          4  193.40000  1550.12   0.910  tiny
+
+    Placed: 3 of 3
+    request  Gb/s  width GHz  budget ps  channel  DGD ps
+    campus    100         50      3.200        3   2.883
+    tiny       10      0.001      3.300        4   3.257
+    full       10        100      1.000        1   0.910
+
+    Unplaced: 0 of 3
+
+    """
+  expect_report(metro_with(4, "{east}, {spur}", requests.join(",")), expected)
 }

@@ -1,6 +1,6 @@
 import ./fiber { Span }
 import ./helpers { lone_arc }
-import ./network { Arc, Grid }
+import ./network { Arc, Gigahertz, Grid, Width }
 
 test "light on a route meets its arcs in the route's order, and each in its own direction" {
   [a, b, c, d] = [(1.1, 0.0), (2.3, 20.0), (3.7, 35.0), (4.3, 10.0)].map(
@@ -9,10 +9,82 @@ test "light on a route meets its arcs in the route's order, and each in its own 
   arcs: List<Arc> = [lone_arc("ab", [a, b], :forward), lone_arc("dc", [c, d], :backward)]
   grid = Grid { first_thz: 194.0, spacing_ghz: 200.0, channels: 1 }
   network = Network { grid, arcs, requests: [] }
-  expect route_delays(network, Survey(network), [0, 1]) == [fiber.delay([a, b, d, c], 194.0)]
-  expect route_delays(network, Survey(network), [1, 0]) == [fiber.delay([d, c, a, b], 194.0)]
+  expect route_delays(network, Survey.of_centers(network), [0, 1])
+    == [fiber.delay([a, b, d, c], 194.0)]
+  expect route_delays(network, Survey.of_centers(network), [1, 0])
+    == [fiber.delay([d, c, a, b], 194.0)]
 
   // The figures tell the orders apart.
   orders = [[a, b, d, c], [d, c, a, b], [a, b, c, d], [b, a, d, c]]
   expect Set.of(orders.map(spans => fiber.delay(spans, 194.0))).size == 4
+}
+
+fn request(route: [ArcId], width_ghz: Width?) -> Request {
+  Request { name: "r", route, rate_gbps: 100, budget_ps: 1, width_ghz }
+}
+
+fn figures(network: Network) -> List<List<Picoseconds>> {
+  request_delays(network, Survey.of_centers(network), network.requests)
+}
+
+test "a width is checked out to its half, rounded up" {
+  widths: List<Width?> = [none, 0.001, 2, 2.001, 75, 76, 1000]
+  expect widths.map(width => request([0], width).reach_ghz()) == [0, 1, 1, 2, 38, 38, 500]
+}
+
+test "a peak counts if it's within reach of the center, on either side" {
+  // The delay peaks at 6.5 ps at 194 THz, which is 38 GHz from each channel.
+  spans = [(3.0, 0.0), (2.5, 45.0), (3.0, 0.0)].map(((strength_ps, axis_degrees)) => Span {
+    strength_ps,
+    axis_degrees,
+  })
+
+  grid = Grid { first_thz: 193.962, spacing_ghz: 76.0, channels: 2 }
+  requests: List<Request> = [request([0], 70), request([0], 75), request([0], 200)]
+  found = figures(Network { grid, arcs: [lone_arc("a", spans, :forward)], requests })
+  expect found[0] == [6.499, 6.499] and found[1] == [6.5, 6.5] and found[2] == [6.5, 6.5]
+}
+
+// Whole numbers make for evenly spread spans, where generated floats favor the extremes.
+type DrawnSpans = [(u16, u8); 3]
+type DrawnArc = Int where 0 <= it <= 2
+type DrawnWidth = Int where 1 <= it <= 12
+
+// Goes through every span again for each frequency, and shares nothing between requests.
+fn model_figure(network: Network, signal: Request, center_ghz: Int) -> Picoseconds {
+  half = F64((signal.width_ghz else 0).units) / 2000.0
+  var worst: Picoseconds = 0
+  for offset in -10..=10 {
+    if F64(offset.abs()) > half.ceil() { continue }
+    frequency = 193.0 + F64(center_ghz + offset) / 1000.0
+    paths = signal.route.map(arc => network.arcs[arc].path())
+    worst = max(worst, fiber.joined_delay(paths.map(path => Stretch(path, frequency))))
+    for path in paths { worst = max(worst, fiber.delay(path, frequency)) }
+  }
+
+  worst
+}
+
+test "each figure is the largest across the request's own width, whatever the others' are" (
+  drawn_arcs: [DrawnSpans; 3],
+  drawn_requests: [(DrawnArc, DrawnArc, DrawnWidth?); 4],
+) {
+  arcs = List.filled_by(3, at => {
+    spans = drawn_arcs[at].map(((femtoseconds, degrees)) => {
+      Span { strength_ps: F64(femtoseconds) / 1000.0, axis_degrees: F64(degrees) }
+    })
+
+    lone_arc("a{at}", spans, if at == 1 { :backward } else { :forward })
+  })
+
+  requests = drawn_requests.map(((first, last, steps)) => {
+    var route: List<ArcId> = [first]
+    route.push_unique(last)
+    request(route, steps.map(count => Width(Gigahertz.units(750 * count))))
+  })
+
+  grid = Grid { first_thz: 193.0, spacing_ghz: 7.0, channels: 2 }
+  network = Network { grid, arcs, requests }
+  expect figures(network)
+    == requests.map(signal => [0, 7].map(center => model_figure(network, signal, center)))
 }

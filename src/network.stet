@@ -16,6 +16,10 @@ pub type Width = Gigahertz where 0 < it <= 1000, "must be above 0 and at most 10
 // A position in the grid. It counts from 0 here, and from 1 in the report.
 pub type Channel = Size
 
+// A distance from a channel's center, in whole GHz. It goes as far as half of the greatest width.
+pub type Offset = Int where -500 <= it <= 500
+pub type Reach = Int where 0 <= it <= 500
+
 // A position in the network's list of arcs.
 pub type ArcId = Size
 
@@ -24,7 +28,7 @@ pub type ArcId = Size
 const highest_thz = 1000.000_005
 
 pub data Grid { first_thz: Terahertz, spacing_ghz: Spacing, channels: ChannelCount }
-  where channel_thz(first_thz, spacing_ghz, channels - 1) <= highest_thz,
+  where channel_thz(first_thz, spacing_ghz, channels - 1, 0) <= highest_thz,
     "its last channel must be at most 1000 THz"
 
 pub type Direction = forward | backward
@@ -42,6 +46,19 @@ pub data Request {
   width_ghz: Width? = none,
 }
 
+// Returns how far the request's delay is checked on each side of a channel's center.
+pub fn Request.reach_ghz(self) -> Reach {
+  // It's half the width, rounded up.
+  claim if @width_ghz is some(width) {
+    2000 * (result - 1) < width.units <= 2000 * result
+  } else {
+    result == 0
+  }
+
+  width = @width_ghz else return 0
+  width.units.ceil_div(2000)
+}
+
 pub data Network { grid: Grid, arcs: List<Arc>, requests: List<Request> }
   where requests.all(request => request.route.all(arc => arc < arcs.size))
 
@@ -51,22 +68,28 @@ pub fn Network.has_widths(self) -> Bool {
   @requests.any(request => request.width_ghz is not none)
 }
 
-fn channel_thz(first_thz: Terahertz, spacing_ghz: Spacing, channel: Channel) -> F64 {
-  first_thz + F64(channel) * spacing_ghz / 1000.0
+// The offset is added in GHz, where it's usually exact, so it makes the result no less accurate.
+fn channel_thz(
+  first_thz: Terahertz,
+  spacing_ghz: Spacing,
+  channel: Channel,
+  offset: Offset,
+) -> F64 {
+  first_thz + (F64(channel) * spacing_ghz + F64(offset)) / 1000.0
 }
 
-pub fn Grid.frequency_thz(self, channel: Channel) -> F64 {
+pub fn Grid.frequency_thz(self, channel: Channel, offset: Offset = 0) -> F64 {
   // The first channel is where the planner put it, and each is one spacing above the last.
-  claim if channel == 0 { result == @first_thz }
+  claim if channel == 0 and offset == 0 { result == @first_thz }
   claim if channel < @channels {
     gigahertz_above_first = (result - @first_thz) * 1000.0
-    (gigahertz_above_first - F64(channel) * @spacing_ghz).abs() <= 1e-5
+    (gigahertz_above_first - (F64(channel) * @spacing_ghz + F64(offset))).abs() <= 1e-5
   }
 
   // No channel is past the limit.
-  claim if channel < @channels { result < 1000.00001 }
+  claim if channel < @channels and offset == 0 { result < 1000.00001 }
 
-  channel_thz(@first_thz, @spacing_ghz, channel)
+  channel_thz(@first_thz, @spacing_ghz, channel, offset)
 }
 
 // The span that light meets after it has passed `step` others of this arc.
@@ -87,15 +110,15 @@ pub fn Arc.path(self) -> List<Span> {
   }
 }
 
-// Returns what the arc does to the light of each channel.
-pub fn Arc.stretches(self, grid: Grid) -> List<Stretch> {
+// Returns what the arc does to the light at this offset from each channel.
+pub fn Arc.stretches(self, grid: Grid, offset: Offset = 0) -> List<Stretch> {
   claim result.size == grid.channels
   claim every channel, stretch in result {
-    identical(stretch, Stretch(@path(), grid.frequency_thz(channel)))
+    identical(stretch, Stretch(@path(), grid.frequency_thz(channel, offset)))
   }
 
   path = @path()
-  List.filled_by(grid.channels, channel => Stretch(path, grid.frequency_thz(channel)))
+  List.filled_by(grid.channels, channel => Stretch(path, grid.frequency_thz(channel, offset)))
 }
 
 pub proof fn direction_never_changes_a_delay(a: Arc, b: Arc, frequency_thz: F64) {

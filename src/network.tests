@@ -32,7 +32,7 @@ test "reversing an arc leaves its figures alone, for any spans and frequencies" 
 ) {
   // Four channels, or as many of them as are within the limit.
   channels =
-    1 + [1, 2, 3].count(channel => channel_thz(first_thz, spacing_ghz, channel) <= highest_thz)
+    1 + [1, 2, 3].count(channel => channel_thz(first_thz, spacing_ghz, channel, 0) <= highest_thz)
   grid = Grid { first_thz, spacing_ghz, channels }
   forward = lone_arc("a", spans, :forward)
   expect Arc { ..forward, direction: :backward }.delays(grid) == forward.delays(grid)

@@ -1,7 +1,7 @@
 // Plans a whole network: finds each request's delays, and assigns the highest rates first.
 import ./assign { Decision, Demand }
 import ./fiber { Picoseconds }
-import ./measure { Survey, fits, measures, measures_arcs, route_delays }
+import ./measure { Survey, fits, measures, measures_arcs, request_delays }
 import ./network { Arc, ArcId, Direction, Network }
 import ./overlap { Overlaps }
 
@@ -75,11 +75,12 @@ pub type Plan {
   // Every request has exactly one outcome.
   claim is_permutation(@decisions.map(decision => decision.demand.request), @network.requests)
 
-  // A lightpath is on a channel of the grid, and within its budget.
+  // A lightpath is on a channel of the grid, and within its budget across its width.
   claim every decision in @decisions {
     request = decision.demand.request
     if decision.outcome is :placed(channel) {
-      channel < @network.grid.channels and fits(@network, request.route, channel, request.budget_ps)
+      channel < @network.grid.channels
+        and fits(@network, request.route, channel, request.reach_ghz(), request.budget_ps)
     }
   }
 
@@ -88,7 +89,8 @@ pub type Plan {
 
   // A request is only turned away for the reason that's given.
   claim every decision in @decisions {
-    measures(decision.demand.delays, @network, decision.demand.request.route)
+    request = decision.demand.request
+    measures(decision.demand.delays, @network, request.route, request.reach_ghz())
       and assign.respects_budget(decision.demand, decision.outcome)
   }
 
@@ -111,13 +113,14 @@ pub type Plan {
 pub fn make(take network: Network) -> Plan {
   claim identical(result.network, network)
 
-  survey = Survey(network)
+  centers = Survey.of_centers(network)
   by_rate = network.requests.sorted_by(request => -request.rate_gbps)
+  delays = request_delays(network, centers, by_rate)
   var demands = List<Demand>()
   for done, request in by_rate {
     invariant demands.map(demand => demand.request) == by_rate[..done]
 
-    demands.push(Demand { request, delays: route_delays(network, survey, request.route) })
+    demands.push(Demand { request, delays: delays[done] })
   }
 
   overlaps = Overlaps(network.arcs)
@@ -125,9 +128,10 @@ pub fn make(take network: Network) -> Plan {
 
   // Without this step, the claim about budgets takes a long search.
   prove every decision in decisions {
-    measures(decision.demand.delays, network, decision.demand.request.route)
+    request = decision.demand.request
+    measures(decision.demand.delays, network, request.route, request.reach_ghz())
   }
 
   proof no_clash_is_no_collision(network.arcs, decisions)
-  Plan { network, overlaps, arc_delays: survey.arc_delays, decisions }
+  Plan { network, overlaps, arc_delays: centers.arc_delays, decisions }
 }
