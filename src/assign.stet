@@ -2,13 +2,15 @@
 import ./fiber { Picoseconds }
 import ./network { Arc, ArcId, Channel, Request }
 import ./overlap { Overlaps, are_overlapping }
+import ./slot { Slot, is_inside, margin }
 
-// A request, and the delay that it would have on each channel of the grid.
-pub data Demand { request: Request, delays: List<Picoseconds> }
+// A request, the size of its slot, and the delay that it would have on each channel of the grid.
+pub data Demand { request: Request, slot: Slot, delays: List<Picoseconds> }
 
 pub type Outcome =
   | placed(Channel)
-  | over_budget  // No channel is within the budget.
+  | too_wide     // The slot would stick out of the grid on every channel.
+  | over_budget  // No channel where it wouldn't is within the budget.
   | crowded_out  // Some are, but earlier requests have taken each of them on part of the route.
 
 pub data Decision { demand: Demand, outcome: Outcome }
@@ -33,15 +35,22 @@ pub spec fn takes(arcs: [Arc], decision: Decision, arc: ArcId, channel: Int) -> 
   holds(decision, arc, channel) or blocks(arcs, decision, arc, channel)
 }
 
-spec fn is_within_budget(demand: Demand, channel: Int) -> Bool {
-  0 <= channel < demand.delays.size and demand.delays[channel] <= demand.request.budget_ps
+// Whether the demand's slot is inside the grid on this channel.
+pub spec fn is_considered(demand: Demand, channel: Int) -> Bool {
+  0 <= channel < demand.delays.size and is_inside(channel, demand.slot, demand.delays.size)
 }
 
-// Whether the outcome is true to the demand's delays and budget.
+pub spec fn is_within_budget(demand: Demand, channel: Int) -> Bool {
+  is_considered(demand, channel) and demand.delays[channel] <= demand.request.budget_ps
+}
+
+// Whether the outcome is true to the demand's slot, delays and budget.
 pub spec fn respects_budget(demand: Demand, outcome: Outcome) -> Bool {
   match outcome {
     :placed(channel) => is_within_budget(demand, channel)
-    :over_budget => every channel in 0..demand.delays.size { not is_within_budget(demand, channel) }
+    :too_wide => every channel in 0..demand.delays.size { not is_considered(demand, channel) }
+    :over_budget => (any channel in 0..demand.delays.size { is_considered(demand, channel) })
+      and every channel in 0..demand.delays.size { not is_within_budget(demand, channel) }
     :crowded_out => any channel in 0..demand.delays.size { is_within_budget(demand, channel) }
   }
 }
@@ -121,8 +130,13 @@ fn choose(demand: Demand, taken: Taken) -> Outcome {
     }
   }
 
+  first = margin(demand.slot)
+  end = demand.delays.size - first
+  if end <= first { return :too_wide }
+
   var outcome = Outcome.over_budget
-  for channel, delay in demand.delays {
+  for channel in first..end {
+    delay = demand.delays[channel]
     if delay > demand.request.budget_ps { continue }
     if outcome is :placed(best) and demand.delays[best] >= delay { continue }
 

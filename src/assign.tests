@@ -1,8 +1,8 @@
 import ./helpers { arc_over }
 
-fn demand(route: [ArcId], budget_ps: u8, delays: [u8]) -> Demand {
+fn demand(route: [ArcId], budget_ps: u8, delays: [u8], slot: Slot = 1) -> Demand {
   request = Request { name: "r", route, rate_gbps: 100, budget_ps: whole(budget_ps) }
-  Demand { request, delays: delays.map(delay => whole(delay)) }
+  Demand { request, slot, delays: delays.map(delay => whole(delay)) }
 }
 
 fn whole(picoseconds: u8) -> Picoseconds { Picoseconds.units(1000 * Int(picoseconds)) }
@@ -46,6 +46,16 @@ test "two arcs that only overlap a third can use the same channel" {
 test "a request that isn't placed holds nothing" {
   expect outcomes([demand([0], 5, [3]), demand([1, 0], 5, [3]), demand([1], 5, [3])])
     == [:placed(0), :crowded_out, :placed(0)]
+}
+
+test "a slot may reach the grid's end, but not stick out" {
+  expect outcomes([demand([0], 9, [5, 1, 5], each(2, 3))]) == [:placed(1)]
+  expect outcomes([demand([0], 9, [5, 1, 5], 4)]) == [:too_wide]
+  expect outcomes([demand([0], 9, [5, 5], 2)]) == [:too_wide]
+}
+
+test "a channel where the slot would stick out doesn't count as within budget" {
+  expect outcomes([demand([0], 4, [1, 5, 1], 2)]) == [:over_budget]
 }
 
 // Few values, so that delays and budgets often tie.

@@ -5,6 +5,7 @@ import ./assign { Decision, Demand, blocks, holds }
 import ./fiber { Picoseconds }
 import ./network { Arc, ArcId, Channel, Request }
 import ./plan { Plan }
+import ./slot { margin }
 
 // The speed of light, in nanometers per picosecond. Divided by THz, it gives a wavelength in nm.
 const speed_of_light = 299_792.458
@@ -207,14 +208,18 @@ spec fn is_cleanest(delays: [Picoseconds], best: Int) -> Bool {
 }
 
 spec fn is_reason(cell: Str, decision: Decision) -> Bool {
-  delays = decision.demand.delays
+  first = margin(decision.demand.slot)
+  end = decision.demand.delays.size - first
+  if end <= first { return cell == "too wide for the grid" }
+
+  delays = decision.demand.delays[first..end]
   usable = delays.count(delay => delay <= decision.demand.request.budget_ps)
   if usable == 0 {
     any best in 0..delays.size {
       is_cleanest(delays, best)
         and cell
           == "over budget on every channel; the best is channel "
-            + signed_decimal(best + 1)
+            + signed_decimal(first + best + 1)
             + " at "
             + delays[best].text()
             + " ps"
@@ -253,14 +258,22 @@ fn width_text(request: Request) -> Text {
   width.text().without_trailing_zeros()
 }
 
+// Returns the delays on the channels where the slot is inside the grid.
+fn considered_delays(demand: Demand) -> [Picoseconds] {
+  require 2 * margin(demand.slot) < demand.delays.size
+
+  demand.delays[margin(demand.slot)..demand.delays.size - margin(demand.slot)]
+}
+
 fn over_budget_reason(demand: Demand) -> Text {
-  best = demand.delays.find_min_by(delay => delay) else panic("a grid has a channel")
-  "over budget on every channel; the best is channel {channel_number(best)}"
-    + " at {demand.delays[best].text()} ps"
+  delays = considered_delays(demand)
+  best = delays.find_min_by(delay => delay) else panic("a channel was considered")
+  "over budget on every channel; the best is channel {channel_number(margin(demand.slot) + best)}"
+    + " at {delays[best].text()} ps"
 }
 
 fn crowded_out_reason(demand: Demand) -> Text {
-  usable = demand.delays.count(delay => delay <= demand.request.budget_ps)
+  usable = considered_delays(demand).count(delay => delay <= demand.request.budget_ps)
   if usable == 1 {
     "the only channel within budget is taken"
   } else {
@@ -280,6 +293,7 @@ fn request_row(decision: Decision, has_widths: Bool) -> Row {
   start.push(request.budget_ps.text())
   match decision.outcome {
     :placed(channel) => start + [channel_number(channel), demand.delays[channel].text()]
+    :too_wide => start + ["too wide for the grid"]
     :over_budget => start + [over_budget_reason(demand)]
     :crowded_out => start + [crowded_out_reason(demand)]
   }

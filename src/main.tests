@@ -382,3 +382,24 @@ test "a width counts from end to end on a route, however small it is" with scena
     """
   expect_report(metro_with(4, "{east}, {spur}", requests.join(",")), expected)
 }
+
+// Returns a network like `metro_with`'s, on a grid with this spacing.
+fn spaced(spacing_ghz: F64, channels: Int, arcs: Str, requests: [Text]) -> Text {
+  metro_with(channels, arcs, requests.join(","))
+    .replace(`"spacing_ghz": 100`, "\"spacing_ghz\": {spacing_ghz}")
+}
+
+test "the best channel in a reason is never one where the slot would stick out" with scenarios {
+  // Channel 4 has less delay than channel 3.
+  requests = [signal("lab", "east", 400, 1.0, 100.0), signal("huge", "east", 100, 9.0, 200.0)]
+  expected = """
+    Unplaced: 2 of 2
+    request  Gb/s  width GHz  budget ps  reason
+    lab       400        100      1.000  over budget on every channel; the best is channel 3 at 2.659 ps
+    huge      100        200      9.000  too wide for the grid
+
+    """
+  with_tool(() => {
+    expect run_command("-", input: spaced(50.0, 4, east, requests)).stdout.ends_with(expected)
+  })
+}

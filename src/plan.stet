@@ -4,6 +4,7 @@ import ./fiber { Picoseconds }
 import ./measure { Survey, fits, measures, measures_arcs, request_delays }
 import ./network { Arc, ArcId, Direction, Network }
 import ./overlap { Overlaps }
+import ./slot
 
 // Whether light on the route goes through the span in this direction.
 spec fn passes(arcs: [Arc], route: [ArcId], span: Str, direction: Direction) -> Bool {
@@ -49,8 +50,8 @@ proof fn no_clash_is_no_collision(arcs: [Arc], decisions: [Decision]) {
 spec fn never_loses_to_a_lower_rate(arcs: [Arc], decisions: [Decision]) -> Bool {
   every loser in decisions {
     request = loser.demand.request
-    every channel, delay in loser.demand.delays {
-      if loser.outcome is not :placed(_) and delay <= request.budget_ps {
+    every channel in 0..loser.demand.delays.size {
+      if loser.outcome is not :placed(_) and assign.is_within_budget(loser.demand, channel) {
         any arc in request.route {
           any winner in decisions {
             assign.takes(arcs, winner, arc, channel)
@@ -82,6 +83,15 @@ pub type Plan {
       channel < @network.grid.channels
         and fits(@network, request.route, channel, request.reach_ghz(), request.budget_ps)
     }
+  }
+
+  // Each slot is the size that its width calls for, and none sticks out of the grid.
+  claim every decision in @decisions {
+    demand = decision.demand
+    demand.slot == slot.of(demand.request.width_ghz, @network.grid.spacing_ghz)
+      and if decision.outcome is :placed(channel) {
+        slot.is_inside(channel, demand.slot, @network.grid.channels)
+      }
   }
 
   claim assign.has_no_clash(@network.arcs, @decisions)
@@ -120,7 +130,8 @@ pub fn make(take network: Network) -> Plan {
   for done, request in by_rate {
     invariant demands.map(demand => demand.request) == by_rate[..done]
 
-    demands.push(Demand { request, delays: delays[done] })
+    spacings = slot.of(request.width_ghz, network.grid.spacing_ghz)
+    demands.push(Demand { request, slot: spacings, delays: delays[done] })
   }
 
   overlaps = Overlaps(network.arcs)
