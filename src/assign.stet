@@ -1,8 +1,9 @@
 // Gives channels to requests, one request at a time.
 import ./fiber { Picoseconds }
-import ./network { Arc, ArcId, Channel, Request }
+import ./network { Arc, ArcId, Channel, ChannelCount, Request }
 import ./overlap { Overlaps, are_overlapping }
-import ./slot { Slot, is_inside, margin }
+import ./slot { Slot, is_inside, margin, meet }
+import ./spectrum { Spectrum }
 
 // A request, the size of its slot, and the delay that it would have on each channel of the grid.
 pub data Demand { request: Request, slot: Slot, delays: List<Picoseconds> }
@@ -15,24 +16,22 @@ pub type Outcome =
 
 pub data Decision { demand: Demand, outcome: Outcome }
 
-// The channels that aren't free on each arc, because they're in use there or on an overlapping arc.
-type Taken = Set<(ArcId, Channel)>
-
 // Whether the decision puts a lightpath on this channel of this arc.
 pub spec fn holds(decision: Decision, arc: ArcId, channel: Int) -> Bool {
   decision.outcome is :placed(own) and own == channel and decision.demand.request.route.has(arc)
 }
 
-// Whether the decision puts a lightpath on this channel of an arc that overlaps this one.
-pub spec fn blocks(arcs: [Arc], decision: Decision, arc: ArcId, channel: Int) -> Bool {
-  decision.outcome is :placed(own)
-    and own == channel
-    and any crossed in decision.demand.request.route { are_overlapping(arcs, crossed, arc) }
+// Whether a lightpath on this route uses up its slot on the arc, because it crosses that arc or one
+// that overlaps it.
+pub spec fn affects(arcs: [Arc], route: [ArcId], arc: ArcId) -> Bool {
+  route.has(arc) or any crossed in route { are_overlapping(arcs, crossed, arc) }
 }
 
-// Whether the decision leaves this channel of this arc no longer free.
-pub spec fn takes(arcs: [Arc], decision: Decision, arc: ArcId, channel: Int) -> Bool {
-  holds(decision, arc, channel) or blocks(arcs, decision, arc, channel)
+// Whether the decision leaves this channel of this arc no longer free for a slot of this size.
+pub spec fn takes(arcs: [Arc], decision: Decision, arc: ArcId, channel: Int, slot: Int) -> Bool {
+  decision.outcome is :placed(own)
+    and meet(own, decision.demand.slot, channel, slot)
+    and affects(arcs, decision.demand.request.route, arc)
 }
 
 // Whether the demand's slot is inside the grid on this channel.
@@ -59,7 +58,7 @@ pub spec fn has_no_clash(arcs: [Arc], decisions: [Decision]) -> Bool {
   every later in 0..decisions.size, earlier in 0..later {
     if decisions[later].outcome is :placed(channel) {
       every arc in decisions[later].demand.request.route {
-        not takes(arcs, decisions[earlier], arc, channel)
+        not takes(arcs, decisions[earlier], arc, channel, decisions[later].demand.slot)
       }
     }
   }
@@ -73,7 +72,9 @@ pub spec fn wastes_no_channel(arcs: [Arc], decisions: [Decision]) -> Bool {
       every channel in 0..decision.demand.delays.size {
         if is_within_budget(decision.demand, channel) {
           any arc in decision.demand.request.route {
-            any earlier in 0..at { takes(arcs, decisions[earlier], arc, channel) }
+            any earlier in 0..at {
+              takes(arcs, decisions[earlier], arc, channel, decision.demand.slot)
+            }
           }
         }
       }
@@ -98,7 +99,9 @@ pub spec fn saves_clean_channels(arcs: [Arc], decisions: [Decision]) -> Bool {
         if is_within_budget(decision.demand, channel)
             and not prefers(decision.demand, chosen, channel) {
           any arc in decision.demand.request.route {
-            any earlier in 0..at { takes(arcs, decisions[earlier], arc, channel) }
+            any earlier in 0..at {
+              takes(arcs, decisions[earlier], arc, channel, decision.demand.slot)
+            }
           }
         }
       }
@@ -108,16 +111,19 @@ pub spec fn saves_clean_channels(arcs: [Arc], decisions: [Decision]) -> Bool {
 
 // Picks the free channel with the most delay that the budget allows, which saves the cleaner
 // channels for tighter budgets. The lowest channel wins a tie.
-fn choose(demand: Demand, taken: Taken) -> Outcome {
+fn choose(demand: Demand, spectrum: Spectrum) -> Outcome {
+  proved require demand.delays.size == spectrum.channels
+  proved require every arc in demand.request.route { arc < spectrum.arc_count }
+
   claim respects_budget(demand, result)
   claim if result is :placed(channel) {
-    every arc in demand.request.route { not taken.has((arc, channel)) }
+    every arc in demand.request.route { spectrum.has_room(arc, channel, demand.slot) }
   }
 
   claim if result is :crowded_out {
     every channel in 0..demand.delays.size {
       if is_within_budget(demand, channel) {
-        any arc in demand.request.route { taken.has((arc, channel)) }
+        any arc in demand.request.route { not spectrum.has_room(arc, channel, demand.slot) }
       }
     }
   }
@@ -125,7 +131,7 @@ fn choose(demand: Demand, taken: Taken) -> Outcome {
   claim if result is :placed(chosen) {
     chosen < demand.delays.size and every channel in 0..demand.delays.size {
       if is_within_budget(demand, channel) and not prefers(demand, chosen, channel) {
-        any arc in demand.request.route { taken.has((arc, channel)) }
+        any arc in demand.request.route { not spectrum.has_room(arc, channel, demand.slot) }
       }
     }
   }
@@ -140,7 +146,7 @@ fn choose(demand: Demand, taken: Taken) -> Outcome {
     if delay > demand.request.budget_ps { continue }
     if outcome is :placed(best) and demand.delays[best] >= delay { continue }
 
-    if demand.request.route.all(arc => not taken.has((arc, channel))) {
+    if demand.request.route.all(arc => spectrum.is_free(arc, channel, demand.slot)) {
       outcome = :placed(channel)
     } else if outcome is :over_budget {
       outcome = :crowded_out
@@ -150,19 +156,25 @@ fn choose(demand: Demand, taken: Taken) -> Outcome {
   outcome
 }
 
-fn occupy(edit taken: Taken, arcs: [ArcId], chosen: Channel) {
-  claim every arc: ArcId, channel: Channel {
-    taken.has((arc, channel))
-      == ((old taken).has((arc, channel)) or (channel == chosen and arcs.has(arc)))
+fn occupy(edit spectrum: Spectrum, arcs: [ArcId], chosen: Channel, size: Slot) {
+  proved require is_inside(chosen, size, spectrum.channels)
+  proved require every arc in arcs { arc < spectrum.arc_count }
+
+  claim spectrum.arc_count == old spectrum.arc_count and spectrum.channels == old spectrum.channels
+  claim every arc: ArcId, channel: Channel, slot: Slot {
+    spectrum.has_room(arc, channel, slot)
+      == ((old spectrum).has_room(arc, channel, slot)
+        and not (arcs.has(arc) and meet(chosen, size, channel, slot)))
   }
 
-  for arc in arcs { taken.add((arc, chosen)) }
+  for arc in arcs { spectrum.occupy(arc, chosen, size) }
 }
 
 // Decides the demands in order, so the earlier ones have priority.
-pub fn in_order(demands: [Demand], overlaps: Overlaps) -> List<Decision> {
+pub fn in_order(demands: [Demand], overlaps: Overlaps, channels: ChannelCount) -> List<Decision> {
   proved require every demand in demands {
-    every arc in demand.request.route { arc < overlaps.arcs.size }
+    demand.delays.size == channels
+      and every arc in demand.request.route { arc < overlaps.arcs.size }
   }
 
   claim result.size == demands.size
@@ -172,17 +184,22 @@ pub fn in_order(demands: [Demand], overlaps: Overlaps) -> List<Decision> {
   claim wastes_no_channel(overlaps.arcs, result)
   claim saves_clean_channels(overlaps.arcs, result)
 
-  var decisions = List<Decision>(), taken = Taken()
+  var decisions = List<Decision>(), spectrum = Spectrum(overlaps.arc_count(), channels)
   for demand in demands {
-    invariant every arc: ArcId, channel: Channel {
-      taken.has((arc, channel))
-        == any at in 0..decisions.size { takes(overlaps.arcs, decisions[at], arc, channel) }
+    invariant spectrum.arc_count == overlaps.arcs.size and spectrum.channels == channels
+    invariant every arc: ArcId, channel: Channel, slot: Slot {
+      spectrum.has_room(arc, channel, slot)
+        == (arc < overlaps.arcs.size
+          and is_inside(channel, slot, channels)
+          and every at in 0..decisions.size {
+            not takes(overlaps.arcs, decisions[at], arc, channel, slot)
+          })
     }
 
-    outcome = choose(demand, taken)
+    outcome = choose(demand, spectrum)
     if outcome is :placed(channel) {
       route = demand.request.route
-      occupy(edit taken, route + overlaps.along(route).into_list(), channel)
+      occupy(edit spectrum, route + overlaps.along(route).into_list(), channel, demand.slot)
     }
 
     decisions.push(Decision { demand, outcome })

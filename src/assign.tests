@@ -10,7 +10,8 @@ fn whole(picoseconds: u8) -> Picoseconds { Picoseconds.units(1000 * Int(picoseco
 // Arcs 0 and 1 are apart, and arc 2 overlaps them both.
 fn outcomes(demands: [Demand]) -> List<Outcome> {
   overlaps = Overlaps([arc_over(["a"]), arc_over(["b"]), arc_over(["a", "b"])])
-  in_order(demands, overlaps).map(decision => decision.outcome)
+  channels = demands.first()?.delays.size else 1
+  in_order(demands, overlaps, channels).map(decision => decision.outcome)
 }
 
 test "a delay may equal the budget, but not exceed it" {
@@ -56,6 +57,14 @@ test "a slot may reach the grid's end, but not stick out" {
 
 test "a channel where the slot would stick out doesn't count as within budget" {
   expect outcomes([demand([0], 4, [1, 5, 1], 2)]) == [:over_budget]
+}
+
+test "a slot takes its neighbors' channels, on its own arc and on those that overlap it" {
+  delays: List<u8> = [1, 1, 1, 1, 1]
+  arc = each(0, 2)
+  expect outcomes([demand([0], 5, delays, 2), demand([arc], 5, delays)]) == [:placed(1), :placed(3)]
+  expect outcomes([demand([0], 5, delays), demand([arc], 5, delays, 2)]) == [:placed(0), :placed(2)]
+  expect outcomes([demand([0], 5, delays, 2), demand([1], 5, delays)]) == [:placed(1), :placed(0)]
 }
 
 // Few values, so that delays and budgets often tie.

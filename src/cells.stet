@@ -1,7 +1,7 @@
 // What each cell of the report says.
 part reading
 
-import ./assign { Decision, Demand, blocks, holds }
+import ./assign { Decision, Demand, holds, takes }
 import ./fiber { Picoseconds }
 import ./network { Arc, ArcId, Channel, Request }
 import ./plan { Plan }
@@ -61,7 +61,8 @@ fn occupy(edit names: Occupants, request: Request, chosen: Channel) {
   for arc in request.route { names[(arc, chosen)] = request.name }
 }
 
-// For each channel of each arc, the first lightpath that was given it on an overlapping arc.
+// For each channel of each arc, the first lightpath whose slot covers any part of its spacing,
+// there or on an overlapping arc.
 type Blockers = Map<(ArcId, Channel), Text>
 
 spec fn is_first_blocker(
@@ -73,8 +74,8 @@ spec fn is_first_blocker(
 ) -> Bool {
   any at, decision in decisions {
     name == decision.demand.request.name
-      and blocks(arcs, decision, arc, channel)
-      and every earlier in 0..at { not blocks(arcs, decisions[earlier], arc, channel) }
+      and takes(arcs, decision, arc, channel, 1)
+      and every earlier in 0..at { not takes(arcs, decisions[earlier], arc, channel, 1) }
   }
 }
 
@@ -83,7 +84,7 @@ spec fn has_blockers(names: Blockers, arcs: [Arc], decisions: [Decision]) -> Boo
     if names.get((arc, channel)) is some(name) {
       is_first_blocker(name, arcs, decisions, arc, channel)
     } else {
-      every decision in decisions { not blocks(arcs, decision, arc, channel) }
+      every decision in decisions { not takes(arcs, decision, arc, channel, 1) }
     }
   }
 }
@@ -97,7 +98,12 @@ fn blockers(plan: Plan) -> Blockers {
 
     :placed(channel) = decision.outcome else continue
     request = decision.demand.request
-    block(edit names, plan.overlaps.along(request.route), channel, request.name)
+    var arcs = plan.overlaps.along(request.route)
+    arcs.extend(request.route)
+    neighbors = margin(decision.demand.slot)
+    for covered in channel - neighbors..channel + neighbors + 1 {
+      block(edit names, arcs, covered, request.name)
+    }
   }
 
   names
@@ -128,7 +134,7 @@ fn block(edit names: Blockers, arcs: Set<ArcId>, chosen: Channel, name: Str) {
 
 // Whether the row has the channel's number, its frequency and the arc's delay on it, and then the
 // name of the lightpath that's there, or else an empty cell and the first one that blocks it. So it
-// has no name just when the channel is free.
+// has no name just when the channel is free for a slot of one spacing.
 spec fn shows_channel(row: Row, plan: Plan, arc: Int, channel: Int) -> Bool {
   require 0 <= arc < plan.network.arcs.size, 0 <= channel < plan.network.grid.channels
 
@@ -139,7 +145,7 @@ spec fn shows_channel(row: Row, plan: Plan, arc: Int, channel: Int) -> Bool {
     and row[1] == frequency.to_fixed(5)
     and row[3] == fiber.delay(plan.network.arcs[arc].path(), frequency).text()
     and (row.size == 4)
-      == (every decision in plan.decisions { not assign.takes(arcs, decision, arc, channel) })
+      == (every decision in plan.decisions { not takes(arcs, decision, arc, channel, 1) })
     and (row.size == 4
       or (any decision in plan.decisions { holds(decision, arc, channel) })
       or (row.size == 6

@@ -1,7 +1,7 @@
 // Finds the arcs that overlap, which is to pass the same span in the same direction.
 import ./network { Arc, ArcId, Direction }
 
-// One way through one span, by its name. Each of its channels has room for one lightpath.
+// One way through one span, by its name. The slots of the lightpaths in it mustn't overlap.
 pub type Lane = (Text, Direction)
 
 pub spec fn passes(arcs: [Arc], arc: Int, lane: Lane) -> Bool {
@@ -80,6 +80,12 @@ pub fn Overlaps.new(arcs: [Arc]) -> Overlaps {
   })
 
   Overlaps { arcs: proof_only(arcs), users, shared }
+}
+
+pub fn Overlaps.arc_count(self) -> Size {
+  claim result == @arcs.size
+
+  @shared.size
 }
 
 // Returns whether any other arc overlaps this one.

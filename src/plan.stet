@@ -13,11 +13,17 @@ spec fn passes(arcs: [Arc], route: [ArcId], span: Str, direction: Direction) -> 
   }
 }
 
-// Whether no two lightpaths use the same channel in the same span in the same direction.
+// Whether no two lightpaths' slots overlap in the same span in the same direction.
 spec fn has_no_collision(arcs: [Arc], decisions: [Decision]) -> Bool {
   every later in 0..decisions.size, earlier in 0..later {
-    if decisions[later].outcome is :placed(_)
-        and decisions[earlier].outcome == decisions[later].outcome {
+    if decisions[later].outcome is :placed(channel)
+        and decisions[earlier].outcome is :placed(other)
+        and slot.meet(
+          other,
+          decisions[earlier].demand.slot,
+          channel,
+          decisions[later].demand.slot,
+        ) {
       every span: Text, direction: Direction {
         not (passes(arcs, decisions[earlier].demand.request.route, span, direction)
           and passes(arcs, decisions[later].demand.request.route, span, direction))
@@ -54,7 +60,7 @@ spec fn never_loses_to_a_lower_rate(arcs: [Arc], decisions: [Decision]) -> Bool 
       if loser.outcome is not :placed(_) and assign.is_within_budget(loser.demand, channel) {
         any arc in request.route {
           any winner in decisions {
-            assign.takes(arcs, winner, arc, channel)
+            assign.takes(arcs, winner, arc, channel, loser.demand.slot)
               and winner.demand.request.rate_gbps >= request.rate_gbps
           }
         }
@@ -135,7 +141,7 @@ pub fn make(take network: Network) -> Plan {
   }
 
   overlaps = Overlaps(network.arcs)
-  decisions = assign.in_order(demands, overlaps)
+  decisions = assign.in_order(demands, overlaps, network.grid.channels)
 
   // Without this step, the claim about budgets takes a long search.
   prove every decision in decisions {

@@ -60,6 +60,8 @@ pub proof fn a_placed_request_is_within_budget_and_alone(plan: Plan) {
   }
 }
 
+// A name under `lightpath` is a request's that's placed on that channel. So is one under `blocked
+// by`, except that a request with a width may be placed on a neighboring channel.
 pub proof fn only_a_placed_request_has_a_channel(plan: Plan) {
   claim every rows in of(plan).arcs {
     every row in rows {
@@ -67,7 +69,7 @@ pub proof fn only_a_placed_request_has_a_channel(plan: Plan) {
         any placed in of(plan).placed {
           5 <= placed.size <= 6
             and placed[0] == row[row.size - 1]
-            and placed[placed.size - 2] == row[0]
+            and (placed[placed.size - 2] == row[0] or (row.size == 6 and plan.network.has_widths()))
         }
       }
     }

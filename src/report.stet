@@ -4,10 +4,10 @@ import ./cells { Row }
 import ./network { Arc }
 import ./plan { Plan }
 
-fn arc_table(arc: Arc, rows: [Row], has_overlap: Bool) -> Text {
+fn arc_table(arc: Arc, rows: [Row], can_be_blocked: Bool) -> Text {
   heading = "Arc {arc.name} ({arc.spans.size.with_noun("span", "spans")}, {arc.direction.name})"
   var header: Row = ["channel", "THz", "nm", "DGD ps", "lightpath"]
-  if has_overlap { header.push("blocked by") }
+  if can_be_blocked { header.push("blocked by") }
   "{heading}\n{unicode.format_table([header] + rows, [:right, :right, :right, :right])}"
 }
 
@@ -25,8 +25,9 @@ fn request_table(title: Str, total: Int, header: Row, rows: [Row], last: unicode
 pub fn text(plan: Plan) -> Text {
   rows = cells.of(plan)
   arcs = plan.network.arcs
+  has_wide_slot = plan.decisions.any(decision => decision.demand.slot > 1)
   arc_tables = List.filled_by(arcs.size, arc => {
-    arc_table(arcs[arc], rows.arcs[arc], plan.overlaps.involve(arc))
+    arc_table(arcs[arc], rows.arcs[arc], has_wide_slot or plan.overlaps.involve(arc))
   })
 
   total = plan.network.requests.size

@@ -10,6 +10,11 @@ pub spec fn is_inside(channel: Int, slot: Int, channels: Int) -> Bool {
   2 * channel - slot >= -1 and 2 * channel + slot <= 2 * (channels - 1) + 1
 }
 
+// Whether slots on these two channels have any spectrum in common. Slots that only touch don't.
+pub spec fn meet(channel: Int, slot: Int, other_channel: Int, other_slot: Int) -> Bool {
+  2 * (channel - other_channel).abs() < slot + other_slot
+}
+
 // One division of exact numbers rounds just as reading the spacing did. So 99.9 in three parts
 // equals 33.3, though the float 99.9 is more than three times the float 33.3.
 fn is_enough(slot: Slot, width: Width, spacing_ghz: Spacing) -> Bool {
