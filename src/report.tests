@@ -1,6 +1,7 @@
 // These tests read the printed report back, and hold it to the rules as a planner would.
 import ./fiber { Picoseconds, Span }
-import ./network { ArcId, Channel, Direction, Grid, Network, Request }
+import ./measure
+import ./network { ArcId, Channel, Direction, Gigahertz, Grid, Network, Request, Width }
 
 // Few values, so that requests often compete, and delays often tie with budgets.
 type Level = Int where 0 <= it <= 7
@@ -197,5 +198,112 @@ fn expected_reason(figures: [Picoseconds], budget: Picoseconds) -> Text {
     }
     1 => "the only channel within budget is taken"
     usable => "all {usable} channels within budget are taken"
+  }
+}
+
+// What follows is a plain model of the rules on widths. It works in whole MHz above the first
+// channel, and knows nothing of halves of spacings or of margins.
+const spacing_mhz = 2000
+
+type WideChannels = Int where 1 <= it <= 9
+
+data Lightpath { request: Request, channel: Int, low_mhz: Int, high_mhz: Int }
+
+fn slot_mhz(request: Request) -> Int { (request.width_ghz?.units else 1).round_up(spacing_mhz) }
+
+fn lightpath_on(request: Request, channel: Int) -> Lightpath {
+  center = channel * spacing_mhz
+  half = slot_mhz(request) / 2
+  Lightpath { request, channel, low_mhz: center - half, high_mhz: center + half }
+}
+
+fn Lightpath.covers(self, arcs: [Arc], arc: ArcId, low_mhz: Int, high_mhz: Int) -> Bool {
+  @low_mhz < high_mhz
+    and low_mhz < @high_mhz
+    and @request.route.any(own => own == arc or overlap(arcs[own], arcs[arc]))
+}
+
+// The tests of `measure` cover these figures.
+fn figures_of(drawn: Network, request: Request) -> List<Picoseconds> {
+  measure.request_delays(drawn, measure.Survey.of_centers(drawn), [request])[0]
+}
+
+// Returns the lightpaths in the order that they're decided, and the report's last two sections.
+fn model_plan(drawn: Network) -> (List<Lightpath>, List<Text>) {
+  has_widths = drawn.requests.any(request => request.width_ghz is not none)
+  titles = if has_widths { "request Gb/s width GHz budget ps" } else { "request Gb/s budget ps" }
+  var lit = List<Lightpath>(), placed = List<Text>(), unplaced = List<Text>()
+  for request in drawn.requests.sorted_by(one => -one.rate_gbps) {
+    width = request.width_ghz.map(given => " {F64(given.units) / 1000.0}") else " -"
+    start = "{request.name} {request.rate_gbps.units / 1000}{if has_widths { width } else { "" }}"
+      + " {request.budget_ps.text()}"
+    figures = figures_of(drawn, request)
+    top_mhz = drawn.grid.channels * spacing_mhz - spacing_mhz / 2
+    inside = List
+      .filled_by(drawn.grid.channels, channel => lightpath_on(request, channel))
+      .filter(one => one.low_mhz >= -spacing_mhz / 2 and one.high_mhz <= top_mhz)
+    within = inside.filter(one => figures[one.channel] <= request.budget_ps)
+    free = within.filter(one => request.route.all(arc => {
+      not lit.any(other => other.covers(drawn.arcs, arc, one.low_mhz, one.high_mhz))
+    }))
+
+    if free.min_by(one => (-figures[one.channel].units, one.channel)) is some(chosen) {
+      placed.push("{start} {chosen.channel + 1} {figures[chosen.channel].text()}")
+      lit.push(chosen)
+    } else if not within.is_empty() {
+      reason = expected_reason(within.map(one => figures[one.channel]), request.budget_ps)
+      unplaced.push("{start} {reason}")
+    } else if inside.min_by(one => (figures[one.channel].units, one.channel)) is some(best) {
+      unplaced.push(
+        "{start} over budget on every channel; the best is channel {best.channel + 1}"
+          + " at {figures[best.channel].text()} ps"
+      )
+    } else {
+      unplaced.push("{start} too wide for the grid")
+    }
+  }
+
+  var lines: List<Text> = ["Placed: {placed.size} of {drawn.requests.size}"]
+  if not placed.is_empty() { lines += ["{titles} channel DGD ps"] + placed }
+  lines += ["", "Unplaced: {unplaced.size} of {drawn.requests.size}"]
+  if not unplaced.is_empty() { lines += ["{titles} reason"] + unplaced }
+  (lit, lines)
+}
+
+test "with widths, the report is a plain model's" (
+  arcs: DrawnArcs,
+  requests: [(DrawnRequest, Level?); 6],
+  channels: WideChannels,
+) {
+  narrow = network_of(arcs, requests.map(one => one.0), 1)
+  drawn = Network {
+    grid: Grid { first_thz: 193.0, spacing_ghz: F64(spacing_mhz) / 1000.0, channels },
+    arcs: narrow.arcs,
+    requests: List.filled_by(requests.size, at => Request {
+      ..narrow.requests[at],
+      width_ghz: requests[at].1.map(level => Width(Gigahertz.units(1000 * (level + 1)))),
+    }),
+  }
+
+  (lit, request_lines) = model_plan(drawn)
+  sections = text(plan.make(drawn)).split_text("\n\n").list()
+  expect sections[3..].join("\n\n").lines().map(line => line.words().list().join(" "))
+    == request_lines
+
+  for at, arc in drawn.arcs {
+    rows = rows_of(sections[at])
+    blocked_by: List<Text> = List.filled_by(channels, channel => {
+      here = lit.first_where(one => one.channel == channel and one.request.route.has(at))
+      expect rows[channel].get(4) == here?.request.name
+      if here is not none { return "" }
+
+      low_mhz = channel * spacing_mhz - spacing_mhz / 2
+      first = lit.first_where(one => one.covers(drawn.arcs, at, low_mhz, low_mhz + spacing_mhz))
+      first?.request.name else ""
+    })
+
+    has_column = drawn.arcs.any(other => overlap(arc, other))
+      or drawn.requests.any(request => slot_mhz(request) > spacing_mhz)
+    expect blockers_in(sections[at]) == if has_column { blocked_by } else { none }
   }
 }
