@@ -1,0 +1,19 @@
+#!/bin/sh
+# Checks and times the largest networks with widths. Without optimizing, they take several minutes.
+#
+#     stet build && PROGRAM=$PWD/tmp/main slow/widths.sh
+set -eu
+check=$(cd "$(dirname "$0")/../test" && pwd)/widths.sh
+folder=$(mktemp -d)
+trap 'rm -r "$folder"' EXIT
+cd "$folder"
+
+# A ring of 40 nodes and 96 channels, with 3,000 requests of up to 20 arcs, each 75 GHz wide.
+start=$(date +%s)
+"$check" 40 96 50 3000 75
+seconds=$(($(date +%s) - start))
+echo "the ring of 40 nodes took $seconds s"
+[ "$seconds" -lt 60 ]
+
+# The widest signals on the largest and finest grid.
+"$check" 1 10000 1 12 1000
