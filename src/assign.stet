@@ -140,10 +140,10 @@ fn choose(demand: Demand, spectrum: Spectrum) -> Outcome {
   end = demand.delays.size - first
   if end <= first { return :too_wide }
 
+  prove is_considered(demand, first)
   var outcome = Outcome.over_budget
-  for channel in first..end {
-    delay = demand.delays[channel]
-    if delay > demand.request.budget_ps { continue }
+  for channel, delay in demand.delays {
+    if channel < first or channel >= end or delay > demand.request.budget_ps { continue }
     if outcome is :placed(best) and demand.delays[best] >= delay { continue }
 
     if demand.request.route.all(arc => spectrum.is_free(arc, channel, demand.slot)) {

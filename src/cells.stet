@@ -5,7 +5,7 @@ import ./assign { Decision, Demand, holds, takes }
 import ./fiber { Picoseconds }
 import ./network { Arc, ArcId, Channel, Request }
 import ./plan { Plan }
-import ./slot { margin }
+import ./slot { Slot, margin, meet }
 
 // The speed of light, in nanometers per picosecond. Divided by THz, it gives a wavelength in nm.
 const speed_of_light = 299_792.458
@@ -100,13 +100,35 @@ fn blockers(plan: Plan) -> Blockers {
     request = decision.demand.request
     var arcs = plan.overlaps.along(request.route)
     arcs.extend(request.route)
-    neighbors = margin(decision.demand.slot)
-    for covered in channel - neighbors..channel + neighbors + 1 {
-      block(edit names, arcs, covered, request.name)
-    }
+    block_slot(edit names, arcs, channel, decision.demand.slot, request.name)
   }
 
   names
+}
+
+fn block_slot(edit names: Blockers, arcs: Set<ArcId>, chosen: Channel, slot: Slot, name: Str) {
+  proved require margin(slot) <= chosen < 10_000
+
+  claim every arc: ArcId, channel: Channel {
+    if meet(chosen, slot, channel, 1) and arcs.has(arc) and not (old names).has((arc, channel)) {
+      names.get((arc, channel)) == name
+    } else {
+      names.get((arc, channel)) == (old names).get((arc, channel))
+    }
+  }
+
+  first = chosen - margin(slot)
+  for covered in first..chosen + margin(slot) + 1 {
+    invariant every arc: ArcId, channel: Channel {
+      if first <= channel < covered and arcs.has(arc) and not (old names).has((arc, channel)) {
+        names.get((arc, channel)) == name
+      } else {
+        names.get((arc, channel)) == (old names).get((arc, channel))
+      }
+    }
+
+    block(edit names, arcs, covered, name)
+  }
 }
 
 fn block(edit names: Blockers, arcs: Set<ArcId>, chosen: Channel, name: Str) {
@@ -266,12 +288,14 @@ fn width_text(request: Request) -> Text {
 
 // Returns the delays on the channels where the slot is inside the grid.
 fn considered_delays(demand: Demand) -> [Picoseconds] {
-  require 2 * margin(demand.slot) < demand.delays.size
+  proved require 2 * margin(demand.slot) < demand.delays.size
 
   demand.delays[margin(demand.slot)..demand.delays.size - margin(demand.slot)]
 }
 
 fn over_budget_reason(demand: Demand) -> Text {
+  proved require 2 * margin(demand.slot) < demand.delays.size
+
   delays = considered_delays(demand)
   best = delays.find_min_by(delay => delay) else panic("a channel was considered")
   "over budget on every channel; the best is channel {channel_number(margin(demand.slot) + best)}"
@@ -279,6 +303,8 @@ fn over_budget_reason(demand: Demand) -> Text {
 }
 
 fn crowded_out_reason(demand: Demand) -> Text {
+  proved require 2 * margin(demand.slot) < demand.delays.size
+
   usable = considered_delays(demand).count(delay => delay <= demand.request.budget_ps)
   if usable == 1 {
     "the only channel within budget is taken"

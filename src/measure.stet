@@ -6,11 +6,14 @@ import ./network { ArcId, Channel, Network, Offset, Reach, Request }
 spec fn stretches_along(network: Network, route: [ArcId], frequency: F64) -> [Stretch] {
   require route.all(arc => arc < network.arcs.size)
 
+  claim result.size == route.size
+
   route.map(arc => Stretch(network.arcs[arc].path(), frequency))
 }
 
 // Whether the delay at this frequency is within the budget, from end to end and on each arc alone.
 spec fn fits_at(network: Network, route: [ArcId], frequency: F64, budget: Picoseconds) -> Bool {
+  opaque
   fiber.joined_delay(stretches_along(network, route, frequency)) <= budget
     and every arc in route { fiber.delay(network.arcs[arc].path(), frequency) <= budget }
 }
@@ -30,6 +33,7 @@ pub spec fn fits(
 
 // Whether the calls that `fits_at` makes all return. A proof knows nothing about one that doesn't.
 spec fn is_computed(network: Network, route: [ArcId], frequency: F64) -> Bool {
+  opaque
   route.all(arc => arc < network.arcs.size)
     and fiber.joined_delay(stretches_along(network, route, frequency)) returns _
     and every arc in route { fiber.delay(network.arcs[arc].path(), frequency) returns _ }
@@ -56,6 +60,7 @@ pub spec fn measures(
   route: [ArcId],
   reach: Reach,
 ) -> Bool {
+  opaque
   delays.size == network.grid.channels
     and (every channel in 0..delays.size, offset in -reach..=reach {
       is_computed(network, route, network.grid.frequency_thz(channel, offset))
@@ -134,7 +139,7 @@ pub fn Survey.of_centers(network: Network) -> Survey {
 // Returns the route's delay at the survey's offset from each channel. One arc can cancel another's
 // delay, but a plan doesn't rely on that: the figure is never below any one arc's.
 fn route_delays(network: Network, survey: Survey, route: [ArcId]) -> List<Picoseconds> {
-  require route.all(arc => arc < network.arcs.size)
+  proved require route.all(arc => arc < network.arcs.size)
   proved require every arc in route { survey.describes(network, arc) }
 
   claim measures_at(result, network, route, survey.offset)
@@ -163,6 +168,14 @@ fn route_delays(network: Network, survey: Survey, route: [ArcId]) -> List<Picose
   }
 
   worst
+}
+
+fn center_delays(network: Network, centers: Survey, route: [ArcId]) -> List<Picoseconds> {
+  proved require centers.offset == 0 and every arc in route { centers.describes(network, arc) }
+
+  claim measures(result, network, route, 0)
+
+  route_delays(network, centers, route)
 }
 
 // Returns the route's figures for a reach of 1 GHz more than `inner` has them for.
@@ -228,20 +241,53 @@ pub fn request_delays(
     measures(result[at], network, request.route, request.reach_ghz())
   }
 
-  var delays = requests.map(request => route_delays(network, centers, request.route))
+  var delays = List<List<Picoseconds>>()
+  for done, request in requests {
+    invariant delays.size == done
+    invariant every at in 0..done { measures(delays[at], network, requests[at].route, 0) }
+
+    delays.push(center_delays(network, centers, request.route))
+  }
+
   farthest = requests.map(request => request.reach_ghz()).max() else return delays
   for covered in 0..farthest {
+    invariant delays.size == requests.size
+    invariant every at, request in requests {
+      measures(delays[at], network, request.route, min(request.reach_ghz(), covered))
+    }
+
     distance = covered + 1
     is_reached = arcs_reached(network, requests, distance)
     below = Survey(network, -distance, is_reached)
     above = Survey(network, distance, is_reached)
     for at, request in requests {
+      invariant delays.size == requests.size
+      invariant every other, one in requests {
+        reach = min(one.reach_ghz(), if other < at { distance } else { covered })
+        measures(delays[other], network, one.route, reach)
+      }
+
       if request.reach_ghz() < distance { continue }
       delays[at] = widen(network, request.route, delays[at], below, above)
     }
   }
 
   delays
+}
+
+pub proof fn a_figure_within_budget_fits(
+  delays: [Picoseconds],
+  network: Network,
+  route: [ArcId],
+  reach: Reach,
+  budget: Picoseconds,
+) {
+  require measures(delays, network, route, reach)
+
+  claim delays.size == network.grid.channels
+  claim every channel, delay in delays {
+    if delay <= budget { fits(network, route, channel, reach, budget) }
+  }
 }
 
 // A route that's travelled the other way has the same figure on every channel, at any width.

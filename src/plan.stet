@@ -135,6 +135,9 @@ pub fn make(take network: Network) -> Plan {
   var demands = List<Demand>()
   for done, request in by_rate {
     invariant demands.map(demand => demand.request) == by_rate[..done]
+    invariant every demand in demands {
+      measures(demand.delays, network, demand.request.route, demand.request.reach_ghz())
+    }
 
     spacings = slot.of(request.width_ghz, network.grid.spacing_ghz)
     demands.push(Demand { request, slot: spacings, delays: delays[done] })
@@ -147,6 +150,23 @@ pub fn make(take network: Network) -> Plan {
   prove every decision in decisions {
     request = decision.demand.request
     measures(decision.demand.delays, network, request.route, request.reach_ghz())
+  }
+
+  prove every decision in decisions {
+    request = decision.demand.request
+    if decision.outcome is :placed(channel) {
+      channel < network.grid.channels
+        and fits(network, request.route, channel, request.reach_ghz(), request.budget_ps)
+    }
+  } by {
+    demand = decision.demand
+    measure.a_figure_within_budget_fits(
+      demand.delays,
+      network,
+      demand.request.route,
+      demand.request.reach_ghz(),
+      demand.request.budget_ps,
+    )
   }
 
   proof no_clash_is_no_collision(network.arcs, decisions)

@@ -43,6 +43,17 @@ pub proof fn a_placed_request_is_within_budget_and_alone(plan: Plan) {
     permutation_has_same_items(plan.decisions.map(one => one.demand.request), plan.network.requests)
   }
 
+  // An arc's table has the delay at the center, which is one of the frequencies that were checked.
+  prove every decision in plan.decisions {
+    request = decision.demand.request
+    if decision.outcome is :placed(channel) {
+      every arc in request.route {
+        frequency = plan.network.grid.frequency_thz(channel)
+        fiber.delay(plan.network.arcs[arc].path(), frequency) <= request.budget_ps
+      }
+    }
+  }
+
   prove every decision in plan.decisions {
     if decision.outcome is :placed(channel) { reserves(report, decision.demand.request, channel) }
   }
@@ -60,16 +71,51 @@ pub proof fn a_placed_request_is_within_budget_and_alone(plan: Plan) {
   }
 }
 
-// A name under `lightpath` is a request's that's placed on that channel. So is one under `blocked
-// by`, except that a request with a width may be placed on a neighboring channel.
+// Whether this row of the Placed table is for the name at the end of an arc's row, and has the same
+// channel. Only a name under "blocked by", in a network with widths, may be on another.
+spec fn accounts_for(placed: Row, row: Row, has_widths: Bool) -> Bool {
+  row.size > 4
+    and 5 <= placed.size <= 6
+    and placed[0] == row[row.size - 1]
+    and (placed[placed.size - 2] == row[0] or (row.size == 6 and has_widths))
+}
+
 pub proof fn only_a_placed_request_has_a_channel(plan: Plan) {
   claim every rows in of(plan).arcs {
     every row in rows {
       if row.size > 4 {
-        any placed in of(plan).placed {
-          5 <= placed.size <= 6
-            and placed[0] == row[row.size - 1]
-            and (placed[placed.size - 2] == row[0] or (row.size == 6 and plan.network.has_widths()))
+        any placed in of(plan).placed { accounts_for(placed, row, plan.network.has_widths()) }
+      }
+    }
+  }
+
+  report = of(plan)
+  has_widths = plan.network.has_widths()
+  prove every decision in plan.decisions {
+    any request in plan.network.requests { identical(request, decision.demand.request) }
+  } by {
+    permutation_has_same_items(plan.decisions.map(one => one.demand.request), plan.network.requests)
+  }
+
+  prove every decision in plan.decisions { has_widths or decision.demand.slot == 1 }
+  prove every decision in plan.decisions {
+    if decision.outcome is :placed(channel) {
+      any placed in report.placed {
+        5 <= placed.size <= 6
+          and placed[0] == decision.demand.request.name
+          and placed[placed.size - 2] == signed_decimal(channel + 1)
+      }
+    }
+  }
+
+  prove every rows in report.arcs {
+    every channel, row in rows {
+      if row.size > 4 {
+        any decision in plan.decisions {
+          decision.outcome is :placed(own)
+            and row[row.size - 1] == decision.demand.request.name
+            and row[0] == signed_decimal(channel + 1)
+            and (own == channel or (row.size == 6 and has_widths))
         }
       }
     }

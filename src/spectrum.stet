@@ -54,5 +54,21 @@ pub fn Spectrum.occupy(edit self, on: ArcId, chosen: Channel, size: Slot) {
   }
 
   first = first_half(chosen, size)
-  for half in first..first + 2 * size { @is_taken[on][half] = true }
+  end = first + 2 * size
+  for next in first..end {
+    invariant @is_taken.size == @arc_count
+    invariant every arc in 0..@arc_count { @is_taken[arc].size == 2 * @channels }
+    invariant every arc in 0..@arc_count, half in 0..2 * @channels {
+      @is_taken[arc][half] == ((old @is_taken)[arc][half] or (arc == on and first <= half < next))
+    }
+
+    @is_taken[on][next] = true
+  }
+
+  // Two slots that overlap both cover the later of their first halves.
+  prove every channel: Channel, slot: Slot {
+    if is_inside(channel, slot, @channels) and meet(chosen, size, channel, slot) {
+      @is_taken[on][max(first, first_half(channel, slot))] and not @has_room(on, channel, slot)
+    }
+  }
 }
