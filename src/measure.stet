@@ -313,9 +313,7 @@ pub proof fn way_back_has_the_same_figures(
     }
 
     prove fits(network, there, channel, reach, delay)
-    prove fits(network, back, channel, reach, delay)
     prove fits(network, back, channel, reach, back_delays[channel])
-    prove fits(network, there, channel, reach, back_delays[channel])
   }
 }
 

@@ -91,12 +91,6 @@ pub proof fn only_a_placed_request_has_a_channel(plan: Plan) {
 
   report = of(plan)
   has_widths = plan.network.has_widths()
-  prove every decision in plan.decisions {
-    any request in plan.network.requests { identical(request, decision.demand.request) }
-  } by {
-    permutation_has_same_items(plan.decisions.map(one => one.demand.request), plan.network.requests)
-  }
-
   prove every decision in plan.decisions { has_widths or decision.demand.slot == 1 }
   prove every decision in plan.decisions {
     if decision.outcome is :placed(channel) {
