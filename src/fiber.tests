@@ -184,6 +184,11 @@ test "to the end of any grid that's accepted, the strongest spans are right to a
   var rng = random.new(seed)
   (_, found) = errors(edit rng, 100, 1_000_000, first + last * spacing, grid.frequency_thz(last))
   expect found.all(error => error.abs() < 0.0001)
+
+  // The widest signal is checked 500 GHz past its center.
+  edge = first + last * spacing + 500
+  (_, at_edge) = errors(edit rng, 100, 1_000_000, edge, grid.frequency_thz(last, 500))
+  expect at_edge.all(error => error.abs() < 0.0001)
 }
 
 test "the figure matches the concatenation rule for spans with any digits" (
