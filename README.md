@@ -30,9 +30,14 @@ That prints a table of channels for each arc, and then what became of each reque
     lab       800      1.000  over budget on every channel; the best is channel 2 at 2.081 ps
     studio    100      2.100  the only channel within budget is taken
 
-The table of an arc that overlaps another (see below) has a last column, `blocked by`. Where no
-lightpath holds a channel on this arc, but one does on an overlapping arc, it names the first that
-was given it. So a channel with no name beside it is free.
+If any request has a width, both of those tables have a column `width GHz` after `Gb/s`, with `-`
+for a request that has none.
+
+`lightpath` names a lightpath only on the channel that it's placed on. The table of an arc that
+overlaps another (see below) has a last column, `blocked by`, and so does every arc's if any request
+has a slot of more than one spacing. On a row with no lightpath, it names the first one whose slot
+covers any part of that channel's own spacing, on this arc or an overlapping one. So a channel with
+no name beside it is free for a slot of one spacing.
 
     Arc local (1 span, forward)
     channel        THz       nm  DGD ps  lightpath  blocked by
@@ -45,7 +50,7 @@ that can't be used, 3 if the output couldn't be written, and 141 if its reader w
 ## The input
 
 The network is one JSON object, like [examples/metro.json](examples/metro.json). Every field is
-required, except that `requests` may be left out.
+required, except that `requests` and `width_ghz` may be left out.
 
 | In | Field | Meaning |
 |-|-|-|
@@ -62,6 +67,7 @@ required, except that `requests` may be left out.
 | | `route` | The names of the arcs that it crosses, in order |
 | | `rate_gbps` | Its rate, above 0, with up to three decimals |
 | | `budget_ps` | The most DGD that it can stand, with up to three decimals |
+| | `width_ghz` | How wide its signal is, above 0 and at most 1,000, with up to three decimals |
 
 An arc's `direction` is the way that light passes each of its spans. Two arcs *overlap* when they
 list the same span and have the same `direction`, whatever the order of their lists. Arcs with
@@ -80,12 +86,26 @@ over the same spans, forward and then backward, is allowed.
   between channels, and then it's sensitive to a femtosecond's change in a strength.
 - A lightpath keeps one channel along its whole route. The delay that counts is the largest of its
   end-to-end delay and each of its arcs' own.
-- A channel is free for a request if no lightpath holds it on an arc of the route, or on an arc that
-  overlaps one of those. Otherwise it's taken. Overlap isn't passed on: if A and C both overlap B,
-  but not each other, they can use the same channel.
+- With a width, it's the largest of those at the center and at every whole GHz from it on both sides,
+  out to half the width, rounded up. So 75 GHz is checked from 38 GHz below the center to 38 above.
+  **A peak between two of those frequencies isn't seen.** An arc's table has only the centers' delays.
+- A lightpath takes a *slot* centered on its channel: its width, rounded up to a whole number of
+  spacings, or one spacing if it has no width.
+- A channel is free for a request if its slot there would overlap no other, on an arc of the route
+  or on an arc that overlaps one of those. Otherwise it's taken. Slots may touch: on a 50 GHz grid,
+  two 75 GHz signals can use channels 2 and 4. Overlap of arcs isn't passed on: if A and C both
+  overlap B, but not each other, they can use the same channel.
+- The grid ends half a spacing below its first channel, and half a spacing above its last. A channel
+  where the slot would stick out isn't considered, even in a reason's count or best channel. If that
+  leaves none, the reason is `too wide for the grid`.
 - Higher rates are placed first. Each request gets the free channel with the most delay that its
   budget allows, which saves the cleaner ones for tighter budgets. A placed lightpath is never
-  moved, so where routes have several arcs, another arrangement may fit more of them.
+  moved, so where routes have several arcs or slots have several spacings, another arrangement may
+  fit more of them.
+
+A request takes about as long for each GHz of its width as it does in all without one. A ring of 40
+nodes and 96 channels, with 3,000 requests of up to 20 arcs and 75 GHz, took 12 to 17 seconds.
+slow/widths.sh runs such a ring.
 
 ## What's proved, and what's tested
 
@@ -93,31 +113,35 @@ Proved, for any run that finishes.
 
 The plan:
 - A lightpath is placed only on a channel whose computed delay is within its budget, both from end
-  to end and on each arc.
-- Two lightpaths never share a channel on an arc that they both cross, and never use the same channel
-  in the same span in the same direction. A span's direction is taken to be its arc's.
+  to end and on each arc, at the center and at each whole GHz that's checked across its width.
+- Two slots never overlap on an arc that both lightpaths cross, or in the same span in the same
+  direction. A span's direction is taken to be its arc's. No slot sticks out of the grid.
+- A slot is the fewest spacings that hold its signal, give or take 1 Hz. That an exact multiple isn't
+  rounded up is only tested.
 - Every request has exactly one outcome: one channel of the grid, or unplaced.
 - Higher rates are decided first, and equal rates in the order listed. Each gets the free channel
   with the most delay that its budget allows, and the lowest of those that tie.
-- A request is unplaced only if each channel is over its budget, or is held by a lightpath of the
-  same or a higher rate, on an arc of its route or one that overlaps it. It's called over budget
-  just when every channel is.
+- A request is unplaced only if, on each channel, its slot sticks out of the grid, it's over its
+  budget, or its slot would overlap that of a lightpath of the same or a higher rate, on an arc of
+  its route or one that overlaps it. It's called too wide just when its slot sticks out on every
+  channel, and otherwise over budget just when it's over on all the rest.
 
 The figures:
 - Reversing an arc, by its direction or by listing its spans the other way, changes none of that
-  arc's delay figures. A route's figures are the same when the whole of it is travelled back. But
-  reversing just one arc of a longer route can change that route's end-to-end delay.
-- A delay is taken at the grid's first frequency plus one spacing for each later channel, to within
-  10 kHz. It's computed from the route's arcs in order, and each arc's spans in its own direction.
-  Composing their rotations is only tested.
-- No channel is as high as 1000.00001 THz.
+  arc's delay figures. A route's figures are the same when the whole of it is travelled back at the
+  same width. But reversing just one arc of a longer route can change that route's end-to-end delay.
+- A delay is taken at the grid's first frequency plus one spacing for each later channel, plus its
+  distance from the center, to within 10 kHz. It's computed from the route's arcs in order, and each
+  arc's spans in its own direction. Composing their rotations is only tested.
+- No channel's center is as high as 1000.00001 THz.
 - A figure is the computed delay rounded up, by no more than 0.001 ps, apart from floating-point
   error. Rounding can't panic for any delay from 0 to a whole second.
 
 The report, as far as the text of each cell:
 - An arc's table has each channel's number, frequency and delay, and names a lightpath just where
-  the plan put one. Otherwise it names the first that was given the channel on an overlapping arc,
-  in the next cell. So a channel has no name just when it's free.
+  the plan put one. Otherwise it names the first whose slot covers part of the channel's spacing,
+  there or on an overlapping arc, in the next cell. So a channel has no name just when it's free for
+  a slot of one spacing.
 - Each request has one row, under Placed or under Unplaced. The row has its budget, and its channel
   and delay, or else a reason whose count or best channel is right.
 - A placed request's name is on its channel in the table of every arc that it crosses, and each of
@@ -143,5 +167,6 @@ Only tested:
   Chains of as many as 300 of the strongest spans agreed to 0.0001 ps. A budget is held against the
   computed delay, so the true one can be over it by that much.
 - Decoding the JSON, that valid input is accepted, and that every name can be seen.
-- Laying the cells out under their headings, which tables have the heading `blocked by`, the
-  wavelength column, how rates and frequencies are written as digits, and the exit codes.
+- Laying the cells out under their headings, which tables have the headings `blocked by` and
+  `width GHz`, the wavelength column, how rates, widths and frequencies are written, and the exit
+  codes.
