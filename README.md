@@ -86,9 +86,10 @@ over the same spans, forward and then backward, is allowed.
   between channels, and then it's sensitive to a femtosecond's change in a strength.
 - A lightpath keeps one channel along its whole route. The delay that counts is the largest of its
   end-to-end delay and each of its arcs' own.
-- With a width, it's the largest of those at the center and at every whole GHz from it on both sides,
-  out to half the width, rounded up. So 75 GHz is checked from 38 GHz below the center to 38 above.
-  **A peak between two of those frequencies isn't seen.** An arc's table has only the centers' delays.
+- With a width, it's the largest of those at the center and at every whole GHz from it on both
+  sides, out to half the width, rounded up. So 75 GHz is checked from 38 GHz below the center to 38
+  above. **A peak between two of those frequencies isn't seen.** An arc's table still gives the
+  delay at each center.
 - A lightpath takes a *slot* centered on its channel: its width, rounded up to a whole number of
   spacings, or one spacing if it has no width.
 - A channel is free for a request if its slot there would overlap no other, on an arc of the route
@@ -103,8 +104,8 @@ over the same spans, forward and then backward, is allowed.
   moved, so where routes have several arcs or slots have several spacings, another arrangement may
   fit more of them.
 
-A request takes about as long for each GHz of its width as it does in all without one. A ring of 40
-nodes and 96 channels, with 3,000 requests of up to 20 arcs and 75 GHz, took 12 to 17 seconds.
+Each GHz of a request's width takes about as long as a whole request with none. A ring of 40 nodes
+and 96 channels, with 3,000 requests of up to 20 arcs and 75 GHz, took 12 to 17 seconds.
 slow/widths.sh runs such a ring.
 
 ## What's proved, and what's tested
@@ -116,8 +117,8 @@ The plan:
   to end and on each arc, at the center and at each whole GHz that's checked across its width.
 - Two slots never overlap on an arc that both lightpaths cross, or in the same span in the same
   direction. A span's direction is taken to be its arc's. No slot sticks out of the grid.
-- A slot is the fewest spacings that hold its signal, give or take 1 Hz. That an exact multiple isn't
-  rounded up is only tested.
+- A slot is the fewest spacings that hold its signal, give or take 1 Hz. That an exact multiple
+  isn't rounded up is only tested.
 - Every request has exactly one outcome: one channel of the grid, or unplaced.
 - Higher rates are decided first, and equal rates in the order listed. Each gets the free channel
   with the most delay that its budget allows, and the lowest of those that tie.
