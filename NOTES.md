@@ -1,7 +1,11 @@
 # Notes
 
 ## Open questions about the spec
-None.
+- What should become of a lit request that's over its budget on its own channel? It was asked that a
+  lit request be placed on its channel, with no word on budgets, but SPEC.md allows no lightpath over
+  its budget (rule 1). So it's unplaced, with a reason such as `over budget on channel 1 at 3.168 ps`.
+  Like any unplaced request it then holds nothing, so **its channel may go to another request,
+  though the real lightpath may still be lit.** Should that channel be kept empty instead?
 
 ## Rules that must always hold
 1. A lightpath is placed only on a channel whose computed delay is within its budget, both from end
@@ -14,24 +18,32 @@ None.
    travelling a whole route the other way never changes the route's. Reversing just one arc of a
    longer route may change that route's figure.
 5. A request is never turned away while a channel within its budget is free for its slot along its
-   route, and the reason that's given is true of the channels where its slot is inside the grid.
+   route, and the reason that's given is true of the channels where its slot is inside the grid. For
+   a lit request, which is one that gives a `channel`, only that channel counts.
 6. The delay figure is how fast the composed rotation really turns with frequency.
-7. A request is never turned away because a lower rate holds a channel that it could use.
+7. A request is never turned away because a lower rate holds a channel that it could use. The one
+   exception is that a lit lightpath keeps its channel from a higher rate that isn't lit.
 8. The printed report says what the plan does, so these rules can be checked from it.
 9. A channel has no name beside it in an arc's table just when it's free there for a slot of one
    spacing.
+10. A lit request is never placed on another channel, and requests that aren't lit never change what
+    becomes of it.
 
 ## Other rules
 - A placed lightpath is never moved to make room for another.
 - Birefringence is linear. A span's axis is the angle of its slow axis, and its strength is a delay
   that's the same at every frequency. Twisted fiber can't be described.
-- Requests with equal rates are placed in the order that they're listed.
+- Lit requests are decided before all the others. In each of the two groups, higher rates go first,
+  and equal rates in the order that they're listed.
+- A lit request's reason is the first that applies: too wide for its channel, its channel is taken,
+  or over budget there.
+- A `channel` goes by its value, so `2.0` is channel 2.
 - Among free channels with equal delay, the lowest is chosen.
 - A delay that equals the budget is within it.
 - Rounding up ignores an excess of under 1e-9 ps, which is floating-point error.
 - A width has no such allowance. 100 GHz takes four spacings of 33.333333333333, since three fall
   just short. Digits of a spacing past the 15th may not count.
-- A `width_ghz` of `null` is the same as none.
+- A `width_ghz` or a `channel` of `null` is the same as none.
 - A signal's edge may be below 100 THz or above 1,000 THz. Those limits are on channels' centers.
 - The report lists arcs as the input does, and requests in the order that they were decided.
 - A name is printable text with a visible character, and no space of any kind at either end. A blank
