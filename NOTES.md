@@ -37,7 +37,7 @@
   and equal rates in the order that they're listed.
 - A lit request's reason is the first that applies: too wide for its channel, its channel is taken,
   or over budget there.
-- A `channel` goes by its value, so `2.0` is channel 2.
+- A `channel` goes by its value, as a rate does, so `2.0` and `"2"` are channel 2.
 - Among free channels with equal delay, the lowest is chosen.
 - A delay that equals the budget is within it.
 - Rounding up ignores an excess of under 1e-9 ps, which is floating-point error.

@@ -2,7 +2,9 @@
 import json { Json }
 import unicode
 import ./fiber { Axis, Span, Strength }
-import ./network { Arc, Budget, Direction, Grid, Network, Rate, Request, Width }
+import ./network {
+  Arc, Budget, Channel, ChannelCount, Direction, Grid, Network, Rate, Request, Width,
+}
 import ./overlap { Lane, Overlaps, has_no_repeat, passes_twice }
 
 // What's wrong with the input, in words for the planner.
@@ -10,6 +12,9 @@ pub data Invalid { message: Text }
 
 type Name = Text where is_name(it), "must be printable text with no space at either end"
 type Names = List<Name> where not it.is_empty(), "can't be empty"
+
+// Unlike an Int, this can be read from 2.0, which is how some tools write a column that has gaps.
+type WholeNumber = Decimal(0)
 
 data SpanEntry { name: Name, strength_ps: Strength, axis_degrees: Axis }
 data ArcEntry { name: Name, spans: Names, direction: Direction }
@@ -20,6 +25,7 @@ data RequestEntry {
   rate_gbps: Rate,
   budget_ps: Budget,
   width_ghz: Width?,
+  channel: WholeNumber?,
 }
 
 data Document {
@@ -155,8 +161,27 @@ spec fn is_request_of(request: Request, entry: RequestEntry, arcs: [ArcEntry]) -
     and request.rate_gbps == entry.rate_gbps
     and request.budget_ps == entry.budget_ps
     and request.width_ghz == entry.width_ghz
+    and if entry.channel is some(number) {
+      request.channel is some(channel) and channel + 1 == number.units
+    } else {
+      request.channel is none
+    }
     and request.route.size == entry.route.size
     and every hop, arc in request.route { arc < arcs.size and arcs[arc].name == entry.route[hop] }
+}
+
+// Returns the channel that the request is lit on, if it gives one. People count channels from 1.
+fn RequestEntry.lit_channel(self, channels: ChannelCount) -> Channel? {
+  claim fails == (@channel is some(number) and not (1 <= number.units <= channels))
+
+  number = (try @channel).units
+  if not (1 <= number <= channels) {
+    fail Invalid {
+      message: "request \"{@name}\" gives \"channel\" {number}, which must be 1 to {channels}",
+    }
+  }
+
+  number - 1
 }
 
 spec fn passes_no_lane_twice(arcs: [Arc], requests: [Request]) -> Bool {
@@ -209,6 +234,13 @@ fn resolve(document: Document) -> Network {
     }
   }
 
+  // A request is only lit on a channel of the grid.
+  claim if succeeds {
+    every request in result.requests {
+      if request.channel is some(channel) { channel < result.grid.channels }
+    }
+  }
+
   // No lightpath can collide with itself.
   claim if succeeds { passes_no_lane_twice(result.arcs, result.requests) }
 
@@ -230,6 +262,7 @@ fn resolve(document: Document) -> Network {
     rate_gbps: request.rate_gbps,
     budget_ps: request.budget_ps,
     width_ghz: request.width_ghz,
+    channel: request.lit_channel(document.grid.channels),
   })
 
   refuse_self_collisions(arcs, requests)

@@ -179,6 +179,29 @@ test "a width is above 0 and at most 1000, with up to three decimals" {
     .starts_with(`"requests[0].width_ghz": `)
 }
 
+// Returns the channel that the sample's first request is lit on, once it gives this JSON for it.
+fn channel_read_from(value: Str) -> Channel? {
+  read(sample.replace("7.25", `7.25, "channel": ` + value)).requests[0].channel
+}
+
+test "a channel is numbered from 1, and null is the same as none" {
+  expect channel_read_from("1") == 0
+  expect channel_read_from(each("3", "3.0", "3e0", `"3"`)) == 2
+  expect channel_read_from("null") is none
+}
+
+test "a channel that isn't a whole number in the grid is refused" {
+  number = each(-1, 0, 4, 10_001, 1 << 60)
+  expect complaint("7.25", `7.25, "channel": ` + "{number}")
+    == "request \"r1\" gives \"channel\" {number}, which must be 1 to 3"
+  expect complaint("7.25", `7.25, "channel": ` + each("2.5", "2.0000000000000000001"))
+    == `"requests[0].channel": must be a whole number`
+  expect complaint("7.25", `7.25, "channel": ` + each("1e30", "1e-30"))
+    == `"requests[0].channel": is out of range`
+  expect complaint("7.25", `7.25, "channel": ` + each(`"two"`, `"2.5"`, "true", "[2]"))
+    .starts_with(`"requests[0].channel": `)
+}
+
 test "a grid is accepted if its last channel prints as 1000.00000, and no higher" {
   grid = `"first_thz": 194, "spacing_ghz": 200, "channels": 3`
   expect complaint(grid, `"first_thz": 1000, "spacing_ghz": 100000, "channels": 1`) == "accepted"

@@ -573,3 +573,21 @@ test "a wide slot gives every arc's table the column, even if it isn't placed" w
     """
   expect_report(spaced(50.0, 1, spur, [signal("huge", "spur", 800, 1.0, 1000.0)]), expected)
 }
+
+// Returns the request with this JSON as its channel.
+fn lit_on(channel: Str, request: Str) -> Text {
+  "{request.trim_suffix("}")}, \"channel\": {channel}}"
+}
+
+test "a channel that isn't in the grid is refused" with scenarios {
+  (channel, message) = each(
+    ("5", `request "campus" gives "channel" 5, which must be 1 to 4`),
+    ("0", `request "campus" gives "channel" 0, which must be 1 to 4`),
+    ("2.5", `"requests[0].channel": must be a whole number`),
+  )
+  input = metro_with(4, east, lit_on(channel, signal("campus", "east", 10, 10.0)))
+  with_tool(() => {
+    expect run_command("-", input: input)
+      == CommandResult { exit_code: 2, stderr: "drift: {message}\n" }
+  })
+}

@@ -44,7 +44,10 @@ pub data Request {
   rate_gbps: Rate,
   budget_ps: Budget,
   width_ghz: Width? = none,
+  channel: Channel? = none,  // where it's already lit
 }
+
+pub fn Request.is_lit(self) -> Bool { @channel is not none }
 
 // Returns how far the request's delay is checked on each side of a channel's center.
 pub fn Request.reach_ghz(self) -> Reach {
