@@ -8,6 +8,8 @@ import ./spectrum { Spectrum }
 // A request, the size of its slot, and the delay that it would have on each channel of the grid.
 pub data Demand { request: Request, slot: Slot, delays: List<Picoseconds> }
 
+// For a lit request, these are about its own channel alone. If that's taken, the request is crowded
+// out even when it's also over budget there.
 pub type Outcome =
   | placed(Channel)
   | too_wide     // The slot would stick out of the grid on every channel.
@@ -34,9 +36,11 @@ pub spec fn takes(arcs: [Arc], decision: Decision, arc: ArcId, channel: Int, slo
     and affects(arcs, decision.demand.request.route, arc)
 }
 
-// Whether the demand's slot is inside the grid on this channel.
+// Whether the demand's slot is inside the grid on this channel, and it isn't lit on another.
 pub spec fn is_considered(demand: Demand, channel: Int) -> Bool {
-  0 <= channel < demand.delays.size and is_inside(channel, demand.slot, demand.delays.size)
+  0 <= channel < demand.delays.size
+    and is_inside(channel, demand.slot, demand.delays.size)
+    and if demand.request.channel is some(own) { channel == own } else { true }
 }
 
 pub spec fn is_within_budget(demand: Demand, channel: Int) -> Bool {
@@ -50,7 +54,11 @@ pub spec fn respects_budget(demand: Demand, outcome: Outcome) -> Bool {
     :too_wide => every channel in 0..demand.delays.size { not is_considered(demand, channel) }
     :over_budget => (any channel in 0..demand.delays.size { is_considered(demand, channel) })
       and every channel in 0..demand.delays.size { not is_within_budget(demand, channel) }
-    :crowded_out => any channel in 0..demand.delays.size { is_within_budget(demand, channel) }
+    :crowded_out => if demand.request.channel is some(own) {
+      is_considered(demand, own)
+    } else {
+      any channel in 0..demand.delays.size { is_within_budget(demand, channel) }
+    }
   }
 }
 
@@ -76,6 +84,20 @@ pub spec fn wastes_no_channel(arcs: [Arc], decisions: [Decision]) -> Bool {
               takes(arcs, decisions[earlier], arc, channel, decision.demand.slot)
             }
           }
+        }
+      }
+    }
+  }
+}
+
+// Whether a lit request whose slot is inside the grid is crowded out just when an earlier request
+// has taken its channel somewhere on its route.
+pub spec fn reports_taken_channels(arcs: [Arc], decisions: [Decision]) -> Bool {
+  every at, decision in decisions {
+    if decision.demand.request.channel is some(own) and is_considered(decision.demand, own) {
+      (decision.outcome is :crowded_out) == any arc in decision.demand.request.route {
+        any earlier in 0..at {
+          takes(arcs, decisions[earlier], arc, own, decision.demand.slot)
         }
       }
     }
@@ -109,8 +131,15 @@ pub spec fn saves_clean_channels(arcs: [Arc], decisions: [Decision]) -> Bool {
   }
 }
 
+fn is_free_along(demand: Demand, spectrum: Spectrum, channel: Channel) -> Bool {
+  proved require is_inside(channel, demand.slot, spectrum.channels)
+  proved require every arc in demand.request.route { arc < spectrum.arc_count }
+
+  demand.request.route.all(arc => spectrum.is_free(arc, channel, demand.slot))
+}
+
 // Picks the free channel with the most delay that the budget allows, which saves the cleaner
-// channels for tighter budgets. The lowest channel wins a tie.
+// channels for tighter budgets. The lowest channel wins a tie. A lit request has no choice.
 fn choose(demand: Demand, spectrum: Spectrum) -> Outcome {
   proved require demand.delays.size == spectrum.channels
   proved require every arc in demand.request.route { arc < spectrum.arc_count }
@@ -136,8 +165,20 @@ fn choose(demand: Demand, spectrum: Spectrum) -> Outcome {
     }
   }
 
+  claim if demand.request.channel is some(own) and is_considered(demand, own) {
+    (result is :crowded_out)
+      == any arc in demand.request.route { not spectrum.has_room(arc, own, demand.slot) }
+  }
+
   first = margin(demand.slot)
   end = demand.delays.size - first
+  if demand.request.channel is some(own) {
+    if own < first or own >= end { return :too_wide }
+    if not is_free_along(demand, spectrum, own) { return :crowded_out }
+    if demand.delays[own] > demand.request.budget_ps { return :over_budget }
+    return :placed(own)
+  }
+
   if end <= first { return :too_wide }
 
   prove is_considered(demand, first)
@@ -146,7 +187,7 @@ fn choose(demand: Demand, spectrum: Spectrum) -> Outcome {
     if channel < first or channel >= end or delay > demand.request.budget_ps { continue }
     if outcome is :placed(best) and demand.delays[best] >= delay { continue }
 
-    if demand.request.route.all(arc => spectrum.is_free(arc, channel, demand.slot)) {
+    if is_free_along(demand, spectrum, channel) {
       outcome = :placed(channel)
     } else if outcome is :over_budget {
       outcome = :crowded_out
@@ -183,6 +224,7 @@ pub fn in_order(demands: [Demand], overlaps: Overlaps, channels: ChannelCount) -
   claim has_no_clash(overlaps.arcs, result)
   claim wastes_no_channel(overlaps.arcs, result)
   claim saves_clean_channels(overlaps.arcs, result)
+  claim reports_taken_channels(overlaps.arcs, result)
 
   var decisions = List<Decision>(), spectrum = Spectrum(overlaps.arc_count(), channels)
   for demand in demands {

@@ -67,6 +67,33 @@ test "a slot takes its neighbors' channels, on its own arc and on those that ove
   expect outcomes([demand([0], 5, delays, 2), demand([1], 5, delays)]) == [:placed(1), :placed(0)]
 }
 
+fn Demand.lit_on(self, channel: Channel) -> Demand {
+  Demand { ..self, request: Request { ..@request, channel } }
+}
+
+test "a lit request gets its own channel, though it would have chosen another" {
+  channel = each(0..3)
+  expect outcomes([demand([0], 5, [1, 5, 3]).lit_on(channel)]) == [:placed(channel)]
+}
+
+test "a lit request isn't moved to a free channel when its own can't be used" {
+  expect outcomes([demand([0], 5, [1, 6, 1]).lit_on(1)]) == [:over_budget]
+  expect outcomes([demand([0], 5, [1, 1, 1], 2).lit_on(each(0, 2))]) == [:too_wide]
+  expect outcomes([demand([0], 5, [1, 1]).lit_on(1), demand([each(0, 2)], 5, [1, 1]).lit_on(1)])
+    == [:placed(1), :crowded_out]
+}
+
+test "a lit request is too wide before it's crowded out, and crowded out before it's over budget" {
+  holder = demand([0], 5, [3, 3, 3], 3).lit_on(1)
+  expect outcomes([holder, demand([0], 1, [3, 3, 3], 2).lit_on(0)]) == [:placed(1), :too_wide]
+  expect outcomes([holder, demand([0], 1, [3, 3, 3]).lit_on(0)]) == [:placed(1), :crowded_out]
+}
+
+test "a lit request that's over budget holds nothing" {
+  expect outcomes([demand([0], 2, [3]).lit_on(0), demand([0], 3, [3]).lit_on(0)])
+    == [:over_budget, :placed(0)]
+}
+
 // Few values, so that delays and budgets often tie.
 type Small = u8 where it <= 5
 

@@ -5,7 +5,7 @@ import ./assign { Decision, Demand, holds, takes }
 import ./fiber { Picoseconds }
 import ./network { Arc, ArcId, Channel, Request }
 import ./plan { Plan }
-import ./slot { Slot, margin, meet }
+import ./slot { Slot, is_inside, margin, meet }
 
 // The speed of light, in nanometers per picosecond. Divided by THz, it gives a wavelength in nm.
 const speed_of_light = 299_792.458
@@ -235,7 +235,22 @@ spec fn is_cleanest(delays: [Picoseconds], best: Int) -> Bool {
   }
 }
 
+spec fn is_lit_reason(cell: Str, decision: Decision, own: Channel) -> Bool {
+  number = signed_decimal(own + 1)
+  delays = decision.demand.delays
+  if not is_inside(own, decision.demand.slot, delays.size) {
+    cell == "too wide for channel " + number
+  } else if decision.outcome is :crowded_out {
+    cell == "channel " + number + " is taken"
+  } else {
+    delays[own] > decision.demand.request.budget_ps
+      and cell == "over budget on channel " + number + " at " + delays[own].text() + " ps"
+  }
+}
+
 spec fn is_reason(cell: Str, decision: Decision) -> Bool {
+  if decision.demand.request.channel is some(own) { return is_lit_reason(cell, decision, own) }
+
   first = margin(decision.demand.slot)
   end = decision.demand.delays.size - first
   if end <= first { return cell == "too wide for the grid" }
@@ -323,11 +338,15 @@ fn request_row(decision: Decision, has_widths: Bool) -> Row {
   var start: Row = [request.name, rate_text(request)]
   if has_widths { start.push(width_text(request)) }
   start.push(request.budget_ps.text())
-  match decision.outcome {
-    :placed(channel) => start + [channel_number(channel), demand.delays[channel].text()]
-    :too_wide => start + ["too wide for the grid"]
-    :over_budget => start + [over_budget_reason(demand)]
-    :crowded_out => start + [crowded_out_reason(demand)]
+  match (decision.outcome, request.channel) {
+    (:placed(channel), _) => start + [channel_number(channel), demand.delays[channel].text()]
+    (:too_wide, none) => start + ["too wide for the grid"]
+    (:over_budget, none) => start + [over_budget_reason(demand)]
+    (:crowded_out, none) => start + [crowded_out_reason(demand)]
+    (:too_wide, some(own)) => start + ["too wide for channel {channel_number(own)}"]
+    (:over_budget, some(own)) =>
+      start + ["over budget on channel {channel_number(own)} at {demand.delays[own].text()} ps"]
+    (:crowded_out, some(own)) => start + ["channel {channel_number(own)} is taken"]
   }
 }
 

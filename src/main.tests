@@ -591,3 +591,60 @@ test "a channel that isn't in the grid is refused" with scenarios {
       == CommandResult { exit_code: 2, stderr: "drift: {message}\n" }
   })
 }
+
+test "a lit request stays on its channel, and one with null chooses its own" with scenarios {
+  requests = [
+    lit_on("2", signal("campus", "east", 10, 10.0)),
+    lit_on("null", signal("depot", "east", 10, 10.0)),
+  ]
+  expected = """
+    Arc east (3 spans, forward)
+    channel        THz       nm  DGD ps  lightpath
+          1  193.10000  1552.52   3.168
+          2  193.20000  1551.72   2.081  campus
+          3  193.30000  1550.92   2.102
+          4  193.40000  1550.12   3.184  depot
+
+    Placed: 2 of 2
+    request  Gb/s  budget ps  channel  DGD ps
+    campus     10     10.000        2   2.081
+    depot      10     10.000        4   3.184
+
+    Unplaced: 0 of 2
+
+    """
+  expect_report(metro_with(4, east, requests.join(",")), expected)
+}
+
+test "a lit request that's over budget on its channel is unplaced, and isn't moved" with scenarios {
+  requests = [
+    lit_on("1", signal("bank", "east", 400, 3.167)),
+    lit_on("4", signal("lab", "east", 400, 3.184)),
+    lit_on("4", signal("clinic", "east", 400, 3.0)),
+
+    // Its center is within the budget, but its edge isn't.
+    lit_on("2", signal("studio", "east", 100, 2.1, 75.0)),
+    signal("campus", "east", 10, 10.0),
+  ]
+  expected = """
+    Arc east (3 spans, forward)
+    channel        THz       nm  DGD ps  lightpath
+          1  193.10000  1552.52   3.168  campus
+          2  193.20000  1551.72   2.081
+          3  193.30000  1550.92   2.102
+          4  193.40000  1550.12   3.184  lab
+
+    Placed: 2 of 5
+    request  Gb/s  width GHz  budget ps  channel  DGD ps
+    lab       400          -      3.184        4   3.184
+    campus     10          -     10.000        1   3.168
+
+    Unplaced: 3 of 5
+    request  Gb/s  width GHz  budget ps  reason
+    bank      400          -      3.167  over budget on channel 1 at 3.168 ps
+    clinic    400          -      3.000  channel 4 is taken
+    studio    100         75      2.100  over budget on channel 2 at 2.516 ps
+
+    """
+  expect_report(metro_with(4, east, requests.join(",")), expected)
+}

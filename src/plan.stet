@@ -112,6 +112,14 @@ pub type Plan {
 
   claim assign.wastes_no_channel(@network.arcs, @decisions)
   claim assign.saves_clean_channels(@network.arcs, @decisions)
+  claim assign.reports_taken_channels(@network.arcs, @decisions)
+
+  // A lit request is never moved.
+  claim every decision in @decisions {
+    if decision.demand.request.channel is some(own) and decision.outcome is :placed(channel) {
+      channel == own
+    }
+  }
 
   // Higher rates are decided first, and equal rates in the order that they're listed.
   claim every later in 0..@decisions.size, earlier in 0..later {
