@@ -648,3 +648,149 @@ test "a lit request that's over budget on its channel is unplaced, and isn't mov
     """
   expect_report(metro_with(4, east, requests.join(",")), expected)
 }
+
+test "a lit lightpath keeps its channel from a higher rate that isn't lit" with scenarios {
+  requests = [
+    signal("bank", "east", 400, 2.1),
+    signal("lab", "east", 400, 2.2),
+    lit_on("2", signal("campus", "east", 10, 10.0)),
+  ]
+  expected = """
+    Arc east (3 spans, forward)
+    channel        THz       nm  DGD ps  lightpath
+          1  193.10000  1552.52   3.168
+          2  193.20000  1551.72   2.081  campus
+          3  193.30000  1550.92   2.102  lab
+          4  193.40000  1550.12   3.184
+
+    Placed: 2 of 3
+    request  Gb/s  budget ps  channel  DGD ps
+    campus     10     10.000        2   2.081
+    lab       400      2.200        3   2.102
+
+    Unplaced: 1 of 3
+    request  Gb/s  budget ps  reason
+    bank      400      2.100  the only channel within budget is taken
+
+    """
+  expect_report(metro_with(4, east, requests.join(",")), expected)
+}
+
+test "lit requests are listed first, and the others are placed around them" with scenarios {
+  requests = [
+    signal("lab", "east", 800, 10.0),
+    lit_on("4", signal("campus", "east spur", 10, 10.0)),
+    lit_on("2", signal("bank", "east", 400, 2.1)),
+    lit_on("2", signal("bank-return", "west", 400, 2.1)),
+    signal("depot", "spur", 10, 10.0),
+  ]
+  expected = """
+    Arc east (3 spans, forward)
+    channel        THz       nm  DGD ps  lightpath
+          1  193.10000  1552.52   3.168  lab
+          2  193.20000  1551.72   2.081  bank
+          3  193.30000  1550.92   2.102
+          4  193.40000  1550.12   3.184  campus
+
+    Arc west (3 spans, backward)
+    channel        THz       nm  DGD ps  lightpath
+          1  193.10000  1552.52   3.168
+          2  193.20000  1551.72   2.081  bank-return
+          3  193.30000  1550.92   2.102
+          4  193.40000  1550.12   3.184
+
+    Arc spur (1 span, forward)
+    channel        THz       nm  DGD ps  lightpath
+          1  193.10000  1552.52   0.910  depot
+          2  193.20000  1551.72   0.910
+          3  193.30000  1550.92   0.910
+          4  193.40000  1550.12   0.910  campus
+
+    Placed: 5 of 5
+    request      Gb/s  budget ps  channel  DGD ps
+    bank          400      2.100        2   2.081
+    bank-return   400      2.100        2   2.081
+    campus         10     10.000        4   3.254
+    lab           800     10.000        1   3.168
+    depot          10     10.000        1   0.910
+
+    Unplaced: 0 of 5
+
+    """
+  expect_report(metro_with(4, "{east}, {west}, {spur}", requests.join(",")), expected)
+}
+
+test "of two lit requests that clash, the higher rate or the first listed stays" with scenarios {
+  local = `{"name": "local", "spans": ["dock"], "direction": "forward"}`
+  requests = [
+    lit_on("3", signal("studio", "local", 100, 5.0)),
+    lit_on("3", signal("bank", "east", 400, 5.0)),
+    lit_on("1", signal("depot", "local", 10, 5.0)),
+    lit_on("1", signal("clinic", "local", 10, 5.0)),
+    signal("lab", "local", 800, 5.0),
+  ]
+  expected = """
+    Arc east (3 spans, forward)
+    channel        THz       nm  DGD ps  lightpath  blocked by
+          1  193.10000  1552.52   3.168             depot
+          2  193.20000  1551.72   2.081             lab
+          3  193.30000  1550.92   2.102  bank
+          4  193.40000  1550.12   3.184
+
+    Arc local (1 span, forward)
+    channel        THz       nm  DGD ps  lightpath  blocked by
+          1  193.10000  1552.52   1.820  depot
+          2  193.20000  1551.72   1.820  lab
+          3  193.30000  1550.92   1.820             bank
+          4  193.40000  1550.12   1.820
+
+    Placed: 3 of 5
+    request  Gb/s  budget ps  channel  DGD ps
+    bank      400      5.000        3   2.102
+    depot      10      5.000        1   1.820
+    lab       800      5.000        2   1.820
+
+    Unplaced: 2 of 5
+    request  Gb/s  budget ps  reason
+    studio    100      5.000  channel 3 is taken
+    clinic     10      5.000  channel 1 is taken
+
+    """
+  expect_report(metro_with(4, "{east}, {local}", requests.join(",")), expected)
+}
+
+test "a lit request's slot can't stick out of the grid or overlap an earlier one" with scenarios {
+  requests = [
+    lit_on("2", signal("bank", "spur", 400, 5.0, 75.0)),
+    lit_on("3", signal("lab", "spur", 400, 5.0, 75.0)),
+    lit_on("4", signal("studio", "spur", 400, 5.0, 75.0)),
+    lit_on("1", signal("clinic", "spur", 100, 5.0, 75.0)),
+    lit_on("5", signal("depot", "spur", 10, 5.0)),
+    signal("campus", "spur", 800, 5.0),
+  ]
+  expected = """
+    Arc spur (1 span, forward)
+    channel        THz       nm  DGD ps  lightpath  blocked by
+          1  193.10000  1552.52   0.910             bank
+          2  193.15000  1552.12   0.910  bank
+          3  193.20000  1551.72   0.910             bank
+          4  193.25000  1551.32   0.910  studio
+          5  193.30000  1550.92   0.910             studio
+          6  193.35000  1550.52   0.910  campus
+          7  193.40000  1550.12   0.910
+
+    Placed: 3 of 6
+    request  Gb/s  width GHz  budget ps  channel  DGD ps
+    bank      400         75      5.000        2   0.910
+    studio    400         75      5.000        4   0.910
+    campus    800          -      5.000        6   0.910
+
+    Unplaced: 3 of 6
+    request  Gb/s  width GHz  budget ps  reason
+    lab       400         75      5.000  channel 3 is taken
+    clinic    100         75      5.000  too wide for channel 1
+    depot      10          -      5.000  channel 5 is taken
+
+    """
+  expect_report(spaced(50.0, 7, spur, requests), expected)
+}

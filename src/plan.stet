@@ -1,8 +1,8 @@
-// Plans a whole network: finds each request's delays, and assigns the highest rates first.
+// Plans a whole network: finds each request's delays, and assigns channels in order of priority.
 import ./assign { Decision, Demand }
 import ./fiber { Picoseconds }
 import ./measure { Survey, fits, measures, measures_arcs, request_delays }
-import ./network { Arc, ArcId, Direction, Network }
+import ./network { Arc, ArcId, Direction, Network, Request }
 import ./overlap { Overlaps }
 import ./slot
 
@@ -52,8 +52,18 @@ proof fn no_clash_is_no_collision(arcs: [Arc], decisions: [Decision]) {
   }
 }
 
-// Whether no unplaced request could be placed even if every lower rate gave up its channel.
-spec fn never_loses_to_a_lower_rate(arcs: [Arc], decisions: [Decision]) -> Bool {
+// Whether `a` has priority over `b`: a lit request over one that isn't, and otherwise a higher
+// rate.
+spec fn outranks(a: Request, b: Request) -> Bool {
+  if (a.channel is none) == (b.channel is none) {
+    a.rate_gbps > b.rate_gbps
+  } else {
+    b.channel is none
+  }
+}
+
+// Whether no unplaced request could be placed even if all that it outranks gave up their channels.
+spec fn never_loses_to_a_lower_rank(arcs: [Arc], decisions: [Decision]) -> Bool {
   every loser in decisions {
     request = loser.demand.request
     every channel in 0..loser.demand.delays.size {
@@ -61,7 +71,7 @@ spec fn never_loses_to_a_lower_rate(arcs: [Arc], decisions: [Decision]) -> Bool 
         any arc in request.route {
           any winner in decisions {
             assign.takes(arcs, winner, arc, channel, loser.demand.slot)
-              and winner.demand.request.rate_gbps >= request.rate_gbps
+              and not outranks(request, winner.demand.request)
           }
         }
       }
@@ -74,7 +84,7 @@ pub type Plan {
   pub readonly network: Network,
   pub readonly overlaps: Overlaps,
   pub readonly arc_delays: List<List<Picoseconds>>,  // by arc, and then by channel
-  pub readonly decisions: List<Decision>,            // from the highest rate to the lowest
+  pub readonly decisions: List<Decision>,            // in order of priority
 }
   claim identical(@overlaps.arcs, @network.arcs)
   claim measures_arcs(@arc_delays, @network)
@@ -121,28 +131,29 @@ pub type Plan {
     }
   }
 
-  // Higher rates are decided first, and equal rates in the order that they're listed.
+  // Lit requests are decided first. In each group, so are higher rates, and equal rates go as
+  // listed.
   claim every later in 0..@decisions.size, earlier in 0..later {
-    @decisions[earlier].demand.request.rate_gbps >= @decisions[later].demand.request.rate_gbps
+    not outranks(@decisions[later].demand.request, @decisions[earlier].demand.request)
   }
 
   claim keeps_ties(
     @decisions.map(decision => decision.demand.request),
     @network.requests,
-    (a, b) => a.rate_gbps > b.rate_gbps,
+    (a, b) => outranks(a, b),
   )
 
-  claim never_loses_to_a_lower_rate(@network.arcs, @decisions)
+  claim never_loses_to_a_lower_rank(@network.arcs, @decisions)
 
 pub fn make(take network: Network) -> Plan {
   claim identical(result.network, network)
 
   centers = Survey.of_centers(network)
-  by_rate = network.requests.sorted_by(request => -request.rate_gbps)
-  delays = request_delays(network, centers, by_rate)
+  ranked = network.requests.sorted_by(request => (not request.is_lit(), -request.rate_gbps))
+  delays = request_delays(network, centers, ranked)
   var demands = List<Demand>()
-  for done, request in by_rate {
-    invariant demands.map(demand => demand.request) == by_rate[..done]
+  for done, request in ranked {
+    invariant demands.map(demand => demand.request) == ranked[..done]
     invariant every demand in demands {
       measures(demand.delays, network, demand.request.route, demand.request.reach_ghz())
     }

@@ -38,6 +38,17 @@ test "a low rate can't take the only channel that a higher rate can use" {
     == [("high", :placed(1)), ("low", :crowded_out)]
 }
 
+test "lit requests go first, by rate and then as listed, and keep their channels" {
+  requests = [
+    request("new", [0], 800, 9),
+    Request { ..request("slow", [0], 10, 9), channel: 0 },
+    Request { ..request("b", [0], 100, 9), channel: 1 },
+    Request { ..request("a", [0], 100, 9), channel: 1 },
+  ]
+  expect outcomes([arc([(1.0, 0.0)])], requests)
+    == [("b", :placed(1)), ("a", :crowded_out), ("slow", :placed(0)), ("new", :crowded_out)]
+}
+
 test "a route is refused if its arcs pass alone but not together" {
   arcs = [arc([(3.0, 0.0)]), arc([(3.0, 0.0)])]
   expect outcomes(arcs, [request("r", [0, 1], 100, 5.999)]) == [("r", :over_budget)]
