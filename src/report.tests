@@ -201,8 +201,8 @@ fn expected_reason(figures: [Picoseconds], budget: Picoseconds) -> Text {
   }
 }
 
-// What follows is a plain model of the rules on widths. It works in whole MHz above the first
-// channel, and knows nothing of halves of spacings or of margins.
+// What follows is a plain model of the rules on widths and lit requests. It works in whole MHz
+// above the first channel, and knows nothing of halves of spacings or of margins.
 const spacing_mhz = 2000
 
 type WideChannels = Int where 1 <= it <= 9
@@ -232,8 +232,10 @@ fn figures_of(drawn: Network, request: Request) -> List<Picoseconds> {
 fn model_plan(drawn: Network) -> (List<Lightpath>, List<Text>) {
   has_widths = drawn.requests.any(request => request.width_ghz is not none)
   titles = if has_widths { "request Gb/s width GHz budget ps" } else { "request Gb/s budget ps" }
-  var lit = List<Lightpath>(), placed = List<Text>(), unplaced = List<Text>()
-  for request in drawn.requests.sorted_by(one => -one.rate_gbps) {
+  var lightpaths = List<Lightpath>(), placed = List<Text>(), unplaced = List<Text>()
+  by_rate = drawn.requests.sorted_by(one => -one.rate_gbps)
+  for request in by_rate.filter(one => one.channel is not none)
+      + by_rate.filter(one => one.channel is none) {
     width = request.width_ghz.map(given => " {F64(given.units) / 1000.0}") else " -"
     start = "{request.name} {request.rate_gbps.units / 1000}{if has_widths { width } else { "" }}"
       + " {request.budget_ps.text()}"
@@ -242,14 +244,26 @@ fn model_plan(drawn: Network) -> (List<Lightpath>, List<Text>) {
     inside = List
       .filled_by(drawn.grid.channels, channel => lightpath_on(request, channel))
       .filter(one => one.low_mhz >= -spacing_mhz / 2 and one.high_mhz <= top_mhz)
+      .filter(one => request.channel is none or request.channel == one.channel)
     within = inside.filter(one => figures[one.channel] <= request.budget_ps)
-    free = within.filter(one => request.route.all(arc => {
-      not lit.any(other => other.covers(drawn.arcs, arc, one.low_mhz, one.high_mhz))
+    free = inside.filter(one => request.route.all(arc => {
+      not lightpaths.any(other => other.covers(drawn.arcs, arc, one.low_mhz, one.high_mhz))
     }))
 
-    if free.min_by(one => (-figures[one.channel].units, one.channel)) is some(chosen) {
+    usable = free.filter(one => figures[one.channel] <= request.budget_ps)
+    if usable.min_by(one => (-figures[one.channel].units, one.channel)) is some(chosen) {
       placed.push("{start} {chosen.channel + 1} {figures[chosen.channel].text()}")
-      lit.push(chosen)
+      lightpaths.push(chosen)
+    } else if request.channel is some(own) {
+      unplaced.push(
+        if inside.is_empty() {
+          "{start} too wide for channel {own + 1}"
+        } else if free.is_empty() {
+          "{start} channel {own + 1} is taken"
+        } else {
+          "{start} over budget on channel {own + 1} at {figures[own].text()} ps"
+        }
+      )
     } else if not within.is_empty() {
       reason = expected_reason(within.map(one => figures[one.channel]), request.budget_ps)
       unplaced.push("{start} {reason}")
@@ -267,16 +281,15 @@ fn model_plan(drawn: Network) -> (List<Lightpath>, List<Text>) {
   if not placed.is_empty() { lines += ["{titles} channel DGD ps"] + placed }
   lines += ["", "Unplaced: {unplaced.size} of {drawn.requests.size}"]
   if not unplaced.is_empty() { lines += ["{titles} reason"] + unplaced }
-  (lit, lines)
+  (lightpaths, lines)
 }
 
-test "with widths, the report is a plain model's" (
-  arcs: DrawnArcs,
-  requests: [(DrawnRequest, Level?); 6],
-  channels: WideChannels,
-) {
+// Each request comes with the level of its width, if it has one.
+type WideRequests = [(DrawnRequest, Level?); 6]
+
+fn wide_network(arcs: DrawnArcs, requests: WideRequests, channels: WideChannels) -> Network {
   narrow = network_of(arcs, requests.map(one => one.0), 1)
-  drawn = Network {
+  Network {
     grid: Grid { first_thz: 193.0, spacing_ghz: F64(spacing_mhz) / 1000.0, channels },
     arcs: narrow.arcs,
     requests: List.filled_by(requests.size, at => Request {
@@ -284,8 +297,23 @@ test "with widths, the report is a plain model's" (
       width_ghz: requests[at].1.map(level => Width(Gigahertz.units(1000 * (level + 1)))),
     }),
   }
+}
 
-  (lit, request_lines) = model_plan(drawn)
+// The channel that each request is lit on, if it is. It wraps around a smaller grid.
+type DrawnChannels = [WideChannels?; 6]
+
+fn light(drawn: Network, channels: DrawnChannels) -> Network {
+  requests = List.filled_by(drawn.requests.size, at => Request {
+    ..drawn.requests[at],
+    channel: channels[at].map(number => Channel(number % drawn.grid.channels)),
+  })
+
+  Network { ..drawn, requests }
+}
+
+fn expect_models_report(drawn: Network) {
+  channels = drawn.grid.channels
+  (lightpaths, request_lines) = model_plan(drawn)
   sections = text(plan.make(drawn)).split_text("\n\n").list()
   expect sections[3..].join("\n\n").lines().map(line => line.words().list().join(" "))
     == request_lines
@@ -293,12 +321,13 @@ test "with widths, the report is a plain model's" (
   for at, arc in drawn.arcs {
     rows = rows_of(sections[at])
     blocked_by: List<Text> = List.filled_by(channels, channel => {
-      here = lit.first_where(one => one.channel == channel and one.request.route.has(at))
+      here = lightpaths.first_where(one => one.channel == channel and one.request.route.has(at))
       expect rows[channel].get(4) == here?.request.name
       if here is not none { return "" }
 
       low_mhz = channel * spacing_mhz - spacing_mhz / 2
-      first = lit.first_where(one => one.covers(drawn.arcs, at, low_mhz, low_mhz + spacing_mhz))
+      first =
+        lightpaths.first_where(one => one.covers(drawn.arcs, at, low_mhz, low_mhz + spacing_mhz))
       first?.request.name else ""
     })
 
@@ -306,4 +335,62 @@ test "with widths, the report is a plain model's" (
       or drawn.requests.any(request => slot_mhz(request) > spacing_mhz)
     expect blockers_in(sections[at]) == if has_column { blocked_by } else { none }
   }
+}
+
+test "with widths, the report is a plain model's" (
+  arcs: DrawnArcs,
+  requests: WideRequests,
+  channels: WideChannels,
+) {
+  expect_models_report(wide_network(arcs, requests, channels))
+}
+
+test "with lit requests, the report is a plain model's" (
+  arcs: DrawnArcs,
+  requests: WideRequests,
+  channels: WideChannels,
+  lit: DrawnChannels,
+) {
+  expect_models_report(light(wide_network(arcs, requests, channels), lit))
+}
+
+test "lit requests fare the same without the others" (
+  arcs: DrawnArcs,
+  requests: WideRequests,
+  channels: WideChannels,
+  lit: DrawnChannels,
+) {
+  drawn = light(wide_network(arcs, requests, channels), lit)
+  alone = Network { ..drawn, requests: drawn.requests.filter(one => one.channel is not none) }
+  expect plan.make(drawn).decisions[..alone.requests.size] == plan.make(alone).decisions
+}
+
+// Returns the name and the channel's number in each row under Placed.
+fn printed_channels(drawn: Network) -> Map<Text, Text> {
+  placed = rows_of(text(plan.make(drawn)).split_text("\n\n").list()[3])
+  Map.of(placed, row => (row[0], row[row.size - 2]))
+}
+
+test "copying each channel under Placed into its request keeps the plan, whatever is added" (
+  arcs: DrawnArcs,
+  requests: WideRequests,
+  channels: WideChannels,
+  lit: DrawnChannels,
+  added: [DrawnRequest; 2],
+) {
+  drawn = light(wide_network(arcs, requests, channels), lit)
+  before = printed_channels(drawn)
+  kept = drawn.requests.map(request => {
+    number = before.get(request.name) else return request
+    Request {
+      ..request,
+      channel: Channel((number.to_int() else panic("that isn't a channel")) - 1),
+    }
+  })
+
+  expect printed_channels(Network { ..drawn, requests: kept }) == before
+
+  newcomers = List.filled_by(added.size, at => added[at].request("new{at}"))
+  after = printed_channels(Network { ..drawn, requests: newcomers + kept })
+  expect before.all((name, number) => after.get(name) == number)
 }
