@@ -12,7 +12,7 @@ cd "$folder"
 start=$(date +%s)
 "$check" 40 96 50 3000 75
 seconds=$(($(date +%s) - start))
-echo "the ring of 40 nodes took $seconds s"
+echo "planning the ring of 40 nodes, and then keeping the plan, took $seconds s"
 [ "$seconds" -lt 60 ]
 
 # The widest signals on the largest and finest grid.

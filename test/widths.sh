@@ -1,5 +1,6 @@
 #!/bin/sh
-# Runs $PROGRAM on rings of wide signals, and checks their slots against the report.
+# Runs $PROGRAM on rings of wide signals, checks their slots against the report, and then checks
+# that the plan can be kept.
 set -eu
 
 # Prints a ring with an arc from each node to the next. A request's name has its first arc and how
@@ -33,7 +34,8 @@ ring() {
 
 # Reads the report twice: for the half spacings that the slots use, and then for the arcs' tables.
 check() {
-  ring "$@" | "$PROGRAM" - > out
+  ring "$@" > network.json
+  "$PROGRAM" network.json > out
   awk -v nodes="$1" -v channels="$2" -v spacing="$3" -v requests="$4" '
     /^(Arc|Placed:|Unplaced:) / { section = $1; arc = $2; getline; next }
     NF == 0 { next }
@@ -53,6 +55,23 @@ check() {
       if (is_taken != (NF == 5)) { print "wrong row for arc " arc ": " $0; bad = 1 }
     }
     END { exit bad || requests || !placed }' out out
+  check_kept
+}
+
+# Prints the name and the channel of each request that a report places.
+channels_in() { awk '/^Placed:/, NF == 0 { if (NF == 6) print $1, $5 }' "$1"; }
+
+# Copies each channel into its request, adds one of a higher rate, and checks that nothing moves.
+check_kept() {
+  channels_in out > before
+  awk -F'"' '
+    NR == FNR { split($0, pair, " "); channel[pair[1]] = pair[2]; next }
+    FNR == 1 { next }
+    { printf "{%s%s", ($4 in channel ? "\"channel\":" channel[$4] "," : ""), $0 }
+    /"requests":/ {
+      printf "{\"name\":\"new\",\"route\":[\"0\"],\"rate_gbps\":800,\"budget_ps\":9},"
+    }' before RS='{' network.json | "$PROGRAM" - > kept
+  channels_in kept | grep -v '^new ' | diff before -
 }
 
 # These sizes suit a build that isn't optimized. slow/widths.sh passes larger ones.
