@@ -345,3 +345,31 @@ proof fn way_back_fits_too(
     fiber.delay_is_the_same_from_either_end(network.arcs[arc].path(), frequency)
   }
 }
+
+// A route's figures don't depend on the network's requests.
+pub proof fn same_fiber_has_the_same_figures(
+  a: Network,
+  b: Network,
+  route: [ArcId],
+  reach: Reach,
+  a_delays: [Picoseconds],
+  b_delays: [Picoseconds],
+) {
+  require identical(a.grid, b.grid), identical(a.arcs, b.arcs)
+  require measures(a_delays, a, route, reach), measures(b_delays, b, route, reach)
+
+  claim a_delays == b_delays
+
+  prove every channel, delay in a_delays { delay == b_delays[channel] } by {
+    prove every offset in -reach..=reach, budget: Picoseconds {
+      frequency = a.grid.frequency_thz(channel, offset)
+      fits_at(a, route, frequency, budget) == fits_at(b, route, frequency, budget)
+    } by {
+      frequency = a.grid.frequency_thz(channel, offset)
+      prove identical(stretches_along(a, route, frequency), stretches_along(b, route, frequency))
+    }
+
+    prove fits(a, route, channel, reach, delay)
+    prove fits(b, route, channel, reach, b_delays[channel])
+  }
+}

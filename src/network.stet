@@ -47,8 +47,6 @@ pub data Request {
   channel: Channel? = none,  // where it's already lit
 }
 
-pub fn Request.is_lit(self) -> Bool { @channel is not none }
-
 // Returns how far the request's delay is checked on each side of a channel's center.
 pub fn Request.reach_ghz(self) -> Reach {
   // It's half the width, rounded up.

@@ -79,6 +79,19 @@ spec fn never_loses_to_a_lower_rank(arcs: [Arc], decisions: [Decision]) -> Bool 
   }
 }
 
+spec fn lit_among(requests: [Request]) -> [Request] {
+  requests.filter(one => one.channel is not none)
+}
+
+// Whether `ranked` has the lit requests and then the others, and equal rates in each as listed.
+spec fn keeps_listed_order(ranked: [Request], listed: [Request]) -> Bool {
+  lit = lit_among(listed)
+  others = listed.filter(one => one.channel is none)
+  lit.size <= ranked.size
+    and keeps_ties(ranked[..lit.size], lit, (a, b) => a.rate_gbps > b.rate_gbps)
+    and keeps_ties(ranked[lit.size..], others, (a, b) => a.rate_gbps > b.rate_gbps)
+}
+
 // Only this module can make a Plan, so whatever is given one can rely on the claims below.
 pub type Plan {
   pub readonly network: Network,
@@ -137,19 +150,29 @@ pub type Plan {
     not outranks(@decisions[later].demand.request, @decisions[earlier].demand.request)
   }
 
-  claim keeps_ties(
-    @decisions.map(decision => decision.demand.request),
-    @network.requests,
-    (a, b) => outranks(a, b),
-  )
+  claim keeps_listed_order(@decisions.map(decision => decision.demand.request), @network.requests)
 
   claim never_loses_to_a_lower_rank(@network.arcs, @decisions)
+
+fn by_priority(requests: [Request]) -> List<Request> {
+  claim is_permutation(result, requests)
+  claim every later in 0..result.size, earlier in 0..later {
+    not outranks(result[later], result[earlier])
+  }
+
+  claim keeps_listed_order(result, requests)
+
+  lit = requests.filter(one => one.channel is not none).sorted_by(one => -one.rate_gbps)
+  others = requests.filter(one => one.channel is none).sorted_by(one => -one.rate_gbps)
+  proof permutation_partition(requests, one => one.channel is not none, one => one.channel is none)
+  lit + others
+}
 
 pub fn make(take network: Network) -> Plan {
   claim identical(result.network, network)
 
   centers = Survey.of_centers(network)
-  ranked = network.requests.sorted_by(request => (not request.is_lit(), -request.rate_gbps))
+  ranked = by_priority(network.requests)
   delays = request_delays(network, centers, ranked)
   var demands = List<Demand>()
   for done, request in ranked {
@@ -190,4 +213,51 @@ pub fn make(take network: Network) -> Plan {
 
   proof no_clash_is_no_collision(network.arcs, decisions)
   Plan { network, overlaps, arc_delays: centers.arc_delays, decisions }
+}
+
+// A lit request's outcome follows from the decisions before it.
+proof fn lit_decisions_agree(a: Plan, b: Plan, count: Int) {
+  require identical(a.network.grid, b.network.grid), identical(a.network.arcs, b.network.arcs)
+  require 0 <= count <= a.decisions.size, count <= b.decisions.size
+  require every at in 0..count {
+    request = a.decisions[at].demand.request
+    request.channel is not none and request == b.decisions[at].demand.request
+  }
+
+  claim every at in 0..count { a.decisions[at] == b.decisions[at] }
+
+  if count > 0 {
+    lit_decisions_agree(a, b, count - 1)
+    ours = a.decisions[count - 1].demand
+    theirs = b.decisions[count - 1].demand
+    measure.same_fiber_has_the_same_figures(
+      a.network,
+      b.network,
+      ours.request.route,
+      ours.request.reach_ghz(),
+      ours.delays,
+      theirs.delays,
+    )
+    prove ours == theirs
+    prove a.decisions[count - 1].outcome == b.decisions[count - 1].outcome
+  }
+}
+
+// Two plans with the same fiber and the same lit requests decide those alike, whatever their
+// others.
+pub proof fn only_lit_requests_affect_a_lit_one(a: Plan, b: Plan) {
+  require identical(a.network.grid, b.network.grid), identical(a.network.arcs, b.network.arcs)
+  require identical(lit_among(a.network.requests), lit_among(b.network.requests))
+
+  claim every decision in a.decisions {
+    if decision.demand.request.channel is not none { b.decisions.has(decision) }
+  }
+
+  lit = lit_among(a.network.requests)
+  ours = a.decisions.map(decision => decision.demand.request)
+  theirs = b.decisions.map(decision => decision.demand.request)
+  prove every at, request in ours { (request.channel is not none) == (at < lit.size) }
+  prove every at, request in theirs { (request.channel is not none) == (at < lit.size) }
+  stable_sorts_agree(ours[..lit.size], theirs[..lit.size], lit, (x, y) => x.rate_gbps > y.rate_gbps)
+  lit_decisions_agree(a, b, lit.size)
 }
