@@ -364,9 +364,6 @@ pub proof fn same_fiber_has_the_same_figures(
     prove every offset in -reach..=reach, budget: Picoseconds {
       frequency = a.grid.frequency_thz(channel, offset)
       fits_at(a, route, frequency, budget) == fits_at(b, route, frequency, budget)
-    } by {
-      frequency = a.grid.frequency_thz(channel, offset)
-      prove identical(stretches_along(a, route, frequency), stretches_along(b, route, frequency))
     }
 
     prove fits(a, route, channel, reach, delay)

@@ -56,8 +56,6 @@ pub fn Spectrum.occupy(edit self, on: ArcId, chosen: Channel, size: Slot) {
   first = first_half(chosen, size)
   end = first + 2 * size
   for next in first..end {
-    invariant @is_taken.size == @arc_count
-    invariant every arc in 0..@arc_count { @is_taken[arc].size == 2 * @channels }
     invariant every arc in 0..@arc_count, half in 0..2 * @channels {
       @is_taken[arc][half] == ((old @is_taken)[arc][half] or (arc == on and first <= half < next))
     }
