@@ -50,7 +50,7 @@ that can't be used, 3 if the output couldn't be written, and 141 if its reader w
 ## The input
 
 The network is one JSON object, like [examples/metro.json](examples/metro.json). Every field is
-required, except that `requests` and `width_ghz` may be left out.
+required, except that `requests`, `width_ghz` and `channel` may be left out.
 
 | In | Field | Meaning |
 |-|-|-|
@@ -68,6 +68,7 @@ required, except that `requests` and `width_ghz` may be left out.
 | | `rate_gbps` | Its rate, above 0, with up to three decimals |
 | | `budget_ps` | The most DGD that it can stand, with up to three decimals |
 | | `width_ghz` | How wide its signal is, above 0 and at most 1,000, with up to three decimals |
+| | `channel` | The channel that it's already lit on, a whole number from 1 to the grid's `channels` |
 
 An arc's `direction` is the way that light passes each of its spans. Two arcs *overlap* when they
 list the same span and have the same `direction`, whatever the order of their lists. Arcs with
@@ -78,6 +79,28 @@ Spans have no endpoints, so the program can't tell from a list's order which way
 
 A route with two arcs that overlap would collide with itself, and is refused. A route out and back
 over the same spans, forward and then backward, is allowed.
+
+## Keeping a plan
+
+Each run starts afresh, so one more request can move or drop others. **To keep a plan, copy each
+channel under Placed into its request:**
+
+    {"name": "bank", "route": ["east"], "rate_gbps": 400, "budget_ps": 2.1, "channel": 2}
+
+A request that gives a `channel` is *lit*. It's placed on that channel or on none, even if another
+is free. Lit requests are decided before all the others, so they come first under Placed and
+Unplaced, and a lit lightpath keeps its channel even from a higher rate that isn't lit.
+
+Records can be wrong. A lit request is unplaced for the first of these reasons that applies:
+
+| Reason | Meaning |
+|-|-|
+| `too wide for channel 1` | Its slot would stick out of the grid there |
+| `channel 3 is taken` | An earlier lit request has left that channel not free for it |
+| `over budget on channel 1 at 3.168 ps` | Its delay there is more than its budget |
+
+An unplaced request holds nothing, so its channel may be given to another. If that lightpath really
+is lit, correct its record and run again before you use the plan.
 
 ## How it decides
 
@@ -99,10 +122,10 @@ over the same spans, forward and then backward, is allowed.
 - The grid ends half a spacing below its first channel, and half a spacing above its last. A channel
   where the slot would stick out isn't considered, even in a reason's count or best channel. If that
   leaves none, the reason is `too wide for the grid`.
-- Higher rates are placed first. Each request gets the free channel with the most delay that its
-  budget allows, which saves the cleaner ones for tighter budgets. A placed lightpath is never
-  moved, so where routes have several arcs or slots have several spacings, another arrangement may
-  fit more of them.
+- Lit requests are placed first, and then the others. In each group, higher rates go first. A
+  request that isn't lit gets the free channel with the most delay that its budget allows, which
+  saves the cleaner ones for tighter budgets. A placed lightpath is never moved, so where routes
+  have several arcs or slots have several spacings, another arrangement may fit more of them.
 
 Each GHz of a request's width takes about as long as a whole request with none. A ring of 40 nodes
 and 96 channels, with 3,000 requests of up to 20 arcs and 75 GHz, took 12 to 17 seconds.
@@ -120,12 +143,20 @@ The plan:
 - A slot is the fewest spacings that hold its signal, give or take 1 Hz. That an exact multiple
   isn't rounded up is only tested.
 - Every request has exactly one outcome: one channel of the grid, or unplaced.
-- Higher rates are decided first, and equal rates in the order listed. Each gets the free channel
-  with the most delay that its budget allows, and the lowest of those that tie.
-- A request is unplaced only if, on each channel, its slot sticks out of the grid, it's over its
-  budget, or its slot would overlap that of a lightpath of the same or a higher rate, on an arc of
-  its route or one that overlaps it. It's called too wide just when its slot sticks out on every
-  channel, and otherwise over budget just when it's over on all the rest.
+- Lit requests are decided before the others. In each group, higher rates are decided first, and
+  equal rates in the order listed.
+- A lit request is never placed on another channel. It's called too wide just when its slot sticks
+  out on its own. Otherwise that channel is called taken just when its slot would overlap an earlier
+  lit lightpath's, on an arc of its route or one that overlaps it. Otherwise it's placed, unless
+  it's over its budget there.
+- On the same grid and arcs, the same lit requests have the same outcomes and delays, whatever
+  requests that aren't lit are listed with them.
+- A request that isn't lit gets the free channel with the most delay that its budget allows, and the
+  lowest of those that tie.
+- Such a request is unplaced only if, on each channel, its slot sticks out of the grid, it's over
+  its budget, or its slot would overlap that of a lightpath that's lit or has the same or a higher
+  rate, on an arc of its route or one that overlaps it. It's called too wide just when its slot
+  sticks out on every channel, and otherwise over budget just when it's over on all the rest.
 
 The figures:
 - Reversing an arc, by its direction or by listing its spans the other way, changes none of that
@@ -144,12 +175,14 @@ The report, as far as the text of each cell:
   there or on an overlapping arc, in the next cell. So a channel has no name just when it's free for
   a slot of one spacing.
 - Each request has one row, under Placed or under Unplaced. The row has its budget, and its channel
-  and delay, or else a reason whose count or best channel is right.
+  and delay, or else a reason whose count, channel and delay are right.
 - A placed request's name is on its channel in the table of every arc that it crosses, and each of
   those printed delays is within its budget. No table names a request that isn't placed.
 - The report is made from the network that was read. Once the JSON is decoded, that network has the
   spans, arcs and requests that the names stand for, and no two of a kind share a name or
   have names that look the same. Working out how a name looks is only tested.
+- A request in that network is lit just when it gives a channel, and on that one, which is in the
+  grid.
 - No route in that network passes a span twice in the same direction, and the check for that refuses
   no other route.
 
@@ -167,6 +200,8 @@ Only tested:
   textbook rule for concatenating spans, over the input's whole range of strengths and frequencies.
   Chains of as many as 300 of the strongest spans agreed to 0.0001 ps. A budget is held against the
   computed delay, so the true one can be over it by that much.
+- That copying each channel under Placed into its request keeps the plan, even when requests that
+  aren't lit are added.
 - Decoding the JSON, that valid input is accepted, and that every name can be seen.
 - Laying the cells out under their headings, which tables have the headings `blocked by` and
   `width GHz`, the wavelength column, how rates, widths and frequencies are written, and the exit
