@@ -2,10 +2,10 @@
 
 ## Open questions about the spec
 - What should become of a lit request that's over its budget on its own channel? It was asked that a
-  lit request be placed on its channel, with no word on budgets, but SPEC.md allows no lightpath over
-  its budget (rule 1). So it's unplaced, with a reason such as `over budget on channel 1 at 3.168 ps`.
-  Like any unplaced request it then holds nothing, so **its channel may go to another request,
-  though the real lightpath may still be lit.** Should that channel be kept empty instead?
+  lit request be placed on its channel, with no word on budgets, but SPEC.md allows no lightpath
+  over its budget (rule 1). So it's unplaced, with a reason such as `over budget on channel 1 at
+  3.168 ps`. Like any unplaced request it then holds nothing, so **its channel may go to another
+  request, though the real lightpath may still be lit.** Should that channel be kept empty instead?
 
 ## Rules that must always hold
 1. A lightpath is placed only on a channel whose computed delay is within its budget, both from end

@@ -52,8 +52,7 @@ proof fn no_clash_is_no_collision(arcs: [Arc], decisions: [Decision]) {
   }
 }
 
-// Whether `a` has priority over `b`: a lit request over one that isn't, and otherwise a higher
-// rate.
+// Whether `a` has priority over `b`: a lit request over one that isn't, or else a higher rate.
 spec fn outranks(a: Request, b: Request) -> Bool {
   if (a.channel is none) == (b.channel is none) {
     a.rate_gbps > b.rate_gbps
@@ -144,8 +143,7 @@ pub type Plan {
     }
   }
 
-  // Lit requests are decided first. In each group, so are higher rates, and equal rates go as
-  // listed.
+  // Lit requests are decided first. In each group, higher rates go first, and ties as listed.
   claim every later in 0..@decisions.size, earlier in 0..later {
     not outranks(@decisions[later].demand.request, @decisions[earlier].demand.request)
   }
@@ -243,8 +241,7 @@ proof fn lit_decisions_agree(a: Plan, b: Plan, count: Int) {
   }
 }
 
-// Two plans with the same fiber and the same lit requests decide those alike, whatever their
-// others.
+// On the same fiber, the same lit requests are decided alike, whatever others are listed with them.
 pub proof fn only_lit_requests_affect_a_lit_one(a: Plan, b: Plan) {
   require identical(a.network.grid, b.network.grid), identical(a.network.arcs, b.network.arcs)
   require identical(lit_among(a.network.requests), lit_among(b.network.requests))
