@@ -133,30 +133,31 @@ slow/widths.sh runs such a ring.
 
 ## What's proved, and what's tested
 
-Proved, for any run that finishes.
+Proved, for any run that finishes. In these rules, only a placed request counts as a lightpath. **A
+lit request that's unplaced isn't protected by them,** even if it's really carrying traffic.
 
 The plan:
 - A lightpath is placed only on a channel whose computed delay is within its budget, both from end
-  to end and on each arc, at the center and at each whole GHz that's checked across its width.
+  to end and on each arc. That holds at the channel's center and, if it has a width, at each whole
+  GHz from there out to half the width.
 - Two slots never overlap on an arc that both lightpaths cross, or in the same span in the same
-  direction. A span's direction is taken to be its arc's. No slot sticks out of the grid.
+  direction. That goes by the arcs' `direction` alone, and not by the order of their spans.
+- No slot sticks out of the grid.
 - A slot is the fewest spacings that hold its signal, give or take 1 Hz. That an exact multiple
   isn't rounded up is only tested.
 - Every request has exactly one outcome: one channel of the grid, or unplaced.
 - Lit requests are decided before the others. In each group, higher rates are decided first, and
   equal rates in the order listed.
-- A lit request is never placed on another channel. It's called too wide just when its slot sticks
-  out on its own. Otherwise that channel is called taken just when its slot would overlap an earlier
-  lit lightpath's, on an arc of its route or one that overlaps it. Otherwise it's placed, unless
-  it's over its budget there.
-- On the same grid and arcs, the same lit requests have the same outcomes and delays, whatever
-  requests that aren't lit are listed with them.
+- A lit request is never placed on another channel. It gets the one that it gives, unless one of the
+  three reasons under "Keeping a plan" applies. Then it's given the first reason that does.
+- Adding, changing or removing requests that aren't lit never changes a lit one's outcome or delay.
 - A request that isn't lit gets the free channel with the most delay that its budget allows, and the
   lowest of those that tie.
-- Such a request is unplaced only if, on each channel, its slot sticks out of the grid, it's over
-  its budget, or its slot would overlap that of a lightpath that's lit or has the same or a higher
-  rate, on an arc of its route or one that overlaps it. It's called too wide just when its slot
-  sticks out on every channel, and otherwise over budget just when it's over on all the rest.
+- Such a request is unplaced only if every channel is ruled out: its slot would stick out of the
+  grid, it would be over its budget, or the channel is taken by a lightpath that's lit or has the
+  same or a higher rate.
+- It's called too wide just when its slot sticks out on every channel. Otherwise it's called over
+  budget just when it's over on every channel where its slot fits.
 
 The figures:
 - Reversing an arc, by its direction or by listing its spans the other way, changes none of that
@@ -177,10 +178,11 @@ The report, as far as the text of each cell:
 - Each request has one row, under Placed or under Unplaced. The row has its budget, and its channel
   and delay, or else a reason whose count, channel and delay are right.
 - A placed request's name is on its channel in the table of every arc that it crosses, and each of
-  those printed delays is within its budget. No table names a request that isn't placed.
+  those printed delays is within its budget. No arc's table names an unplaced request.
 - The report is made from the network that was read. Once the JSON is decoded, that network has the
-  spans, arcs and requests that the names stand for, and no two of a kind share a name or
-  have names that look the same. Working out how a name looks is only tested.
+  spans, arcs and requests that the names stand for.
+- No two spans have names that are the same or look the same, nor do two arcs or two requests.
+  Working out how a name looks is only tested, and a Latin a and a Cyrillic one count as different.
 - A request in that network is lit just when it gives a channel, and on that one, which is in the
   grid.
 - No route in that network passes a span twice in the same direction, and the check for that refuses
