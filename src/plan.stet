@@ -32,6 +32,22 @@ spec fn has_no_collision(arcs: [Arc], decisions: [Decision]) -> Bool {
   }
 }
 
+// Whether new traffic stays out of each lit request's slot, in the same span in the same direction.
+// It doesn't matter what became of the lit one, since its light may be there all the same.
+spec fn spares_lit_slots(arcs: [Arc], decisions: [Decision]) -> Bool {
+  every lit in decisions, new in decisions {
+    if lit.demand.request.channel is some(own)
+        and new.demand.request.channel is none
+        and new.outcome is :placed(channel)
+        and slot.meet(own, lit.demand.slot, channel, new.demand.slot) {
+      every span: Text, direction: Direction {
+        not (passes(arcs, lit.demand.request.route, span, direction)
+          and passes(arcs, new.demand.request.route, span, direction))
+      }
+    }
+  }
+}
+
 proof fn no_clash_is_no_collision(arcs: [Arc], decisions: [Decision]) {
   require assign.has_no_clash(arcs, decisions)
 
@@ -124,6 +140,7 @@ pub type Plan {
 
   claim assign.has_no_clash(@network.arcs, @decisions)
   claim has_no_collision(@network.arcs, @decisions)
+  claim spares_lit_slots(@network.arcs, @decisions)
 
   // A request is only turned away for the reason that's given.
   claim every decision in @decisions {

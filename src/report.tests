@@ -371,6 +371,24 @@ fn printed_channels(drawn: Network) -> Map<Text, Text> {
   Map.of(placed, row => (row[0], row[row.size - 2]))
 }
 
+test "new traffic is never printed in a lit request's slot, whatever became of that one" (
+  arcs: DrawnArcs,
+  requests: WideRequests,
+  channels: WideChannels,
+  lit: DrawnChannels,
+) {
+  drawn = light(wide_network(arcs, requests, channels), lit)
+  live = drawn.requests.filter_map(one => one.channel.map(own => lightpath_on(one, own)))
+  printed = printed_channels(drawn)
+  for request in drawn.requests.filter(one => one.channel is none) {
+    number = printed.get(request.name) else continue
+    new = lightpath_on(request, (number.to_int() else panic("that isn't a channel")) - 1)
+    for arc in request.route {
+      expect not live.any(one => one.covers(drawn.arcs, arc, new.low_mhz, new.high_mhz))
+    }
+  }
+}
+
 test "copying each channel under Placed into its request keeps the plan, whatever is added" (
   arcs: DrawnArcs,
   requests: WideRequests,
