@@ -1,11 +1,7 @@
 # Notes
 
 ## Open questions about the spec
-- What should become of a lit request that's over its budget on its own channel? It was asked that a
-  lit request be placed on its channel, with no word on budgets, but SPEC.md allows no lightpath
-  over its budget (rule 1). So it's unplaced, with a reason such as `over budget on channel 1 at
-  3.168 ps`. Like any unplaced request it then holds nothing, so **its channel may go to another
-  request, though the real lightpath may still be lit.** Should that channel be kept empty instead?
+None.
 
 ## Rules that must always hold
 1. A lightpath is placed only on a channel whose computed delay is within its budget, both from end
@@ -13,21 +9,25 @@
 2. Two lightpaths never share a channel on any arc they both cross, and their slots never overlap in
    the same span in the same direction. Nor does one pass a span twice in the same direction.
 3. Every request is either placed on one channel in the grid or reported unplaced, never both. No
-   slot sticks out of the grid.
+   placed slot sticks out of the grid.
 4. Reversing an arc's direction never changes that arc's delay figure for any channel, and
    travelling a whole route the other way never changes the route's. Reversing just one arc of a
    longer route may change that route's figure.
 5. A request is never turned away while a channel within its budget is free for its slot along its
    route, and the reason that's given is true of the channels where its slot is inside the grid. For
-   a lit request, which is one that gives a `channel`, only that channel counts.
+   a lit request, which is one that gives a `channel`, only that channel counts. For any other, a
+   reserved slot (rule 11) isn't free.
 6. The delay figure is how fast the composed rotation really turns with frequency.
 7. A request is never turned away because a lower rate holds a channel that it could use. The one
-   exception is that a lit lightpath keeps its channel from a higher rate that isn't lit.
+   exception is that a lit request, placed or not, keeps its slot from a higher rate that isn't lit.
 8. The printed report says what the plan does, so these rules can be checked from it.
 9. A channel has no name beside it in an arc's table just when it's free there for a slot of one
-   spacing.
+   spacing that isn't lit.
 10. A lit request is never placed on another channel, and requests that aren't lit never change what
     becomes of it.
+11. A request that isn't lit never gets a slot that overlaps a lit request's, placed or not, in the
+    same span in the same direction. So an unplaced lit request reserves its slot. A reservation
+    never affects another lit request.
 
 ## Other rules
 - A placed lightpath is never moved to make room for another.

@@ -34,10 +34,11 @@ If any request has a width, both of those tables have a column `width GHz` after
 for a request that has none.
 
 `lightpath` names a lightpath only on the channel that it's placed on. The table of an arc that
-overlaps another (see below) has a last column, `blocked by`, and so does every arc's if any request
-has a slot of more than one spacing. On a row with no lightpath, it names the first one whose slot
-covers any part of that channel's own spacing, on this arc or an overlapping one. So a channel with
-no name beside it is free for a slot of one spacing.
+overlaps another (see below) has a last column, `blocked by`. So does every arc's if any request has
+a slot of more than one spacing, or if any lit request is unplaced. On a row with no lightpath, it
+names the first request, in the order decided, whose placed or reserved slot covers any part of that
+channel's own spacing, on this arc or an overlapping one. So a channel with no name beside it is
+free for a slot of one spacing.
 
     Arc local (1 span, forward)
     channel        THz       nm  DGD ps  lightpath  blocked by
@@ -96,11 +97,14 @@ Records can be wrong. A lit request is unplaced for the first of these reasons t
 | Reason | Meaning |
 |-|-|
 | `too wide for channel 1` | Its slot would stick out of the grid there |
-| `channel 3 is taken` | An earlier lit request has left that channel not free for it |
+| `channel 3 is taken` | Its slot would overlap that of an earlier lit request that's placed |
 | `over budget on channel 1 at 3.168 ps` | Its delay there is more than its budget |
 
-An unplaced request holds nothing, so its channel may be given to another. If that lightpath really
-is lit, correct its record and run again before you use the plan.
+Its light may be there all the same, so **an unplaced lit request *reserves* its slot** on its own
+channel, as far as that's inside the grid. That holds on each arc of its route, and on arcs that
+overlap those. For a request that isn't lit, a reserved slot is taken just as a placed one is,
+whatever the rates. A reservation never affects another lit request. The request that has one is
+listed only under Unplaced, and named in the arcs' tables only under `blocked by`.
 
 ## How it decides
 
@@ -116,9 +120,10 @@ is lit, correct its record and run again before you use the plan.
 - A lightpath takes a *slot* centered on its channel: its width, rounded up to a whole number of
   spacings, or one spacing if it has no width.
 - A channel is free for a request if its slot there would overlap no other, on an arc of the route
-  or on an arc that overlaps one of those. Otherwise it's taken. Slots may touch: on a 50 GHz grid,
-  two 75 GHz signals can use channels 2 and 4. Overlap of arcs isn't passed on: if A and C both
-  overlap B, but not each other, they can use the same channel.
+  or on an arc that overlaps one of those. Otherwise it's taken. Reserved slots count, unless the
+  request is lit. Slots may touch: on a 50 GHz grid, two 75 GHz signals can use channels 2 and 4.
+  Overlap of arcs isn't passed on: if A and C both overlap B, but not each other, they can use the
+  same channel.
 - The grid ends half a spacing below its first channel, and half a spacing above its last. A channel
   where the slot would stick out isn't considered, even in a reason's count or best channel. If that
   leaves none, the reason is `too wide for the grid`.
@@ -133,16 +138,17 @@ slow/widths.sh runs such a ring.
 
 ## What's proved, and what's tested
 
-Proved, for any run that finishes. In these rules, only a placed request counts as a lightpath. **A
-lit request that's unplaced isn't protected by them,** even if it's really carrying traffic.
+Proved, for any run that finishes. In these rules, only a placed request counts as a lightpath.
 
 The plan:
 - A lightpath is placed only on a channel whose computed delay is within its budget, both from end
   to end and on each arc. That holds at the channel's center and, if it has a width, at each whole
   GHz from there out to half the width.
-- Two slots never overlap on an arc that both lightpaths cross, or in the same span in the same
+- Two lightpaths' slots never overlap on an arc that both cross, or in the same span in the same
   direction. That goes by the arcs' `direction` alone, and not by the order of their spans.
-- No slot sticks out of the grid.
+- A request that isn't lit never gets a slot that overlaps a lit request's, placed or not, in the
+  same span in the same direction.
+- No lightpath's slot sticks out of the grid.
 - A slot is the fewest spacings that hold its signal, give or take 1 Hz. That an exact multiple
   isn't rounded up is only tested.
 - Every request has exactly one outcome: one channel of the grid, or unplaced.
@@ -154,8 +160,8 @@ The plan:
 - A request that isn't lit gets the free channel with the most delay that its budget allows, and the
   lowest of those that tie.
 - Such a request is unplaced only if every channel is ruled out: its slot would stick out of the
-  grid, it would be over its budget, or the channel is taken by a lightpath that's lit or has the
-  same or a higher rate.
+  grid, it would be over its budget, or the channel is taken by a lit request, placed or not, or by
+  a lightpath of the same or a higher rate.
 - It's called too wide just when its slot sticks out on every channel. Otherwise it's called over
   budget just when it's over on every channel where its slot fits.
 
@@ -172,13 +178,14 @@ The figures:
 
 The report, as far as the text of each cell:
 - An arc's table has each channel's number, frequency and delay, and names a lightpath just where
-  the plan put one. Otherwise it names the first whose slot covers part of the channel's spacing,
-  there or on an overlapping arc, in the next cell. So a channel has no name just when it's free for
-  a slot of one spacing.
+  the plan put one. Otherwise it names the first request whose placed or reserved slot covers part
+  of the channel's spacing, there or on an overlapping arc, in the next cell. So a channel has no
+  name just when it's free for a slot of one spacing that isn't lit.
 - Each request has one row, under Placed or under Unplaced. The row has its budget, and its channel
   and delay, or else a reason whose count, channel and delay are right.
 - A placed request's name is on its channel in the table of every arc that it crosses, and each of
-  those printed delays is within its budget. No arc's table names an unplaced request.
+  those printed delays is within its budget. An arc's table names an unplaced request only if it's
+  lit, and only in the cell for `blocked by`.
 - The report is made from the network that was read. Once the JSON is decoded, that network has the
   spans, arcs and requests that the names stand for.
 - No two spans have names that are the same or look the same, nor do two arcs or two requests.

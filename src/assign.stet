@@ -18,6 +18,16 @@ pub type Outcome =
 
 pub data Decision { demand: Demand, outcome: Outcome }
 
+// An unplaced lit request reserves its slot, since its light may be there all the same.
+pub fn Decision.is_reserved(self) -> Bool {
+  @outcome is not :placed(_) and @demand.request.channel is not none
+}
+
+// Returns the channel that the request's slot is placed or reserved on.
+pub fn Decision.slot_channel(self) -> Channel? {
+  if @outcome is :placed(channel) { channel } else { @demand.request.channel }
+}
+
 // Whether the decision puts a lightpath on this channel of this arc.
 pub spec fn holds(decision: Decision, arc: ArcId, channel: Int) -> Bool {
   decision.outcome is :placed(own) and own == channel and decision.demand.request.route.has(arc)
@@ -29,11 +39,24 @@ pub spec fn affects(arcs: [Arc], route: [ArcId], arc: ArcId) -> Bool {
   route.has(arc) or any crossed in route { are_overlapping(arcs, crossed, arc) }
 }
 
-// Whether the decision leaves this channel of this arc no longer free for a slot of this size.
+// Whether the decision's slot, placed or reserved, overlaps one of this size on this arc.
 pub spec fn takes(arcs: [Arc], decision: Decision, arc: ArcId, channel: Int, slot: Int) -> Bool {
-  decision.outcome is :placed(own)
+  decision.slot_channel() is some(own)
     and meet(own, decision.demand.slot, channel, slot)
     and affects(arcs, decision.demand.request.route, arc)
+}
+
+// Whether the decision leaves this channel of this arc no longer free for the demand. A reservation
+// doesn't count against a lit request.
+pub spec fn bars(
+  arcs: [Arc],
+  decision: Decision,
+  arc: ArcId,
+  channel: Int,
+  demand: Demand,
+) -> Bool {
+  takes(arcs, decision, arc, channel, demand.slot)
+    and (decision.outcome is :placed(_) or demand.request.channel is none)
 }
 
 // Whether the demand's slot is inside the grid on this channel, and it isn't lit on another.
@@ -66,7 +89,7 @@ pub spec fn has_no_clash(arcs: [Arc], decisions: [Decision]) -> Bool {
   every later in 0..decisions.size, earlier in 0..later {
     if decisions[later].outcome is :placed(channel) {
       every arc in decisions[later].demand.request.route {
-        not takes(arcs, decisions[earlier], arc, channel, decisions[later].demand.slot)
+        not bars(arcs, decisions[earlier], arc, channel, decisions[later].demand)
       }
     }
   }
@@ -81,7 +104,7 @@ pub spec fn wastes_no_channel(arcs: [Arc], decisions: [Decision]) -> Bool {
         if is_within_budget(decision.demand, channel) {
           any arc in decision.demand.request.route {
             any earlier in 0..at {
-              takes(arcs, decisions[earlier], arc, channel, decision.demand.slot)
+              bars(arcs, decisions[earlier], arc, channel, decision.demand)
             }
           }
         }
@@ -96,9 +119,7 @@ pub spec fn reports_taken_channels(arcs: [Arc], decisions: [Decision]) -> Bool {
   every at, decision in decisions {
     if decision.demand.request.channel is some(own) and is_considered(decision.demand, own) {
       (decision.outcome is :crowded_out) == any arc in decision.demand.request.route {
-        any earlier in 0..at {
-          takes(arcs, decisions[earlier], arc, own, decision.demand.slot)
-        }
+        any earlier in 0..at { bars(arcs, decisions[earlier], arc, own, decision.demand) }
       }
     }
   }
@@ -122,7 +143,7 @@ pub spec fn saves_clean_channels(arcs: [Arc], decisions: [Decision]) -> Bool {
             and not prefers(decision.demand, chosen, channel) {
           any arc in decision.demand.request.route {
             any earlier in 0..at {
-              takes(arcs, decisions[earlier], arc, channel, decision.demand.slot)
+              bars(arcs, decisions[earlier], arc, channel, decision.demand)
             }
           }
         }
@@ -198,7 +219,6 @@ fn choose(demand: Demand, spectrum: Spectrum) -> Outcome {
 }
 
 fn occupy(edit spectrum: Spectrum, arcs: [ArcId], chosen: Channel, size: Slot) {
-  proved require is_inside(chosen, size, spectrum.channels)
   proved require every arc in arcs { arc < spectrum.arc_count }
 
   claim spectrum.arc_count == old spectrum.arc_count and spectrum.channels == old spectrum.channels
@@ -226,11 +246,27 @@ pub fn in_order(demands: [Demand], overlaps: Overlaps, channels: ChannelCount) -
   claim saves_clean_channels(overlaps.arcs, result)
   claim reports_taken_channels(overlaps.arcs, result)
 
-  var decisions = List<Decision>(), spectrum = Spectrum(overlaps.arc_count(), channels)
+  // A lit request only has to keep clear of the placed slots, and any other of the reserved too.
+  var placed = Spectrum(overlaps.arc_count(), channels)
+  var placed_or_reserved = Spectrum(overlaps.arc_count(), channels)
+  var decisions = List<Decision>()
   for demand in demands {
-    invariant spectrum.arc_count == overlaps.arcs.size and spectrum.channels == channels
+    invariant placed.arc_count == overlaps.arcs.size and placed.channels == channels
+    invariant placed_or_reserved.arc_count == overlaps.arcs.size
+      and placed_or_reserved.channels == channels
+
     invariant every arc: ArcId, channel: Channel, slot: Slot {
-      spectrum.has_room(arc, channel, slot)
+      placed.has_room(arc, channel, slot)
+        == (arc < overlaps.arcs.size
+          and is_inside(channel, slot, channels)
+          and every at in 0..decisions.size {
+            not (decisions[at].outcome is :placed(_)
+              and takes(overlaps.arcs, decisions[at], arc, channel, slot))
+          })
+    }
+
+    invariant every arc: ArcId, channel: Channel, slot: Slot {
+      placed_or_reserved.has_room(arc, channel, slot)
         == (arc < overlaps.arcs.size
           and is_inside(channel, slot, channels)
           and every at in 0..decisions.size {
@@ -238,13 +274,28 @@ pub fn in_order(demands: [Demand], overlaps: Overlaps, channels: ChannelCount) -
           })
     }
 
-    outcome = choose(demand, spectrum)
-    if outcome is :placed(channel) {
-      route = demand.request.route
-      occupy(edit spectrum, route + overlaps.along(route).into_list(), channel, demand.slot)
+    outcome = if demand.request.channel is none {
+      choose(demand, placed_or_reserved)
+    } else {
+      choose(demand, placed)
     }
 
-    decisions.push(Decision { demand, outcome })
+    decision = Decision { demand, outcome }
+    if decision.slot_channel() is some(channel) {
+      route = demand.request.route
+      affected = route + overlaps.along(route).into_list()
+      occupy(edit placed_or_reserved, affected, channel, demand.slot)
+      if outcome is :placed(_) { occupy(edit placed, affected, channel, demand.slot) }
+    }
+
+    // Without this step, the invariant on `placed` takes a long search.
+    prove every arc: ArcId, channel: Channel, slot: Slot {
+      if placed.has_room(arc, channel, slot) and outcome is :placed(_) {
+        not takes(overlaps.arcs, decision, arc, channel, slot)
+      }
+    }
+
+    decisions.push(decision)
   }
 
   decisions

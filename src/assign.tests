@@ -44,7 +44,7 @@ test "two arcs that only overlap a third can use the same channel" {
     == [:placed(0), :crowded_out, :placed(0)]
 }
 
-test "a request that isn't placed holds nothing" {
+test "an unplaced request that isn't lit holds nothing" {
   expect outcomes([demand([0], 5, [3]), demand([1, 0], 5, [3]), demand([1], 5, [3])])
     == [:placed(0), :crowded_out, :placed(0)]
 }
@@ -89,9 +89,10 @@ test "a lit request is too wide before it's crowded out, and crowded out before 
   expect outcomes([holder, demand([0], 1, [3, 3, 3]).lit_on(0)]) == [:placed(1), :crowded_out]
 }
 
-test "a lit request that's over budget holds nothing" {
-  expect outcomes([demand([0], 2, [3]).lit_on(0), demand([0], 3, [3]).lit_on(0)])
-    == [:over_budget, :placed(0)]
+test "an unplaced lit request keeps its channel from new traffic, but not from another that's lit" {
+  live = demand([0], 2, [3]).lit_on(0)
+  expect outcomes([live, demand([each(0, 2)], 3, [3])]) == [:over_budget, :crowded_out]
+  expect outcomes([live, demand([0], 3, [3]).lit_on(0)]) == [:over_budget, :placed(0)]
 }
 
 // Few values, so that delays and budgets often tie.

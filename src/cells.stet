@@ -61,8 +61,8 @@ fn occupy(edit names: Occupants, request: Request, chosen: Channel) {
   for arc in request.route { names[(arc, chosen)] = request.name }
 }
 
-// For each channel of each arc, the first lightpath whose slot covers any part of its spacing,
-// there or on an overlapping arc.
+// For each channel of each arc, the first request whose placed or reserved slot covers any part of
+// its spacing, there or on an overlapping arc.
 type Blockers = Map<(ArcId, Channel), Text>
 
 spec fn is_first_blocker(
@@ -96,7 +96,7 @@ fn blockers(plan: Plan) -> Blockers {
   for done, decision in plan.decisions {
     invariant has_blockers(names, plan.network.arcs, plan.decisions[..done])
 
-    :placed(channel) = decision.outcome else continue
+    channel = decision.slot_channel() else continue
     request = decision.demand.request
     var arcs = plan.overlaps.along(request.route)
     arcs.extend(request.route)
@@ -107,7 +107,7 @@ fn blockers(plan: Plan) -> Blockers {
 }
 
 fn block_slot(edit names: Blockers, arcs: Set<ArcId>, chosen: Channel, slot: Slot, name: Str) {
-  proved require margin(slot) <= chosen < 10_000
+  proved require chosen < 10_000
 
   claim every arc: ArcId, channel: Channel {
     if meet(chosen, slot, channel, 1) and arcs.has(arc) and not (old names).has((arc, channel)) {
@@ -117,7 +117,7 @@ fn block_slot(edit names: Blockers, arcs: Set<ArcId>, chosen: Channel, slot: Slo
     }
   }
 
-  first = chosen - margin(slot)
+  first = max(chosen - margin(slot), 0)  // A reserved slot may stick out of the grid.
   for covered in first..chosen + margin(slot) + 1 {
     invariant every arc: ArcId, channel: Channel {
       if first <= channel < covered and arcs.has(arc) and not (old names).has((arc, channel)) {

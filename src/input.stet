@@ -234,13 +234,6 @@ fn resolve(document: Document) -> Network {
     }
   }
 
-  // A request is only lit on a channel of the grid.
-  claim if succeeds {
-    every request in result.requests {
-      if request.channel is some(channel) { channel < result.grid.channels }
-    }
-  }
-
   // No lightpath can collide with itself.
   claim if succeeds { passes_no_lane_twice(result.arcs, result.requests) }
 

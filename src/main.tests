@@ -628,16 +628,16 @@ test "a lit request that's over budget on its channel is unplaced, and isn't mov
   ]
   expected = """
     Arc east (3 spans, forward)
-    channel        THz       nm  DGD ps  lightpath
-          1  193.10000  1552.52   3.168  campus
-          2  193.20000  1551.72   2.081
-          3  193.30000  1550.92   2.102
+    channel        THz       nm  DGD ps  lightpath  blocked by
+          1  193.10000  1552.52   3.168             bank
+          2  193.20000  1551.72   2.081             studio
+          3  193.30000  1550.92   2.102  campus
           4  193.40000  1550.12   3.184  lab
 
     Placed: 2 of 5
     request  Gb/s  width GHz  budget ps  channel  DGD ps
     lab       400          -      3.184        4   3.184
-    campus     10          -     10.000        1   3.168
+    campus     10          -     10.000        3   2.102
 
     Unplaced: 3 of 5
     request  Gb/s  width GHz  budget ps  reason

@@ -61,7 +61,8 @@ pub fn Request.reach_ghz(self) -> Reach {
 }
 
 pub data Network { grid: Grid, arcs: List<Arc>, requests: List<Request> }
-  where requests.all(request => request.route.all(arc => arc < arcs.size))
+  where requests.all(request => request.route.all(arc => arc < arcs.size)),
+    requests.all(request => request.channel is not some(channel) or channel < grid.channels)
 
 pub fn Network.has_widths(self) -> Bool {
   claim result == any request in @requests { request.width_ghz is not none }

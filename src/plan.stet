@@ -50,8 +50,13 @@ spec fn spares_lit_slots(arcs: [Arc], decisions: [Decision]) -> Bool {
 
 proof fn no_clash_is_no_collision(arcs: [Arc], decisions: [Decision]) {
   require assign.has_no_clash(arcs, decisions)
+  require every decision in decisions { assign.respects_budget(decision.demand, decision.outcome) }
+  require every later in 0..decisions.size, earlier in 0..later {
+    not outranks(decisions[later].demand.request, decisions[earlier].demand.request)
+  }
 
   claim has_no_collision(arcs, decisions)
+  claim spares_lit_slots(arcs, decisions)
 
   prove every a: ArcId, b: ArcId, span: Text {
     if a != b
@@ -85,7 +90,7 @@ spec fn never_loses_to_a_lower_rank(arcs: [Arc], decisions: [Decision]) -> Bool 
       if loser.outcome is not :placed(_) and assign.is_within_budget(loser.demand, channel) {
         any arc in request.route {
           any winner in decisions {
-            assign.takes(arcs, winner, arc, channel, loser.demand.slot)
+            assign.bars(arcs, winner, arc, channel, loser.demand)
               and not outranks(request, winner.demand.request)
           }
         }
@@ -129,7 +134,7 @@ pub type Plan {
     }
   }
 
-  // Each slot is the size that its width calls for, and none sticks out of the grid.
+  // Each slot is the size that its width calls for, and no placed one sticks out of the grid.
   claim every decision in @decisions {
     demand = decision.demand
     demand.slot == slot.of(demand.request.width_ghz, @network.grid.spacing_ghz)

@@ -8,7 +8,7 @@ spec fn reads_within(cell: Str, budget: Picoseconds) -> Bool {
 
 // Whether each arc of the route names this request on the channel, at a delay within its budget. A
 // row has room for one name, so no other lightpath can be there.
-spec fn reserves(report: Cells, request: Request, channel: Int) -> Bool {
+spec fn names_on_route(report: Cells, request: Request, channel: Int) -> Bool {
   every arc in request.route {
     report.arcs.get(arc) is some(rows)
       and rows.get(channel) is some(row)
@@ -25,7 +25,7 @@ spec fn places(report: Cells, row: Row, request: Request, channel: Int) -> Bool 
     and row[0] == request.name
     and row[row.size - 2] == signed_decimal(channel + 1)
     and reads_within(row[row.size - 1], request.budget_ps)
-    and reserves(report, request, channel)
+    and names_on_route(report, request, channel)
 }
 
 pub proof fn a_placed_request_is_within_budget_and_alone(plan: Plan) {
@@ -55,7 +55,19 @@ pub proof fn a_placed_request_is_within_budget_and_alone(plan: Plan) {
   }
 
   prove every decision in plan.decisions {
-    if decision.outcome is :placed(channel) { reserves(report, decision.demand.request, channel) }
+    if decision.outcome is :placed(channel) {
+      names_on_route(report, decision.demand.request, channel)
+    }
+  } by {
+    // Without this step, it takes a long search.
+    prove if decision.outcome is :placed(channel) {
+      every arc in decision.demand.request.route {
+        holds(decision, arc, channel)
+          and arc < plan.network.arcs.size
+          and channel < plan.network.grid.channels
+          and shows_channel(report.arcs[arc][channel], plan, arc, channel)
+      }
+    }
   }
 
   prove every at, row in report.placed {
@@ -80,11 +92,22 @@ spec fn accounts_for(placed: Row, row: Row, has_widths: Bool) -> Bool {
     and (placed[placed.size - 2] == row[0] or (row.size == 6 and has_widths))
 }
 
-pub proof fn only_a_placed_request_has_a_channel(plan: Plan) {
+// Whether the name is under "blocked by" in an arc's row, and is a lit request's that's unplaced.
+// Only in a network with widths may that be lit on another channel.
+spec fn is_reserved_by(decision: Decision, row: Row, has_widths: Bool) -> Bool {
+  row.size == 6
+    and row[5] == decision.demand.request.name
+    and decision.is_reserved()
+    and decision.slot_channel() is some(own)
+    and (row[0] == signed_decimal(own + 1) or has_widths)
+}
+
+pub proof fn only_a_placed_or_lit_request_has_a_channel(plan: Plan) {
   claim every rows in of(plan).arcs {
     every row in rows {
       if row.size > 4 {
-        any placed in of(plan).placed { accounts_for(placed, row, plan.network.has_widths()) }
+        (any placed in of(plan).placed { accounts_for(placed, row, plan.network.has_widths()) })
+          or any lit in plan.decisions { is_reserved_by(lit, row, plan.network.has_widths()) }
       }
     }
   }
@@ -102,18 +125,33 @@ pub proof fn only_a_placed_request_has_a_channel(plan: Plan) {
     }
   }
 
-  prove every rows in report.arcs {
+  prove every arc, rows in report.arcs {
     every channel, row in rows {
       if row.size > 4 {
-        any decision in plan.decisions {
-          decision.outcome is :placed(own)
-            and row[row.size - 1] == decision.demand.request.name
-            and row[0] == signed_decimal(channel + 1)
-            and (own == channel or (row.size == 6 and has_widths))
-        }
+        any decision in plan.decisions { is_named_in(decision, row, channel, has_widths) }
       }
     }
+  } by {
+    prove shows_channel(row, plan, arc, channel)
+    prove any decision in plan.decisions {
+      row[row.size - 1] == decision.demand.request.name
+        and if row.size == 6 {
+          takes(plan.network.arcs, decision, arc, channel, 1)
+        } else {
+          holds(decision, arc, channel)
+        }
+    }
   }
+}
+
+// Whether the name at the end of this channel's row is the decision's, and belongs there.
+spec fn is_named_in(decision: Decision, row: Row, channel: Int, has_widths: Bool) -> Bool {
+  row.size > 4
+    and decision.slot_channel() is some(own)
+    and (decision.outcome is :placed(_) or row.size == 6)
+    and row[row.size - 1] == decision.demand.request.name
+    and row[0] == signed_decimal(channel + 1)
+    and (own == channel or (row.size == 6 and has_widths))
 }
 
 spec fn names_in(rows: [Row]) -> [Text] { rows.map(row => row.first() else "") }

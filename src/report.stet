@@ -25,9 +25,9 @@ fn request_table(title: Str, total: Int, header: Row, rows: [Row], last: unicode
 pub fn text(plan: Plan) -> Text {
   rows = cells.of(plan)
   arcs = plan.network.arcs
-  has_wide_slot = plan.decisions.any(decision => decision.demand.slot > 1)
+  all_can_be_blocked = plan.decisions.any(one => one.demand.slot > 1 or one.is_reserved())
   arc_tables = List.filled_by(arcs.size, arc => {
-    arc_table(arcs[arc], rows.arcs[arc], has_wide_slot or plan.overlaps.involve(arc))
+    arc_table(arcs[arc], rows.arcs[arc], all_can_be_blocked or plan.overlaps.involve(arc))
   })
 
   total = plan.network.requests.size

@@ -228,11 +228,13 @@ fn figures_of(drawn: Network, request: Request) -> List<Picoseconds> {
   measure.request_delays(drawn, measure.Survey.of_centers(drawn), [request])[0]
 }
 
-// Returns the lightpaths in the order that they're decided, and the report's last two sections.
-fn model_plan(drawn: Network) -> (List<Lightpath>, List<Text>) {
+// Returns the placed lightpaths, those together with the reserved ones in the order that they're
+// decided, and the report's last two sections.
+fn model_plan(drawn: Network) -> (List<Lightpath>, List<Lightpath>, List<Text>) {
   has_widths = drawn.requests.any(request => request.width_ghz is not none)
   titles = if has_widths { "request Gb/s width GHz budget ps" } else { "request Gb/s budget ps" }
-  var lightpaths = List<Lightpath>(), placed = List<Text>(), unplaced = List<Text>()
+  var lightpaths = List<Lightpath>(), with_reserved = List<Lightpath>()
+  var placed = List<Text>(), unplaced = List<Text>()
   by_rate = drawn.requests.sorted_by(one => -one.rate_gbps)
   for request in by_rate.filter(one => one.channel is not none)
       + by_rate.filter(one => one.channel is none) {
@@ -246,15 +248,18 @@ fn model_plan(drawn: Network) -> (List<Lightpath>, List<Text>) {
       .filter(one => one.low_mhz >= -spacing_mhz / 2 and one.high_mhz <= top_mhz)
       .filter(one => request.channel is none or request.channel == one.channel)
     within = inside.filter(one => figures[one.channel] <= request.budget_ps)
+    rivals = if request.channel is none { with_reserved } else { lightpaths }
     free = inside.filter(one => request.route.all(arc => {
-      not lightpaths.any(other => other.covers(drawn.arcs, arc, one.low_mhz, one.high_mhz))
+      not rivals.any(other => other.covers(drawn.arcs, arc, one.low_mhz, one.high_mhz))
     }))
 
     usable = free.filter(one => figures[one.channel] <= request.budget_ps)
     if usable.min_by(one => (-figures[one.channel].units, one.channel)) is some(chosen) {
       placed.push("{start} {chosen.channel + 1} {figures[chosen.channel].text()}")
       lightpaths.push(chosen)
+      with_reserved.push(chosen)
     } else if request.channel is some(own) {
+      with_reserved.push(lightpath_on(request, own))
       unplaced.push(
         if inside.is_empty() {
           "{start} too wide for channel {own + 1}"
@@ -281,7 +286,7 @@ fn model_plan(drawn: Network) -> (List<Lightpath>, List<Text>) {
   if not placed.is_empty() { lines += ["{titles} channel DGD ps"] + placed }
   lines += ["", "Unplaced: {unplaced.size} of {drawn.requests.size}"]
   if not unplaced.is_empty() { lines += ["{titles} reason"] + unplaced }
-  (lightpaths, lines)
+  (lightpaths, with_reserved, lines)
 }
 
 // Each request comes with the level of its width, if it has one.
@@ -313,7 +318,7 @@ fn light(drawn: Network, channels: DrawnChannels) -> Network {
 
 fn expect_models_report(drawn: Network) {
   channels = drawn.grid.channels
-  (lightpaths, request_lines) = model_plan(drawn)
+  (lightpaths, with_reserved, request_lines) = model_plan(drawn)
   sections = text(plan.make(drawn)).split_text("\n\n").list()
   expect sections[3..].join("\n\n").lines().map(line => line.words().list().join(" "))
     == request_lines
@@ -327,12 +332,13 @@ fn expect_models_report(drawn: Network) {
 
       low_mhz = channel * spacing_mhz - spacing_mhz / 2
       first =
-        lightpaths.first_where(one => one.covers(drawn.arcs, at, low_mhz, low_mhz + spacing_mhz))
+        with_reserved.first_where(one => one.covers(drawn.arcs, at, low_mhz, low_mhz + spacing_mhz))
       first?.request.name else ""
     })
 
     has_column = drawn.arcs.any(other => overlap(arc, other))
       or drawn.requests.any(request => slot_mhz(request) > spacing_mhz)
+      or with_reserved.size > lightpaths.size
     expect blockers_in(sections[at]) == if has_column { blocked_by } else { none }
   }
 }

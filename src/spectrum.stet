@@ -41,8 +41,9 @@ pub fn Spectrum.is_free(self, arc: ArcId, channel: Channel, slot: Slot) -> Bool 
   not @is_taken[arc][first..first + 2 * slot].has(true)
 }
 
+// Takes as much of the slot as is inside the grid.
 pub fn Spectrum.occupy(edit self, on: ArcId, chosen: Channel, size: Slot) {
-  proved require on < @arc_count and is_inside(chosen, size, @channels)
+  proved require on < @arc_count
 
   claim @arc_count == old @arc_count and @channels == old @channels
 
@@ -53,8 +54,8 @@ pub fn Spectrum.occupy(edit self, on: ArcId, chosen: Channel, size: Slot) {
         and not (arc == on and meet(chosen, size, channel, slot)))
   }
 
-  first = first_half(chosen, size)
-  end = first + 2 * size
+  first = max(first_half(chosen, size), 0)
+  end = min(first_half(chosen, size) + 2 * size, 2 * @channels)
   for next in first..end {
     invariant every arc in 0..@arc_count, half in 0..2 * @channels {
       @is_taken[arc][half] == ((old @is_taken)[arc][half] or (arc == on and first <= half < next))

@@ -18,3 +18,13 @@ test "a wide slot can't go over a narrow one, though both of its ends are free" 
   spectrum.occupy(0, 3, 1)
   expect free_channels(spectrum, 0, each(4, 5, 6, 7)).is_empty()
 }
+
+test "a slot that sticks out takes what it covers of the grid" {
+  var spectrum = Spectrum(3, 5)
+  spectrum.occupy(0, 0, 3)
+  spectrum.occupy(1, 4, 2)
+  spectrum.occupy(2, 1, 1000)
+  expect free_channels(spectrum, 0, 1) == [2, 3, 4]
+  expect free_channels(spectrum, 1, 1) == [0, 1, 2]
+  expect free_channels(spectrum, 2, 1).is_empty()
+}
