@@ -932,3 +932,52 @@ test "a reservation holds on overlapping arcs, but not against another lit reque
     """
   expect_report(metro_with(4, "{east}, {local}", requests.join(",")), expected)
 }
+
+fn expect_refusal(input: Str, message: Str) {
+  with_tool(() => {
+    expect run_command("-", input: input)
+      == CommandResult { exit_code: 2, stderr: "drift: {message}\n" }
+  })
+}
+
+test "one path can't be written two ways, which would let it be booked twice" with scenarios {
+  twin = `{"name": "twin", "spans": ["mill", "river", "dock"], "direction": "backward"}`
+  requests = [signal("bank", "east", 100, 10.0), signal("lab", "twin", 100, 10.0)]
+  expect_refusal(
+    metro_with(4, "{east}, {twin}", requests.join(",")),
+    `arc "east" lists span "river" just before "mill", but arc "twin" lists it just after`,
+  )
+}
+
+test "opposite orders are refused in the same direction too, and with no request" with scenarios {
+  home = `{"name": "home", "spans": ["hill", "mill", "river"], "direction": "forward"}`
+  expect_refusal(
+    metro_with(4, "{east}, {home}", ""),
+    `arc "east" lists span "river" just before "mill", but arc "home" lists it just after`,
+  )
+}
+
+test "spans that aren't side by side may come in either order, as on a ring" with scenarios {
+  round = `{"name": "round", "spans": ["mill", "hill", "dock"], "direction": "forward"}`
+  requests = [signal("bank", "east", 100, 10.0), signal("lab", "round", 100, 10.0)]
+  expected = """
+    Arc east (3 spans, forward)
+    channel        THz       nm  DGD ps  lightpath  blocked by
+          1  193.10000  1552.52   3.168  bank
+          2  193.20000  1551.72   2.081             lab
+
+    Arc round (3 spans, forward)
+    channel        THz       nm  DGD ps  lightpath  blocked by
+          1  193.10000  1552.52   1.475             bank
+          2  193.20000  1551.72   1.351  lab
+
+    Placed: 2 of 2
+    request  Gb/s  budget ps  channel  DGD ps
+    bank      100     10.000        1   3.168
+    lab       100     10.000        2   1.351
+
+    Unplaced: 0 of 2
+
+    """
+  expect_report(metro_with(2, "{east}, {round}", requests.join(",")), expected)
+}
