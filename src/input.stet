@@ -234,6 +234,9 @@ fn resolve(document: Document) -> Network {
     }
   }
 
+  // One path can't pass for two, however its spans are listed.
+  claim if succeeds { overlap.follows_the_light(result.arcs) }
+
   // No lightpath can collide with itself.
   claim if succeeds { passes_no_lane_twice(result.arcs, result.requests) }
 

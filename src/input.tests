@@ -210,6 +210,60 @@ test "a grid is accepted if its last channel prints as 1000.00000, and no higher
     == `"grid": its last channel must be at most 1000 THz`
 }
 
+// Few spans, so that arcs often share them.
+type DrawnSpan = a | b | c | d
+
+data DrawnArc { first: DrawnSpan, more: List<DrawnSpan>, direction: Direction }
+
+fn DrawnArc.names(self) -> List<Text> {
+  var names = List<Text>()
+  for span in [@first] + @more { names.push_unique(span.name) }
+  names
+}
+
+fn document_of(arcs: [DrawnArc]) -> Document {
+  Document {
+    grid: Grid { first_thz: 194.0, spacing_ghz: 200.0, channels: 1 },
+    spans: DrawnSpan.all.map(span => SpanEntry {
+      name: span.name,
+      strength_ps: 1.0,
+      axis_degrees: 0.0,
+    }),
+    arcs: List.filled_by(arcs.size, at => ArcEntry {
+      name: "arc{at}",
+      spans: arcs[at].names().map(name => Name(name)),
+      direction: arcs[at].direction,
+    }),
+  }
+}
+
+test "arcs are refused just when two list a pair of neighbors both ways, and the message says which" (
+  arcs: [DrawnArc; 3],
+) {
+  // Each span's name is one letter, so neighbors make a word of two.
+  words = arcs.map(arc => arc.names().join(""))
+  var complaints = List<Text>()
+  for one, word in words {
+    for other, other_word in words {
+      for at in 1..word.size {
+        (before, after) = (word[at - 1..at], word[at..at + 1])
+        if not other_word.contains(after + before) { continue }
+        complaints.push(
+          "arc \"arc{one}\" lists span \"{before}\" just before \"{after}\","
+            + " but arc \"arc{other}\" lists it just after"
+        )
+      }
+    }
+  }
+
+  _ = resolve(document_of(arcs)) catch e {
+    expect complaints.has(e.message)
+    return
+  }
+
+  expect complaints.is_empty()
+}
+
 test "a misspelled field is refused, so that its requests aren't lost" {
   expect complaint("requests", "lightpaths") == "line 11: the name at column 3 isn't allowed here"
 }

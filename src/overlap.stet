@@ -19,6 +19,31 @@ pub spec fn passes_twice(arcs: [Arc], route: [ArcId], lane: Lane) -> Bool {
   }
 }
 
+// Whether light on the arc goes straight from the span `before` into the span `after`.
+spec fn leads_into(arc: Arc, before: Str, after: Str) -> Bool {
+  any at in 1..arc.span_names.size {
+    if arc.direction is :forward {
+      arc.span_names[at - 1] == before and arc.span_names[at] == after
+    } else {
+      arc.span_names[at] == before and arc.span_names[at - 1] == after
+    }
+  }
+}
+
+// Whether arcs overlap just when their light goes the same way, wherever two spans in a row show
+// which way that is.
+pub spec fn follows_the_light(arcs: [Arc]) -> Bool {
+  every a in 0..arcs.size, b in 0..arcs.size, before: Text, after: Text {
+    if a != b and leads_into(arcs[a], before, after) {
+      if are_overlapping(arcs, a, b) {
+        not leads_into(arcs[b], after, before)
+      } else {
+        not leads_into(arcs[b], before, after)
+      }
+    }
+  }
+}
+
 // The arcs that pass each lane.
 type Users = Map<Lane, List<ArcId>>
 
