@@ -28,6 +28,8 @@ None.
 11. A request that isn't lit never gets a slot that overlaps a lit request's, placed or not, in the
     same span in the same direction. So an unplaced lit request reserves its slot. A reservation
     never affects another lit request.
+12. No two arcs list the same two spans side by side in opposite orders, whatever their directions.
+    Such input is refused, so one path of two or more spans can't pass for two.
 
 ## Other rules
 - A placed lightpath is never moved to make room for another.
@@ -52,7 +54,6 @@ None.
   the kind of space, or in how an accented letter was typed. Case matters, and so does the alphabet:
   a Latin a isn't a Cyrillic one. A list has to spell a name exactly as it was declared.
 - An arc needs a span, and a route needs an arc. Neither may list the same one twice.
-- Nothing checks that a route's arcs join up, or that arcs list a stretch's spans in the same order.
 - Spans are the same fiber only if they have the same name, whatever their strengths and axes.
 - `first_thz` can't be above 1,000, even by too little to print.
 - An unknown field is refused. The first mistake in the input ends the run, with no report.

@@ -72,11 +72,19 @@ required, except that `requests`, `width_ghz` and `channel` may be left out.
 | | `channel` | The channel that it's already lit on, a whole number from 1 to the grid's `channels` |
 
 An arc's `direction` is the way that light passes each of its spans. Two arcs *overlap* when they
-list the same span and have the same `direction`, whatever the order of their lists. Arcs with
-opposite directions never overlap.
+list the same span and have the same `direction`. Arcs with opposite directions never overlap.
 
 Spans have no endpoints, so the program can't tell from a list's order which way the light goes.
-**List a stretch's spans in the same order in every arc, and use `direction` for the way back.**
+**List a stretch's spans in the same order in every arc, and use `direction` for the way back.** The
+input is refused if two arcs list the same two spans side by side in opposite orders, whatever their
+directions, and even if no request uses them. Spans that aren't side by side may come in either
+order, as on a ring.
+
+Two things still can't be checked:
+- The direction of arcs that share just one span, or only spans that aren't side by side in both.
+  If one's `direction` is wrong, two lightpaths can be given the same channel in that span.
+- That a route's arcs join up. So **a way back must list its arcs in reverse,** or its delay can be
+  wrong. The way back from `east`, `spur` is `spur-back`, `west`.
 
 A route with two arcs that overlap would collide with itself, and is refused. A route out and back
 over the same spans, forward and then backward, is allowed.
@@ -145,7 +153,7 @@ The plan:
   to end and on each arc. That holds at the channel's center and, if it has a width, at each whole
   GHz from there out to half the width.
 - Two lightpaths' slots never overlap on an arc that both cross, or in the same span in the same
-  direction. That goes by the arcs' `direction` alone, and not by the order of their spans.
+  direction. That goes by the arcs' `direction`.
 - A request that isn't lit never gets a slot that overlaps a lit request's, placed or not, in the
   same span in the same direction.
 - No lightpath's slot sticks out of the grid.
@@ -192,6 +200,9 @@ The report, as far as the text of each cell:
   Working out how a name looks is only tested, and a Latin a and a Cyrillic one count as different.
 - A request in that network is lit just when it gives a channel, and on that one, which is in the
   grid.
+- No two arcs in that network list the same two spans side by side in opposite orders, and the check
+  for that refuses no others. So two arcs that have the same two spans side by side overlap just
+  when their light meets those in the same order.
 - No route in that network passes a span twice in the same direction, and the check for that refuses
   no other route.
 
