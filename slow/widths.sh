@@ -3,7 +3,8 @@
 #
 #     stet build && PROGRAM=$PWD/tmp/main slow/widths.sh
 set -eu
-check=$(cd "$(dirname "$0")/../test" && pwd)/widths.sh
+tests=$(cd "$(dirname "$0")/../test" && pwd)
+check=$tests/widths.sh
 folder=$(mktemp -d)
 trap 'rm -r "$folder"' EXIT
 cd "$folder"
@@ -17,3 +18,6 @@ echo "planning the ring of 40 nodes, and then keeping the plan, took $seconds s"
 
 # The widest signals on the largest and finest grid.
 "$check" 1 10000 1 12 1000
+
+# A ring of 100 nodes and 1,536 channels, with 2,400 lit lightpaths of 150 GHz.
+"$tests/lit_plans.sh" 100
