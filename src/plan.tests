@@ -1,7 +1,8 @@
+import tasks
 import ./assign { Outcome }
 import ./fiber { Span }
 import ./helpers { lone_arc }
-import ./network { Arc, ArcId, Budget, Direction, Grid, Rate, Request }
+import ./network { Arc, ArcId, Budget, Channel, Direction, Gigahertz, Grid, Rate, Request, Width }
 
 fn arc(spans: [(F64, F64)], direction: Direction = :forward) -> Arc {
   listed = spans.map(((strength_ps, axis_degrees)) => Span { strength_ps, axis_degrees })
@@ -100,4 +101,42 @@ test "a route has the same figures and outcome when the whole of it is travelled
   decisions = make(Network { grid, arcs, requests }).decisions
   expect decisions[0].demand.delays == decisions[1].demand.delays
   expect decisions[0].outcome == decisions[1].outcome
+}
+
+const many_channels = 400
+
+type ManyChannel = Int where 0 <= it < many_channels
+type Hops = Int where 1 <= it <= 3
+
+// A budget of nothing leaves it unplaced, and so may its channel. Its width is 200 to 455 GHz.
+data DrawnLit { hops: Hops, channel: ManyChannel, extra_ghz: u8, has_budget: Bool }
+
+fn DrawnLit.request(self) -> Request {
+  Request {
+    ..request("lit", List.filled_by(@hops, hop => hop), 100, if @has_budget { 9 } else { 0 }),
+    width_ghz: Width(Gigahertz.units(1000 * (200 + Int(@extra_ghz)))),
+    channel: Channel(@channel),
+  }
+}
+
+test "a lit request's width costs nothing on other channels, whatever becomes of it" (
+  lit: [DrawnLit; 3],
+  new_hops: Hops?,
+) {
+  var requests = lit.map(one => one.request())
+  if new_hops is some(hops) {
+    requests.push(Request {
+      ..request("new", List.filled_by(hops, hop => hop), 400, 9),
+      width_ghz: 2,
+    })
+  }
+
+  grid = Grid { first_thz: 190.0, spacing_ghz: 6.25, channels: many_channels }
+  arcs = apart(List.filled(3, arc([(1.0, 0.0), (1.0, 45.0)])))
+
+  // A test counts steps for this, so it's the same on any machine. It's a few times what the tables
+  // and the lit channels take.
+  _ = tasks.isolated(limits: tasks.Limits { cpu: :total(100ms) }, () => {
+    _ = make(Network { grid, arcs, requests })
+  })
 }
