@@ -140,9 +140,14 @@ listed only under Unplaced, and named in the arcs' tables only under `blocked by
   saves the cleaner ones for tighter budgets. A placed lightpath is never moved, so where routes
   have several arcs or slots have several spacings, another arrangement may fit more of them.
 
-Each GHz of a request's width takes about as long as a whole request with none. A ring of 40 nodes
-and 96 channels, with 3,000 requests of up to 20 arcs and 75 GHz, took 12 to 17 seconds.
-slow/widths.sh runs such a ring.
+A request that isn't lit is measured on every channel, and each GHz of its width takes about as long
+as a whole request with none. A ring of 40 nodes and 96 channels, with 3,000 such requests of up to
+20 arcs and 75 GHz, took 12 to 17 seconds.
+
+A lit request is measured on its own channel alone, so a kept plan is quick on any grid. A ring of
+100 nodes and 1,536 channels, with 2,400 lit lightpaths of 150 GHz, took 2 seconds. One more request
+of 150 GHz that isn't lit added about 0.2 seconds for each arc of its route. slow/widths.sh runs
+both rings.
 
 ## What's proved, and what's tested
 
@@ -222,6 +227,7 @@ Only tested:
   computed delay, so the true one can be over it by that much.
 - That copying each channel under Placed into its request keeps the plan, even when requests that
   aren't lit are added.
+- How long a plan takes.
 - Decoding the JSON, that valid input is accepted, and that every name can be seen.
 - Laying the cells out under their headings, which tables have the headings `blocked by` and
   `width GHz`, the wavelength column, how rates, widths and frequencies are written, and the exit

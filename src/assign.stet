@@ -5,8 +5,22 @@ import ./overlap { Overlaps, are_overlapping }
 import ./slot { Slot, is_inside, margin, meet }
 import ./spectrum { Spectrum }
 
-// A request, the size of its slot, and the delay that it would have on each channel of the grid.
-pub data Demand { request: Request, slot: Slot, delays: List<Picoseconds> }
+// A request, the sizes of its slot and of the grid, and the delay that it would have on each
+// channel. A lit request has just one delay, on its own channel.
+pub data Demand { request: Request, slot: Slot, channels: ChannelCount, delays: List<Picoseconds> }
+  where delays.size == if request.channel is none { channels } else { 1 }
+
+// Whether the channel is in the grid, and the request isn't lit on another.
+pub spec fn is_measured(demand: Demand, channel: Int) -> Bool {
+  0 <= channel < demand.channels
+    and if demand.request.channel is some(own) { channel == own } else { true }
+}
+
+pub fn Demand.delay_on(self, channel: Channel) -> Picoseconds {
+  proved require is_measured(self, channel)
+
+  if @request.channel is none { @delays[channel] } else { @delays[0] }
+}
 
 // For a lit request, these are about its own channel alone. If that's taken, the request is crowded
 // out even when it's also over budget there.
@@ -61,26 +75,24 @@ pub spec fn bars(
 
 // Whether the demand's slot is inside the grid on this channel, and it isn't lit on another.
 pub spec fn is_considered(demand: Demand, channel: Int) -> Bool {
-  0 <= channel < demand.delays.size
-    and is_inside(channel, demand.slot, demand.delays.size)
-    and if demand.request.channel is some(own) { channel == own } else { true }
+  is_measured(demand, channel) and is_inside(channel, demand.slot, demand.channels)
 }
 
 pub spec fn is_within_budget(demand: Demand, channel: Int) -> Bool {
-  is_considered(demand, channel) and demand.delays[channel] <= demand.request.budget_ps
+  is_considered(demand, channel) and demand.delay_on(channel) <= demand.request.budget_ps
 }
 
 // Whether the outcome is true to the demand's slot, delays and budget.
 pub spec fn respects_budget(demand: Demand, outcome: Outcome) -> Bool {
   match outcome {
     :placed(channel) => is_within_budget(demand, channel)
-    :too_wide => every channel in 0..demand.delays.size { not is_considered(demand, channel) }
-    :over_budget => (any channel in 0..demand.delays.size { is_considered(demand, channel) })
-      and every channel in 0..demand.delays.size { not is_within_budget(demand, channel) }
+    :too_wide => every channel in 0..demand.channels { not is_considered(demand, channel) }
+    :over_budget => (any channel in 0..demand.channels { is_considered(demand, channel) })
+      and every channel in 0..demand.channels { not is_within_budget(demand, channel) }
     :crowded_out => if demand.request.channel is some(own) {
       is_considered(demand, own)
     } else {
-      any channel in 0..demand.delays.size { is_within_budget(demand, channel) }
+      any channel in 0..demand.channels { is_within_budget(demand, channel) }
     }
   }
 }
@@ -100,7 +112,7 @@ pub spec fn has_no_clash(arcs: [Arc], decisions: [Decision]) -> Bool {
 pub spec fn wastes_no_channel(arcs: [Arc], decisions: [Decision]) -> Bool {
   every at, decision in decisions {
     if decision.outcome is :crowded_out {
-      every channel in 0..decision.demand.delays.size {
+      every channel in 0..decision.demand.channels {
         if is_within_budget(decision.demand, channel) {
           any arc in decision.demand.request.route {
             any earlier in 0..at {
@@ -127,10 +139,10 @@ pub spec fn reports_taken_channels(arcs: [Arc], decisions: [Decision]) -> Bool {
 
 // Whether `chosen` has more delay than `other`, or else the same delay and no higher a number.
 spec fn prefers(demand: Demand, chosen: Int, other: Int) -> Bool {
-  require 0 <= chosen < demand.delays.size, 0 <= other < demand.delays.size
+  require is_measured(demand, chosen), is_measured(demand, other)
 
-  demand.delays[chosen] > demand.delays[other]
-    or (demand.delays[chosen] == demand.delays[other] and chosen <= other)
+  demand.delay_on(chosen) > demand.delay_on(other)
+    or (demand.delay_on(chosen) == demand.delay_on(other) and chosen <= other)
 }
 
 // Whether each lightpath only passed over a preferred channel within its budget because an earlier
@@ -138,7 +150,7 @@ spec fn prefers(demand: Demand, chosen: Int, other: Int) -> Bool {
 pub spec fn saves_clean_channels(arcs: [Arc], decisions: [Decision]) -> Bool {
   every at, decision in decisions {
     if decision.outcome is :placed(chosen) {
-      chosen < decision.demand.delays.size and every channel in 0..decision.demand.delays.size {
+      is_measured(decision.demand, chosen) and every channel in 0..decision.demand.channels {
         if is_within_budget(decision.demand, channel)
             and not prefers(decision.demand, chosen, channel) {
           any arc in decision.demand.request.route {
@@ -162,7 +174,7 @@ fn is_free_along(demand: Demand, spectrum: Spectrum, channel: Channel) -> Bool {
 // Picks the free channel with the most delay that the budget allows, which saves the cleaner
 // channels for tighter budgets. The lowest channel wins a tie. A lit request has no choice.
 fn choose(demand: Demand, spectrum: Spectrum) -> Outcome {
-  proved require demand.delays.size == spectrum.channels
+  proved require demand.channels == spectrum.channels
   proved require every arc in demand.request.route { arc < spectrum.arc_count }
 
   claim respects_budget(demand, result)
@@ -171,7 +183,7 @@ fn choose(demand: Demand, spectrum: Spectrum) -> Outcome {
   }
 
   claim if result is :crowded_out {
-    every channel in 0..demand.delays.size {
+    every channel in 0..demand.channels {
       if is_within_budget(demand, channel) {
         any arc in demand.request.route { not spectrum.has_room(arc, channel, demand.slot) }
       }
@@ -179,7 +191,7 @@ fn choose(demand: Demand, spectrum: Spectrum) -> Outcome {
   }
 
   claim if result is :placed(chosen) {
-    chosen < demand.delays.size and every channel in 0..demand.delays.size {
+    is_measured(demand, chosen) and every channel in 0..demand.channels {
       if is_within_budget(demand, channel) and not prefers(demand, chosen, channel) {
         any arc in demand.request.route { not spectrum.has_room(arc, channel, demand.slot) }
       }
@@ -192,11 +204,11 @@ fn choose(demand: Demand, spectrum: Spectrum) -> Outcome {
   }
 
   first = margin(demand.slot)
-  end = demand.delays.size - first
+  end = demand.channels - first
   if demand.request.channel is some(own) {
     if own < first or own >= end { return :too_wide }
     if not is_free_along(demand, spectrum, own) { return :crowded_out }
-    if demand.delays[own] > demand.request.budget_ps { return :over_budget }
+    if demand.delay_on(own) > demand.request.budget_ps { return :over_budget }
     return :placed(own)
   }
 
@@ -234,8 +246,7 @@ fn occupy(edit spectrum: Spectrum, arcs: [ArcId], chosen: Channel, size: Slot) {
 // Decides the demands in order, so the earlier ones have priority.
 pub fn in_order(demands: [Demand], overlaps: Overlaps, channels: ChannelCount) -> List<Decision> {
   proved require every demand in demands {
-    demand.delays.size == channels
-      and every arc in demand.request.route { arc < overlaps.arcs.size }
+    demand.channels == channels and every arc in demand.request.route { arc < overlaps.arcs.size }
   }
 
   claim result.size == demands.size

@@ -2,7 +2,7 @@ import ./helpers { arc_over }
 
 fn demand(route: [ArcId], budget_ps: u8, delays: [u8], slot: Slot = 1) -> Demand {
   request = Request { name: "r", route, rate_gbps: 100, budget_ps: whole(budget_ps) }
-  Demand { request, slot, delays: delays.map(delay => whole(delay)) }
+  Demand { request, slot, channels: delays.size, delays: delays.map(delay => whole(delay)) }
 }
 
 fn whole(picoseconds: u8) -> Picoseconds { Picoseconds.units(1000 * Int(picoseconds)) }
@@ -10,7 +10,7 @@ fn whole(picoseconds: u8) -> Picoseconds { Picoseconds.units(1000 * Int(picoseco
 // Arcs 0 and 1 are apart, and arc 2 overlaps them both.
 fn outcomes(demands: [Demand]) -> List<Outcome> {
   overlaps = Overlaps([arc_over(["a"]), arc_over(["b"]), arc_over(["a", "b"])])
-  channels = demands.first()?.delays.size else 1
+  channels = demands.first()?.channels else 1
   in_order(demands, overlaps, channels).map(decision => decision.outcome)
 }
 
@@ -68,7 +68,7 @@ test "a slot takes its neighbors' channels, on its own arc and on those that ove
 }
 
 fn Demand.lit_on(self, channel: Channel) -> Demand {
-  Demand { ..self, request: Request { ..@request, channel } }
+  Demand { ..self, request: Request { ..@request, channel }, delays: [@delays[channel]] }
 }
 
 test "a lit request gets its own channel, though it would have chosen another" {

@@ -1,7 +1,7 @@
 // What each cell of the report says.
 part reading
 
-import ./assign { Decision, Demand, holds, takes }
+import ./assign { Decision, Demand, holds, is_measured, takes }
 import ./fiber { Picoseconds }
 import ./network { Arc, ArcId, Channel, Request }
 import ./plan { Plan }
@@ -237,14 +237,15 @@ spec fn is_cleanest(delays: [Picoseconds], best: Int) -> Bool {
 
 spec fn is_lit_reason(cell: Str, decision: Decision, own: Channel) -> Bool {
   number = signed_decimal(own + 1)
-  delays = decision.demand.delays
-  if not is_inside(own, decision.demand.slot, delays.size) {
+  demand = decision.demand
+  if not is_inside(own, demand.slot, demand.channels) {
     cell == "too wide for channel " + number
   } else if decision.outcome is :crowded_out {
     cell == "channel " + number + " is taken"
   } else {
-    delays[own] > decision.demand.request.budget_ps
-      and cell == "over budget on channel " + number + " at " + delays[own].text() + " ps"
+    demand.request.channel == own
+      and demand.delay_on(own) > demand.request.budget_ps
+      and cell == "over budget on channel " + number + " at " + demand.delay_on(own).text() + " ps"
   }
 }
 
@@ -287,8 +288,8 @@ spec fn shows_request(row: Row, decision: Decision, has_widths: Bool) -> Bool {
     and if decision.outcome is :placed(channel) {
       row.size == budget_at + 3
         and row[budget_at + 1] == signed_decimal(channel + 1)
-        and decision.demand.delays.get(channel) is some(delay)
-        and row[budget_at + 2] == delay.text()
+        and is_measured(decision.demand, channel)
+        and row[budget_at + 2] == decision.demand.delay_on(channel).text()
     } else {
       row.size == budget_at + 2 and is_reason(row[budget_at + 1], decision)
     }
@@ -339,13 +340,13 @@ fn request_row(decision: Decision, has_widths: Bool) -> Row {
   if has_widths { start.push(width_text(request)) }
   start.push(request.budget_ps.text())
   match (decision.outcome, request.channel) {
-    (:placed(channel), _) => start + [channel_number(channel), demand.delays[channel].text()]
+    (:placed(channel), _) => start + [channel_number(channel), demand.delay_on(channel).text()]
     (:too_wide, none) => start + ["too wide for the grid"]
     (:over_budget, none) => start + [over_budget_reason(demand)]
     (:crowded_out, none) => start + [crowded_out_reason(demand)]
     (:too_wide, some(own)) => start + ["too wide for channel {channel_number(own)}"]
     (:over_budget, some(own)) =>
-      start + ["over budget on channel {channel_number(own)} at {demand.delays[own].text()} ps"]
+      start + ["over budget on channel {channel_number(own)} at {demand.delay_on(own).text()} ps"]
     (:crowded_out, some(own)) => start + ["channel {channel_number(own)} is taken"]
   }
 }

@@ -48,6 +48,7 @@ test "a peak counts if it's within reach of the center, on either side" {
 // Whole numbers make for evenly spread spans, where generated floats favor the extremes.
 type DrawnSpans = [(u16, u8); 3]
 type DrawnArc = Int where 0 <= it <= 2
+type DrawnChannel = Int where 0 <= it <= 1
 type DrawnWidth = Int where 1 <= it <= 12
 
 // Goes through every span again for each frequency, and shares nothing between requests.
@@ -67,7 +68,7 @@ fn model_figure(network: Network, signal: Request, center_ghz: Int) -> Picosecon
 
 test "each figure is the largest across the request's own width, whatever the others' are" (
   drawn_arcs: [DrawnSpans; 3],
-  drawn_requests: [(DrawnArc, DrawnArc, DrawnWidth?); 4],
+  drawn_requests: [(DrawnArc, DrawnArc, DrawnWidth?, DrawnChannel?); 4],
 ) {
   arcs = List.filled_by(3, at => {
     spans = drawn_arcs[at].map(((femtoseconds, degrees)) => {
@@ -77,14 +78,17 @@ test "each figure is the largest across the request's own width, whatever the ot
     lone_arc("a{at}", spans, if at == 1 { :backward } else { :forward })
   })
 
-  requests = drawn_requests.map(((first, last, steps)) => {
+  requests = drawn_requests.map(((first, last, steps, lit)) => {
     var route: List<ArcId> = [first]
     route.push_unique(last)
-    request(route, steps.map(count => Width(Gigahertz.units(750 * count))))
+    width_ghz = steps.map(count => Width(Gigahertz.units(750 * count)))
+    Request { ..request(route, width_ghz), channel: lit.map(own => Channel(own)) }
   })
 
   grid = Grid { first_thz: 193.0, spacing_ghz: 7.0, channels: 2 }
   network = Network { grid, arcs, requests }
-  expect figures(network)
-    == requests.map(signal => [0, 7].map(center => model_figure(network, signal, center)))
+  expect figures(network) == requests.map(signal => {
+    centers: List<Int> = if signal.channel is some(own) { [7 * own] } else { [0, 7] }
+    centers.map(center => model_figure(network, signal, center))
+  })
 }

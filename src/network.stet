@@ -64,6 +64,12 @@ pub data Network { grid: Grid, arcs: List<Arc>, requests: List<Request> }
   where requests.all(request => request.route.all(arc => arc < arcs.size)),
     requests.all(request => request.channel is not some(channel) or channel < grid.channels)
 
+// Whether the network has the request's arcs, and the channel that it's lit on.
+pub spec fn Network.can_hold(self, request: Request) -> Bool {
+  request.route.all(arc => arc < @arcs.size)
+    and (request.channel is not some(channel) or channel < @grid.channels)
+}
+
 pub fn Network.has_widths(self) -> Bool {
   claim result == any request in @requests { request.width_ghz is not none }
 

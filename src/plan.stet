@@ -86,7 +86,7 @@ spec fn outranks(a: Request, b: Request) -> Bool {
 spec fn never_loses_to_a_lower_rank(arcs: [Arc], decisions: [Decision]) -> Bool {
   every loser in decisions {
     request = loser.demand.request
-    every channel in 0..loser.demand.delays.size {
+    every channel in 0..loser.demand.channels {
       if loser.outcome is not :placed(_) and assign.is_within_budget(loser.demand, channel) {
         any arc in request.route {
           any winner in decisions {
@@ -110,6 +110,12 @@ spec fn keeps_listed_order(ranked: [Request], listed: [Request]) -> Bool {
   lit.size <= ranked.size
     and keeps_ties(ranked[..lit.size], lit, (a, b) => a.rate_gbps > b.rate_gbps)
     and keeps_ties(ranked[lit.size..], others, (a, b) => a.rate_gbps > b.rate_gbps)
+}
+
+// Whether the demand has the network's grid, and its request's figures on that.
+spec fn is_demand_on(network: Network, demand: Demand) -> Bool {
+  demand.channels == network.grid.channels
+    and measures(demand.delays, network, demand.request, demand.request.reach_ghz())
 }
 
 // Only this module can make a Plan, so whatever is given one can rely on the claims below.
@@ -149,8 +155,7 @@ pub type Plan {
 
   // A request is only turned away for the reason that's given.
   claim every decision in @decisions {
-    request = decision.demand.request
-    measures(decision.demand.delays, @network, request.route, request.reach_ghz())
+    is_demand_on(@network, decision.demand)
       and assign.respects_budget(decision.demand, decision.outcome)
   }
 
@@ -197,22 +202,22 @@ pub fn make(take network: Network) -> Plan {
   var demands = List<Demand>()
   for done, request in ranked {
     invariant demands.map(demand => demand.request) == ranked[..done]
-    invariant every demand in demands {
-      measures(demand.delays, network, demand.request.route, demand.request.reach_ghz())
-    }
+    invariant every demand in demands { is_demand_on(network, demand) }
 
     spacings = slot.of(request.width_ghz, network.grid.spacing_ghz)
-    demands.push(Demand { request, slot: spacings, delays: delays[done] })
+    demands.push(Demand {
+      request,
+      slot: spacings,
+      channels: network.grid.channels,
+      delays: delays[done],
+    })
   }
 
   overlaps = Overlaps(network.arcs)
   decisions = assign.in_order(demands, overlaps, network.grid.channels)
 
   // Without this step, the claim about budgets takes a long search.
-  prove every decision in decisions {
-    request = decision.demand.request
-    measures(decision.demand.delays, network, request.route, request.reach_ghz())
-  }
+  prove every decision in decisions { is_demand_on(network, decision.demand) }
 
   prove every decision in decisions {
     request = decision.demand.request
@@ -222,15 +227,19 @@ pub fn make(take network: Network) -> Plan {
     }
   } by {
     demand = decision.demand
-    measure.a_figure_within_budget_fits(
-      demand.delays,
-      network,
-      demand.request.route,
-      demand.request.reach_ghz(),
-      demand.request.budget_ps,
-    )
+    if decision.outcome is :placed(channel) {
+      measure.a_figure_within_budget_fits(
+        demand.delay_on(channel),
+        network,
+        demand.request.route,
+        channel,
+        demand.request.reach_ghz(),
+        demand.request.budget_ps,
+      )
+    }
   }
 
+  prove decisions.map(decision => decision.demand.request) == ranked
   proof no_clash_is_no_collision(network.arcs, decisions)
   Plan { network, overlaps, arc_delays: centers.arc_delays, decisions }
 }
@@ -250,13 +259,15 @@ proof fn lit_decisions_agree(a: Plan, b: Plan, count: Int) {
     lit_decisions_agree(a, b, count - 1)
     ours = a.decisions[count - 1].demand
     theirs = b.decisions[count - 1].demand
+    own = ours.request.channel else return
     measure.same_fiber_has_the_same_figures(
       a.network,
       b.network,
       ours.request.route,
+      own,
       ours.request.reach_ghz(),
-      ours.delays,
-      theirs.delays,
+      ours.delays[0],
+      theirs.delays[0],
     )
     prove ours == theirs
     prove a.decisions[count - 1].outcome == b.decisions[count - 1].outcome

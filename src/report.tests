@@ -223,9 +223,12 @@ fn Lightpath.covers(self, arcs: [Arc], arc: ArcId, low_mhz: Int, high_mhz: Int) 
     and @request.route.any(own => own == arc or overlap(arcs[own], arcs[arc]))
 }
 
-// The tests of `measure` cover these figures.
+// The tests of `measure` cover these figures. They're for every channel, even if the request is
+// lit.
 fn figures_of(drawn: Network, request: Request) -> List<Picoseconds> {
-  measure.request_delays(drawn, measure.Survey.of_centers(drawn), [request])[0]
+  measure.request_delays(drawn, measure.Survey.of_centers(drawn), [
+    Request { ..request, channel: none },
+  ])[0]
 }
 
 // Returns the placed lightpaths, those together with the reserved ones in the order that they're
