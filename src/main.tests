@@ -981,3 +981,23 @@ test "spans that aren't side by side may come in either order, as on a ring" wit
     """
   expect_report(metro_with(2, "{east}, {round}", requests.join(",")), expected)
 }
+
+test "an exact sum of many strong spans isn't rounded up, so a budget of that sum is enough"
+    with scenarios {
+  grid = `{"first_thz": 191.95, "spacing_ghz": 50, "channels": 2}`
+  input = one_arc_on(grid, List.filled(100, (999.123, 17)), `99912.3, "channel": 1`)
+  expected = """
+    Arc spur (100 spans, forward)
+    channel        THz       nm     DGD ps  lightpath
+          1  191.95000  1561.83  99912.300  bank
+          2  192.00000  1561.42  99912.300
+
+    Placed: 1 of 1
+    request  Gb/s  budget ps  channel     DGD ps
+    bank      400  99912.300        1  99912.300
+
+    Unplaced: 0 of 1
+
+    """
+  expect_report(input, expected)
+}
