@@ -79,10 +79,20 @@ spec fn is_close(figure: Picoseconds, delay_ps: F64) -> Bool {
   F64(figure.units) <= (delay_ps + 0.001) * 1000.000_000_001
 }
 
+// Whether the delay is past the step below the figure by more than noise, so that the figure really
+// is needed. The limits are 1% short, since this sum is in floats too.
+spec fn is_needed(figure: Picoseconds, delay_ps: F64) -> Bool {
+  F64(figure.units - 1) <= (delay_ps - 0.99e-9) * 1000.0
+    and F64(figure.units - 1) <= (delay_ps - 0.99e-12 * delay_ps) * 1000.0
+}
+
 // Rounding up means that a delay just over a budget never appears to be within it.
 fn round_up(delay_ps: Unrounded) -> Picoseconds {
   claim never panics
   claim result >= 0 and covers(result, delay_ps) and is_close(result, delay_ps)
+
+  // Noise never adds a step.
+  claim F64(result.units) <= delay_ps * 1000.0 or is_needed(result, delay_ps)
 
   femtoseconds = ((delay_ps - noise_ps) * 1000.0).ceil()
   Picoseconds.units(femtoseconds.to_int() else panic("an Unrounded is small enough"))

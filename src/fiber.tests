@@ -210,6 +210,21 @@ test "the strongest spans add and cancel exactly, at both ends of the range" {
   expect delay([span(600.0, -360.0), span(800.0, 315.0)], frequency) == 1000
 }
 
+type StrengthFs = Int where 0 <= it <= 1_000_000
+type SpanCount = Int where 1 <= it <= 100
+
+test "aligned spans have their exact sum, on one arc or along a route" (
+  runs: [(StrengthFs, SpanCount); 3],
+  degrees: u8,
+  gigahertz: FirstGigahertz,
+) {
+  chains = runs.map(((fs, count)) => List.filled(count, span(F64(fs) / 1000.0, F64(degrees))))
+  frequency = F64(gigahertz) / 1000.0
+  sum = runs.sum(((fs, count)) => fs * count)
+  expect delay(chains.flat_map(chain => chain), frequency).units == sum
+  expect joined_delay(chains.map(chain => Stretch(chain, frequency))).units == sum
+}
+
 test "a span that's too weak to square adds nothing" {
   weak = span(each(5e-324, 1e-300, 1e-165, 1e-160, 1e-20), 10.0)
   expect delay([weak], 193.1) == 0
