@@ -42,9 +42,10 @@ None.
 - A `channel` goes by its value, as a rate does, so `2.0` and `"2"` are channel 2.
 - Among free channels with equal delay, the lowest is chosen.
 - A delay that equals the budget is within it.
-- Rounding up ignores an excess of under 1e-9 ps, which is floating-point error.
-- A width has no such allowance. 100 GHz takes four spacings of 33.333333333333, since three fall
-  just short. Digits of a spacing past the 15th may not count.
+- Past 1e9 ps, the excess that rounding up ignores is more than 0.001 ps. Such a delay is just
+  rounded down to 0.001 ps.
+- A width has no allowance in rounding. 100 GHz takes four spacings of 33.333333333333, since three
+  fall just short. Digits of a spacing past the 15th may not count.
 - A `width_ghz` or a `channel` of `null` is the same as none.
 - A signal's edge may be below 100 THz or above 1,000 THz. Those limits are on channels' centers.
 - The report lists arcs as the input does, and requests in the order that they were decided.

@@ -119,6 +119,9 @@ listed only under Unplaced, and named in the arcs' tables only under `blocked by
 - At frequency f, a span turns the polarization about its axis by 2π × f × strength. A channel's
   DGD is taken at its center, and rounded up to 0.001 ps. It takes three spans for it to differ
   between channels, and then it's sensitive to a femtosecond's change in a strength.
+- Rounding up ignores an excess of under 1e-9 ps, or of under 1e-12 of the delay if that's more,
+  since that's floating-point error. Along many thousands of spans the error can be more than that,
+  and then an exact sum may still be printed 0.001 ps too high.
 - A lightpath keeps one channel along its whole route. The delay that counts is the largest of its
   end-to-end delay and each of its arcs' own.
 - With a width, it's the largest of those at the center and at every whole GHz from it on both
@@ -186,8 +189,9 @@ The figures:
   distance from the center, to within 10 kHz. It's computed from the route's arcs in order, and each
   arc's spans in its own direction. Composing their rotations is only tested.
 - No channel's center is as high as 1000.00001 THz.
-- A figure is the computed delay rounded up, by no more than 0.001 ps, apart from floating-point
-  error. Rounding can't panic for any delay from 0 to a whole second.
+- A figure is the computed delay rounded up, by no more than 0.001 ps. The excess that's ignored is
+  no more than "How it decides" gives, and at least 99% of that. Rounding can't panic for any delay
+  from 0 to a whole second.
 
 The report, as far as the text of each cell:
 - An arc's table has each channel's number, frequency and delay, and names a lightpath just where

@@ -28,8 +28,8 @@ pub type Stretch { onward: Rotation, back: Rotation }
 // A delay before it's rounded. It would take a billion of the strongest spans to reach the limit.
 type Unrounded = F64 where 0.0 <= it <= 1e12
 
-// Anything this small is floating-point error, and mustn't round a figure up by a whole step.
-const noise_ps = 1e-9
+// Any less of an excess is floating-point error, and mustn't round a figure up by a whole step.
+fn noise_ps(delay_ps: Unrounded) -> F64 { max(1e-9, 1e-12 * delay_ps) }
 
 // Returns the span's rotation of the Poincaré sphere. On the sphere, linear polarizations lie on
 // the equator, at twice their angle in the fiber.
@@ -71,7 +71,7 @@ fn impossible_delay() -> never { panic("a delay is at most the sum of its spans'
 
 // Whether the figure is no less than the delay, apart from noise.
 spec fn covers(figure: Picoseconds, delay_ps: F64) -> Bool {
-  F64(figure.units) >= (delay_ps - 1e-9) * 1000.0
+  F64(figure.units) >= (delay_ps - max(1e-9, 1e-12 * delay_ps)) * 1000.0
 }
 
 // Whether the figure is at most 0.001 ps above the delay, give or take a part in 1e12.
@@ -89,13 +89,20 @@ spec fn is_needed(figure: Picoseconds, delay_ps: F64) -> Bool {
 // Rounding up means that a delay just over a budget never appears to be within it.
 fn round_up(delay_ps: Unrounded) -> Picoseconds {
   claim never panics
-  claim result >= 0 and covers(result, delay_ps) and is_close(result, delay_ps)
+  claim 0 <= result <= 2_000_000_000_000  // So a float holds its steps exactly.
+  claim covers(result, delay_ps) and is_close(result, delay_ps)
 
   // Noise never adds a step.
   claim F64(result.units) <= delay_ps * 1000.0 or is_needed(result, delay_ps)
 
-  femtoseconds = ((delay_ps - noise_ps) * 1000.0).ceil()
-  Picoseconds.units(femtoseconds.to_int() else panic("an Unrounded is small enough"))
+  // Past 1e9 ps the noise is more than a step, but ignoring it mustn't take whole steps off.
+  femtoseconds = max(((delay_ps - noise_ps(delay_ps)) * 1000.0).ceil(), (delay_ps * 1000.0).floor())
+  figure = Picoseconds.units(femtoseconds.to_int() else panic("an Unrounded is small enough"))
+  prove noise_ps(delay_ps) == max(1e-9, 1e-12 * delay_ps)
+  prove femtoseconds >= (delay_ps - noise_ps(delay_ps)) * 1000.0
+  prove femtoseconds == femtoseconds.floor()
+  prove F64(figure.units) == femtoseconds
+  figure
 }
 
 fn onward_delay(stretches: [Stretch]) -> Unrounded {
@@ -116,7 +123,15 @@ pub fn joined_delay(stretches: [Stretch]) -> Picoseconds {
 
   // Fiber is reciprocal, so these two differ only by floating-point error. But that's enough to
   // round them differently now and then, so one of them alone wouldn't do.
-  max(round_up(onward_delay(stretches)), round_up(back_delay(stretches)))
+  onward = round_up(onward_delay(stretches))
+  back = round_up(back_delay(stretches))
+  prove if onward <= back {
+    F64(onward.units) <= F64(back.units)
+  } else {
+    F64(back.units) <= F64(onward.units)
+  }
+
+  max(onward, back)
 }
 
 // Returns the delay figure of one chain of spans. The claims about an arc's figures refer to this.

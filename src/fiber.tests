@@ -34,13 +34,18 @@ test "a figure is rounded up" {
 }
 
 test round_up {
-  0.0          => 0
-  1e-10        => 0
-  2e-9         => 0.001
-  2.1          => 2.1
-  2.1000000005 => 2.1
-  2.100000002  => 2.101
-  1e12         => 1_000_000_000_000
+  0.0             => 0
+  1e-10           => 0
+  2e-9            => 0.001
+  2.1             => 2.1
+  2.1000000005    => 2.1
+  2.100000002     => 2.101
+  1000.0000000009 => 1000
+  1000.0000000011 => 1000.001
+  100000.00000009 => 100_000
+  100000.00000011 => 100_000.001
+  2000000000.0005 => 2_000_000_000
+  1e12            => 1_000_000_000_000
 }
 
 test "a delay that's a whole number of steps stays as it is" (femtoseconds: u32) {
