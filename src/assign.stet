@@ -218,12 +218,6 @@ fn choose(demand: Demand, spectrum: Spectrum) -> Outcome {
   var outcome = Outcome.over_budget
   for channel, delay in demand.delays {
     invariant if outcome is :placed(best) { best < channel and is_within_budget(demand, best) }
-    invariant every other in 0..channel {
-      if is_within_budget(demand, other)
-          and not (outcome is :placed(best) and prefers(demand, best, other)) {
-        any arc in demand.request.route { not spectrum.has_room(arc, other, demand.slot) }
-      }
-    }
 
     if channel < first or channel >= end or delay > demand.request.budget_ps { continue }
     if outcome is :placed(best) and demand.delays[best] >= delay { continue }

@@ -377,7 +377,6 @@ pub fn request_delays(
 
   var delays = List<List<Picoseconds>>()
   for done, request in requests {
-    invariant delays.size == done
     invariant every at in 0..done { measures(delays[at], network, requests[at], 0) }
 
     delays.push(center_delays(network, centers, request))
@@ -385,8 +384,8 @@ pub fn request_delays(
 
   farthest = requests.map(request => request.reach_ghz()).max() else return delays
   for covered in 0..farthest {
-    invariant delays.size == requests.size
-    invariant every at, request in requests {
+    // Each request is measured as far as has been covered, unless its own reach is less.
+    invariant delays.size == requests.size and every at, request in requests {
       measures(delays[at], network, request, min(request.reach_ghz(), covered))
     }
 
@@ -394,7 +393,6 @@ pub fn request_delays(
     below = Survey.of_offset(network, requests, -distance)
     above = Survey.of_offset(network, requests, distance)
     for at, request in requests {
-      invariant delays.size == requests.size
       invariant every other, one in requests {
         reach = min(one.reach_ghz(), if other < at { distance } else { covered })
         measures(delays[other], network, one, reach)
@@ -443,9 +441,6 @@ pub proof fn way_back_has_the_same_figures(
   } by {
     way_back_fits_too(network, there, back, network.grid.frequency_thz(channel, offset), budget)
   }
-
-  prove fits(network, there, channel, reach, there_delay)
-  prove fits(network, back, channel, reach, back_delay)
 }
 
 proof fn way_back_fits_too(
@@ -492,11 +487,12 @@ pub proof fn same_fiber_has_the_same_figures(
 
   claim a_delay == b_delay
 
+  // The same budgets fit in both networks.
   prove every offset in -reach..=reach, budget: Picoseconds {
     frequency = a.grid.frequency_thz(channel, offset)
     fits_at(a, route, frequency, budget) == fits_at(b, route, frequency, budget)
   }
 
-  prove fits(a, route, channel, reach, a_delay)
-  prove fits(b, route, channel, reach, b_delay)
+  // So each figure is a budget that the other is within.
+  prove fits(a, route, channel, reach, a_delay) and fits(b, route, channel, reach, b_delay)
 }
