@@ -39,6 +39,10 @@ pub fn Decision.is_reserved(self) -> Bool {
 
 // Returns the channel that the request's slot is placed or reserved on.
 pub fn Decision.slot_channel(self) -> Channel? {
+  // The claims on taken channels rest on this.
+  claim if @outcome is :placed(channel) { result == channel }
+  claim if @outcome is not :placed(_) { result == @demand.request.channel }
+
   if @outcome is :placed(channel) { channel } else { @demand.request.channel }
 }
 

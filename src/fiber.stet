@@ -28,7 +28,7 @@ pub type Stretch { onward: Rotation, back: Rotation }
 // A delay before it's rounded. It would take a billion of the strongest spans to reach the limit.
 type Unrounded = F64 where 0.0 <= it <= 1e12
 
-// Any less of an excess is floating-point error, and mustn't round a figure up by a whole step.
+// An excess under this is floating-point error, and mustn't round a figure up by a whole step.
 fn noise_ps(delay_ps: Unrounded) -> F64 { max(1e-9, 1e-12 * delay_ps) }
 
 // Returns the span's rotation of the Poincaré sphere. On the sphere, linear polarizations lie on
@@ -98,6 +98,8 @@ fn round_up(delay_ps: Unrounded) -> Picoseconds {
   // Past 1e9 ps the noise is more than a step, but ignoring it mustn't take whole steps off.
   femtoseconds = max(((delay_ps - noise_ps(delay_ps)) * 1000.0).ceil(), (delay_ps * 1000.0).floor())
   figure = Picoseconds.units(femtoseconds.to_int() else panic("an Unrounded is small enough"))
+
+  // The prover needs to be led from the float to the figure.
   prove noise_ps(delay_ps) == max(1e-9, 1e-12 * delay_ps)
   prove femtoseconds >= (delay_ps - noise_ps(delay_ps)) * 1000.0
   prove femtoseconds == femtoseconds.floor()

@@ -315,7 +315,6 @@ fn resolve(document: Document) -> Network {
     channel: request.lit_channel(document.grid.channels),
   })
 
-  prove every request in requests { has_no_repeat(request.route) }
   refuse_self_collisions(arcs, requests)
   Network { grid: document.grid, arcs, requests }
 }

@@ -1,8 +1,8 @@
 // Plans a whole network: finds each request's delays, and assigns channels in order of priority.
 import ./assign { Decision, Demand }
 import ./fiber { Picoseconds }
-import ./measure { Survey, fits, measures, measures_arcs, request_delays }
-import ./network { Arc, ArcId, Direction, Network, Request }
+import ./measure { Survey, fits, is_figure, measures, measures_arcs, request_delays }
+import ./network { Arc, ArcId, Channel, Direction, Network, Request }
 import ./overlap { Overlaps }
 import ./slot
 
@@ -157,6 +157,15 @@ pub type Plan {
   claim every decision in @decisions {
     is_demand_on(@network, decision.demand)
       and assign.respects_budget(decision.demand, decision.outcome)
+  }
+
+  // The delay that's looked up for a channel is that channel's.
+  claim every decision in @decisions, channel: Channel {
+    demand = decision.demand
+    if assign.is_measured(demand, channel) {
+      reach = demand.request.reach_ghz()
+      is_figure(demand.delay_on(channel), @network, demand.request.route, channel, reach)
+    }
   }
 
   claim assign.wastes_no_channel(@network.arcs, @decisions)

@@ -97,8 +97,8 @@ spec fn accounts_for(placed: Row, row: Row, has_widths: Bool) -> Bool {
 spec fn is_reserved_by(decision: Decision, row: Row, has_widths: Bool) -> Bool {
   row.size == 6
     and row[5] == decision.demand.request.name
-    and decision.is_reserved()
-    and decision.slot_channel() is some(own)
+    and decision.outcome is not :placed(_)
+    and decision.demand.request.channel is some(own)
     and (row[0] == signed_decimal(own + 1) or has_widths)
 }
 
