@@ -189,9 +189,9 @@ The figures:
   distance from the center, to within 10 kHz. It's computed from the route's arcs in order, and each
   arc's spans in its own direction. Composing their rotations is only tested.
 - No channel's center is as high as 1000.00001 THz.
-- A figure is the computed delay rounded up, by no more than 0.001 ps. The excess that's ignored is
-  no more than "How it decides" gives, and at least 99% of that. Rounding can't panic for any delay
-  from 0 to a whole second.
+- A figure is the computed delay rounded up, by no more than 0.001 ps, apart from floating-point
+  error. Rounding ignores no more of an excess than "How it decides" says, and at least 99% of that.
+  It can't panic for any delay from 0 to a whole second.
 
 The report, as far as the text of each cell:
 - An arc's table has each channel's number, frequency and delay, and names a lightpath just where
@@ -229,6 +229,8 @@ Only tested:
   textbook rule for concatenating spans, over the input's whole range of strengths and frequencies.
   Chains of as many as 300 of the strongest spans agreed to 0.0001 ps. A budget is held against the
   computed delay, so the true one can be over it by that much.
+- That the allowance in rounding is enough for aligned spans to have their exact sum, for as many as
+  300 of them.
 - That copying each channel under Placed into its request keeps the plan, even when requests that
   aren't lit are added.
 - How long a plan takes.
