@@ -1,4 +1,4 @@
-import ./fiber { Span }
+import ./fiber { Span, Stretch }
 import ./helpers { lone_arc }
 import ./network { Arc, Gigahertz, Grid, Width }
 

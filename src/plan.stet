@@ -1,10 +1,12 @@
 // Plans a whole network: finds each request's delays, and assigns channels in order of priority.
 import ./assign { Decision, Demand }
 import ./fiber { Picoseconds }
-import ./measure { Survey, fits, is_figure, measures, measures_arcs, request_delays }
+import ./figure { fits, is_figure }
+import ./measure { measures, request_delays }
 import ./network { Arc, ArcId, Channel, Direction, Network, Request }
 import ./overlap { Overlaps }
 import ./slot
+import ./survey { Survey, measures_arcs }
 
 // Whether light on the route goes through the span in this direction.
 spec fn passes(arcs: [Arc], route: [ArcId], span: Str, direction: Direction) -> Bool {
@@ -237,7 +239,7 @@ pub fn make(take network: Network) -> Plan {
   } by {
     demand = decision.demand
     if decision.outcome is :placed(channel) {
-      measure.a_figure_within_budget_fits(
+      figure.a_figure_within_budget_fits(
         demand.delay_on(channel),
         network,
         demand.request.route,
@@ -269,7 +271,7 @@ proof fn lit_decisions_agree(a: Plan, b: Plan, count: Int) {
     ours = a.decisions[count - 1].demand
     theirs = b.decisions[count - 1].demand
     own = ours.request.channel else return
-    measure.same_fiber_has_the_same_figures(
+    figure.same_fiber_has_the_same_figures(
       a.network,
       b.network,
       ours.request.route,
