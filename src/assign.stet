@@ -1,25 +1,19 @@
 // Gives channels to requests, one request at a time.
-import ./fiber { Picoseconds }
+import ./delays { Delays }
 import ./network { Arc, ArcId, Channel, ChannelCount, Request }
 import ./overlap { Overlaps, are_overlapping }
 import ./slot { Slot, is_inside, margin, meet }
 import ./spectrum { Spectrum }
 
 // A request, the sizes of its slot and of the grid, and the delay that it would have on each
-// channel. A lit request has just one delay, on its own channel.
-pub data Demand { request: Request, slot: Slot, channels: ChannelCount, delays: List<Picoseconds> }
-  where delays.size == if request.channel is none { channels } else { 1 }
+// channel that it may be placed on.
+pub data Demand { request: Request, slot: Slot, channels: ChannelCount, delays: Delays }
+  where delays.channels == request.allowed_channels(channels)
 
 // Whether the channel is in the grid, and the request isn't lit on another.
 pub spec fn is_measured(demand: Demand, channel: Int) -> Bool {
   0 <= channel < demand.channels
     and if demand.request.channel is some(own) { channel == own } else { true }
-}
-
-pub fn Demand.delay_on(self, channel: Channel) -> Picoseconds {
-  proved require is_measured(self, channel)
-
-  if @request.channel is none { @delays[channel] } else { @delays[0] }
 }
 
 // For a lit request, these are about its own channel alone. If that's taken, the request is crowded
@@ -83,7 +77,7 @@ pub spec fn is_considered(demand: Demand, channel: Int) -> Bool {
 }
 
 pub spec fn is_within_budget(demand: Demand, channel: Int) -> Bool {
-  is_considered(demand, channel) and demand.delay_on(channel) <= demand.request.budget_ps
+  is_considered(demand, channel) and demand.delays.on(channel) <= demand.request.budget_ps
 }
 
 // Whether the outcome is true to the demand's slot, delays and budget.
@@ -145,8 +139,8 @@ pub spec fn reports_taken_channels(arcs: [Arc], decisions: [Decision]) -> Bool {
 spec fn prefers(demand: Demand, chosen: Int, other: Int) -> Bool {
   require is_measured(demand, chosen), is_measured(demand, other)
 
-  demand.delay_on(chosen) > demand.delay_on(other)
-    or (demand.delay_on(chosen) == demand.delay_on(other) and chosen <= other)
+  demand.delays.on(chosen) > demand.delays.on(other)
+    or (demand.delays.on(chosen) == demand.delays.on(other) and chosen <= other)
 }
 
 // Whether each lightpath only passed over a preferred channel within its budget because an earlier
@@ -212,7 +206,7 @@ fn choose(demand: Demand, spectrum: Spectrum) -> Outcome {
   if demand.request.channel is some(own) {
     if own < first or own >= end { return :too_wide }
     if not is_free_along(demand, spectrum, own) { return :crowded_out }
-    if demand.delay_on(own) > demand.request.budget_ps { return :over_budget }
+    if demand.delays.on(own) > demand.request.budget_ps { return :over_budget }
     return :placed(own)
   }
 
@@ -220,11 +214,12 @@ fn choose(demand: Demand, spectrum: Spectrum) -> Outcome {
 
   prove is_considered(demand, first)
   var outcome = Outcome.over_budget
-  for channel, delay in demand.delays {
+  for channel in first..end {
     invariant if outcome is :placed(best) { best < channel and is_within_budget(demand, best) }
 
-    if channel < first or channel >= end or delay > demand.request.budget_ps { continue }
-    if outcome is :placed(best) and demand.delays[best] >= delay { continue }
+    delay = demand.delays.on(channel)
+    if delay > demand.request.budget_ps { continue }
+    if outcome is :placed(best) and demand.delays.on(best) >= delay { continue }
 
     if is_free_along(demand, spectrum, channel) {
       outcome = :placed(channel)

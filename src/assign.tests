@@ -1,8 +1,12 @@
+import ./fiber { Picoseconds }
 import ./helpers { arc_over }
+import ./network { ChannelRange }
 
 fn demand(route: [ArcId], budget_ps: u8, delays: [u8], slot: Slot = 1) -> Demand {
   request = Request { name: "r", route, rate_gbps: 100, budget_ps: whole(budget_ps) }
-  Demand { request, slot, channels: delays.size, delays: delays.map(delay => whole(delay)) }
+  channels = ChannelRange { first: 0, count: delays.size }
+  figures = delays.map(delay => whole(delay))
+  Demand { request, slot, channels: delays.size, delays: Delays { channels, figures } }
 }
 
 fn whole(picoseconds: u8) -> Picoseconds { Picoseconds.units(1000 * Int(picoseconds)) }
@@ -68,7 +72,9 @@ test "a slot takes its neighbors' channels, on its own arc and on those that ove
 }
 
 fn Demand.lit_on(self, channel: Channel) -> Demand {
-  Demand { ..self, request: Request { ..@request, channel }, delays: [@delays[channel]] }
+  channels = ChannelRange { first: channel, count: 1 }
+  delays = Delays { channels, figures: [@delays.on(channel)] }
+  Demand { ..self, request: Request { ..@request, channel }, delays }
 }
 
 test "a lit request gets its own channel, though it would have chosen another" {

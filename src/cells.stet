@@ -1,11 +1,11 @@
 // What each cell of the report says.
 part reading
 
-import ./assign { Decision, Demand, holds, is_measured, takes }
+import ./assign { Decision, Demand, Outcome, holds, is_measured, takes }
 import ./fiber { Picoseconds }
 import ./network { Arc, ArcId, Channel, Request }
 import ./plan { Plan }
-import ./slot { Slot, is_inside, margin, meet }
+import ./slot { Slot, channels_inside, is_inside, margin, meet }
 
 // The speed of light, in nanometers per picosecond. Divided by THz, it gives a wavelength in nm.
 const speed_of_light = 299_792.458
@@ -244,26 +244,24 @@ spec fn is_lit_reason(cell: Str, decision: Decision, own: Channel) -> Bool {
     cell == "channel " + number + " is taken"
   } else {
     demand.request.channel == own
-      and demand.delay_on(own) > demand.request.budget_ps
-      and cell == "over budget on channel " + number + " at " + demand.delay_on(own).text() + " ps"
+      and demand.delays.on(own) > demand.request.budget_ps
+      and cell == "over budget on channel " + number + " at " + demand.delays.on(own).text() + " ps"
   }
 }
 
 spec fn is_reason(cell: Str, decision: Decision) -> Bool {
   if decision.demand.request.channel is some(own) { return is_lit_reason(cell, decision, own) }
 
-  first = margin(decision.demand.slot)
-  end = decision.demand.delays.size - first
-  if end <= first { return cell == "too wide for the grid" }
-
-  delays = decision.demand.delays[first..end]
-  usable = delays.count(delay => delay <= decision.demand.request.budget_ps)
+  demand = decision.demand
+  inside = channels_inside(demand.slot, demand.channels) else return cell == "too wide for the grid"
+  delays = demand.delays.across(inside)
+  usable = delays.count(delay => delay <= demand.request.budget_ps)
   if usable == 0 {
     any best in 0..delays.size {
       is_cleanest(delays, best)
         and cell
           == "over budget on every channel; the best is channel "
-            + signed_decimal(first + best + 1)
+            + signed_decimal(inside.first + best + 1)
             + " at "
             + delays[best].text()
             + " ps"
@@ -289,7 +287,7 @@ spec fn shows_request(row: Row, decision: Decision, has_widths: Bool) -> Bool {
       row.size == budget_at + 3
         and row[budget_at + 1] == signed_decimal(channel + 1)
         and is_measured(decision.demand, channel)
-        and row[budget_at + 2] == decision.demand.delay_on(channel).text()
+        and row[budget_at + 2] == decision.demand.delays.on(channel).text()
     } else {
       row.size == budget_at + 2 and is_reason(row[budget_at + 1], decision)
     }
@@ -302,26 +300,19 @@ fn width_text(request: Request) -> Text {
   width.text().without_trailing_zeros()
 }
 
-// Returns the delays on the channels where the slot is inside the grid.
-fn considered_delays(demand: Demand) -> [Picoseconds] {
-  proved require 2 * margin(demand.slot) < demand.delays.size
+// Says why a request that isn't lit is unplaced.
+fn reason(demand: Demand, outcome: Outcome) -> Text {
+  proved require demand.request.channel is none
 
-  demand.delays[margin(demand.slot)..demand.delays.size - margin(demand.slot)]
-}
+  inside = channels_inside(demand.slot, demand.channels) else return "too wide for the grid"
+  delays = demand.delays.across(inside)
+  if outcome is :over_budget {
+    best = delays.find_min_by(delay => delay) else panic("a channel was considered")
+    return "over budget on every channel; the best is channel {channel_number(inside.first + best)}"
+      + " at {delays[best].text()} ps"
+  }
 
-fn over_budget_reason(demand: Demand) -> Text {
-  proved require 2 * margin(demand.slot) < demand.delays.size
-
-  delays = considered_delays(demand)
-  best = delays.find_min_by(delay => delay) else panic("a channel was considered")
-  "over budget on every channel; the best is channel {channel_number(margin(demand.slot) + best)}"
-    + " at {delays[best].text()} ps"
-}
-
-fn crowded_out_reason(demand: Demand) -> Text {
-  proved require 2 * margin(demand.slot) < demand.delays.size
-
-  usable = considered_delays(demand).count(delay => delay <= demand.request.budget_ps)
+  usable = delays.count(delay => delay <= demand.request.budget_ps)
   if usable == 1 {
     "the only channel within budget is taken"
   } else {
@@ -340,13 +331,11 @@ fn request_row(decision: Decision, has_widths: Bool) -> Row {
   if has_widths { start.push(width_text(request)) }
   start.push(request.budget_ps.text())
   match (decision.outcome, request.channel) {
-    (:placed(channel), _) => start + [channel_number(channel), demand.delay_on(channel).text()]
-    (:too_wide, none) => start + ["too wide for the grid"]
-    (:over_budget, none) => start + [over_budget_reason(demand)]
-    (:crowded_out, none) => start + [crowded_out_reason(demand)]
+    (:placed(channel), _) => start + [channel_number(channel), demand.delays.on(channel).text()]
+    (outcome, none) => start + [reason(demand, outcome)]
     (:too_wide, some(own)) => start + ["too wide for channel {channel_number(own)}"]
     (:over_budget, some(own)) =>
-      start + ["over budget on channel {channel_number(own)} at {demand.delay_on(own).text()} ps"]
+      start + ["over budget on channel {channel_number(own)} at {demand.delays.on(own).text()} ps"]
     (:crowded_out, some(own)) => start + ["channel {channel_number(own)} is taken"]
   }
 }

@@ -1,34 +1,24 @@
 // Works out the figures that a request's budget is held against.
+import ./delays { Delays }
 import ./fiber { Picoseconds }
 import ./figure { is_figure, is_figure_at, stretches_along }
 import ./network { ArcId, Channel, Network, Offset, Reach, Request }
 import ./survey { Survey }
 
-// Whether `delays` has the request's figure at this offset from the channel that it's lit on, or
-// else from each channel.
-spec fn measures_at(
-  delays: [Picoseconds],
-  network: Network,
-  request: Request,
-  offset: Offset,
-) -> Bool {
-  delays.size == (if request.channel is none { network.grid.channels } else { 1 })
-    and every at, delay in delays {
-      frequency = network.grid.frequency_thz(request.channel else at, offset)
-      is_figure_at(delay, network, request.route, frequency)
+// Whether `delays` has the request's figure at this offset from each channel that it may use.
+spec fn measures_at(delays: Delays, network: Network, request: Request, offset: Offset) -> Bool {
+  delays.channels == request.allowed_channels(network.grid.channels)
+    and every channel in delays.channels.first..delays.channels.end() {
+      frequency = network.grid.frequency_thz(channel, offset)
+      is_figure_at(delays.on(channel), network, request.route, frequency)
     }
 }
 
 // Whether `delays` has the request's figure across the reach, on those same channels.
-pub spec fn measures(
-  delays: [Picoseconds],
-  network: Network,
-  request: Request,
-  reach: Reach,
-) -> Bool {
-  delays.size == (if request.channel is none { network.grid.channels } else { 1 })
-    and every at, delay in delays {
-      is_figure(delay, network, request.route, request.channel else at, reach)
+pub spec fn measures(delays: Delays, network: Network, request: Request, reach: Reach) -> Bool {
+  delays.channels == request.allowed_channels(network.grid.channels)
+    and every channel in delays.channels.first..delays.channels.end() {
+      is_figure(delays.on(channel), network, request.route, channel, reach)
     }
 }
 
@@ -103,16 +93,20 @@ fn lit_delay(network: Network, survey: Survey, request: Request, own: Channel) -
   worst
 }
 
-fn delays_at(network: Network, survey: Survey, request: Request) -> List<Picoseconds> {
+fn delays_at(network: Network, survey: Survey, request: Request) -> Delays {
   proved require network.can_hold(request) and survey.serves(network, request)
 
   claim measures_at(result, network, request, survey.offset)
 
-  own = request.channel else return route_delays(network, survey, request.route)
-  [lit_delay(network, survey, request, own)]
+  figures: List<Picoseconds> = match request.channel {
+    some(own) => [lit_delay(network, survey, request, own)]
+    none => route_delays(network, survey, request.route)
+  }
+
+  Delays { channels: request.allowed_channels(network.grid.channels), figures }
 }
 
-fn center_delays(network: Network, centers: Survey, request: Request) -> List<Picoseconds> {
+fn center_delays(network: Network, centers: Survey, request: Request) -> Delays {
   proved require centers.offset == 0
   proved require network.can_hold(request) and centers.serves(network, request)
 
@@ -125,10 +119,10 @@ fn center_delays(network: Network, centers: Survey, request: Request) -> List<Pi
 fn widen(
   network: Network,
   request: Request,
-  inner: [Picoseconds],
+  inner: Delays,
   below: Survey,
   above: Survey,
-) -> List<Picoseconds> {
+) -> Delays {
   proved require above.offset >= 1 and below.offset == -above.offset
   proved require network.can_hold(request)
   proved require below.serves(network, request) and above.serves(network, request)
@@ -136,21 +130,17 @@ fn widen(
 
   claim measures(result, network, request, above.offset)
 
-  lower = delays_at(network, below, request)
-  upper = delays_at(network, above, request)
-  List.filled_by(inner.size, at => max(inner[at], max(lower[at], upper[at])))
+  lower = delays_at(network, below, request).figures
+  upper = delays_at(network, above, request).figures
+  figures = List.filled_by(lower.size, at => max(inner.figures[at], max(lower[at], upper[at])))
+  Delays { channels: inner.channels, figures }
 }
 
-// Returns the delay that's held against each request's budget, by request and then by channel. A
-// lit request has just one, since no other channel is considered for it.
+// Returns the delay that's held against each request's budget, on each channel that it may use.
 //
 // It moves out from the centers 1 GHz at a time, so that a width doesn't multiply the memory that
 // the surveys take. A wide request costs nothing on the arcs that it doesn't cross.
-pub fn request_delays(
-  network: Network,
-  centers: Survey,
-  requests: [Request],
-) -> List<List<Picoseconds>> {
+pub fn request_delays(network: Network, centers: Survey, requests: [Request]) -> List<Delays> {
   proved require centers.offset == 0
   proved require every request in requests {
     network.can_hold(request) and centers.serves(network, request)
@@ -161,7 +151,7 @@ pub fn request_delays(
     measures(result[at], network, request, request.reach_ghz())
   }
 
-  var delays = List<List<Picoseconds>>()
+  var delays = List<Delays>()
   for done, request in requests {
     invariant every at in 0..done { measures(delays[at], network, requests[at], 0) }
 

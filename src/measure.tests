@@ -24,7 +24,7 @@ fn request(route: [ArcId], width_ghz: Width?) -> Request {
 }
 
 fn figures(network: Network) -> List<List<Picoseconds>> {
-  request_delays(network, Survey.of_centers(network), network.requests)
+  request_delays(network, Survey.of_centers(network), network.requests).map(one => one.figures)
 }
 
 test "a width is checked out to its half, rounded up" {

@@ -16,6 +16,18 @@ pub type Width = Gigahertz where 0 < it <= 1000, "must be above 0 and at most 10
 // A position in the grid. It counts from 0 here, and from 1 in the report.
 pub type Channel = Size
 
+// Channels that are next to each other.
+pub data ChannelRange { first: Channel, count: Size }
+
+// Returns the position just past the last channel.
+pub fn ChannelRange.end(self) -> Int { @first + @count }
+
+pub spec fn ChannelRange.has(self, channel: Int) -> Bool { @first <= channel < @first + @count }
+
+pub spec fn ChannelRange.includes(self, other: ChannelRange) -> Bool {
+  @first <= other.first and other.first + other.count <= @first + @count
+}
+
 // A distance from a channel's center, in whole GHz. It goes as far as half of the greatest width.
 pub type Offset = Int where -500 <= it <= 500
 pub type Reach = Int where 0 <= it <= 500
@@ -45,6 +57,17 @@ pub data Request {
   budget_ps: Budget,
   width_ghz: Width? = none,
   channel: Channel? = none,  // where it's already lit
+}
+
+// Returns the channels that the request may be placed on, in a grid of this many.
+pub fn Request.allowed_channels(self, channels: ChannelCount) -> ChannelRange {
+  // A lit request has just its own.
+  claim every channel: Channel {
+    result.has(channel) == if @channel is some(own) { channel == own } else { channel < channels }
+  }
+
+  own = @channel else return ChannelRange { first: 0, count: channels }
+  ChannelRange { first: own, count: 1 }
 }
 
 // Returns how far the request's delay is checked on each side of a channel's center.

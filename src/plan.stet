@@ -166,7 +166,7 @@ pub type Plan {
     demand = decision.demand
     if assign.is_measured(demand, channel) {
       reach = demand.request.reach_ghz()
-      is_figure(demand.delay_on(channel), @network, demand.request.route, channel, reach)
+      is_figure(demand.delays.on(channel), @network, demand.request.route, channel, reach)
     }
   }
 
@@ -240,7 +240,7 @@ pub fn make(take network: Network) -> Plan {
     demand = decision.demand
     if decision.outcome is :placed(channel) {
       figure.a_figure_within_budget_fits(
-        demand.delay_on(channel),
+        demand.delays.on(channel),
         network,
         demand.request.route,
         channel,
@@ -277,8 +277,8 @@ proof fn lit_decisions_agree(a: Plan, b: Plan, count: Int) {
       ours.request.route,
       own,
       ours.request.reach_ghz(),
-      ours.delays[0],
-      theirs.delays[0],
+      ours.delays.on(own),
+      theirs.delays.on(own),
     )
     prove ours == theirs
     prove a.decisions[count - 1].outcome == b.decisions[count - 1].outcome

@@ -227,7 +227,9 @@ fn Lightpath.covers(self, arcs: [Arc], arc: ArcId, low_mhz: Int, high_mhz: Int) 
 // The tests of `measure` cover these figures. They're for every channel, even if the request is
 // lit.
 fn figures_of(drawn: Network, request: Request) -> List<Picoseconds> {
-  measure.request_delays(drawn, Survey.of_centers(drawn), [Request { ..request, channel: none }])[0]
+  measure.request_delays(drawn, Survey.of_centers(drawn), [
+    Request { ..request, channel: none },
+  ])[0].figures
 }
 
 // Returns the placed lightpaths, those together with the reserved ones in the order that they're

@@ -1,5 +1,5 @@
 // A lightpath's slot is the part of the grid that it takes, centered on its channel.
-import ./network { Spacing, Width }
+import ./network { ChannelCount, ChannelRange, Spacing, Width }
 
 // The size of a slot, in spacings. The greatest width takes 1,000 of the smallest spacing.
 pub type Slot = Int where 1 <= it <= 1000
@@ -45,4 +45,17 @@ pub fn margin(slot: Slot) -> Size {
   }
 
   slot / 2
+}
+
+// Returns the channels where the slot is inside a grid of this many, unless there are none.
+pub fn channels_inside(slot: Slot, channels: ChannelCount) -> ChannelRange? {
+  claim every channel: Size {
+    is_inside(channel, slot, channels) == (result is some(inside) and inside.has(channel))
+  }
+
+  claim if result is some(inside) { inside.count > 0 }
+
+  count = channels - 2 * margin(slot)
+  if count <= 0 { return none }
+  ChannelRange { first: margin(slot), count }
 }
