@@ -112,7 +112,7 @@ fn onward_delay(stretches: [Stretch]) -> Unrounded {
 }
 
 fn back_delay(stretches: [Stretch]) -> Unrounded {
-  one_way_delay(stretches.reversed().map(stretch => stretch.back))
+  one_way_delay(List.filled_by(stretches.size, at => stretches[stretches.size - 1 - at].back))
 }
 
 // Returns the delay figure of stretches that are joined end to end.

@@ -2,7 +2,7 @@
 import ./delays { Delays }
 import ./fiber { Picoseconds }
 import ./figure { is_figure, is_figure_at, stretches_along }
-import ./network { ArcId, Channel, Network, Offset, Reach, Request }
+import ./network { ArcId, ChannelRange, Network, Offset, Reach, Request }
 import ./survey { Survey }
 
 // Whether `delays` has the request's figure at this offset from each channel that it may use.
@@ -22,143 +22,163 @@ pub spec fn measures(delays: Delays, network: Network, request: Request, reach: 
     }
 }
 
-// Returns the route's delay at the survey's offset from each channel. One arc can cancel another's
-// delay, but a plan doesn't rely on that: the figure is never below any one arc's.
-fn route_delays(network: Network, survey: Survey, route: [ArcId]) -> List<Picoseconds> {
-  proved require route.all(arc => arc < network.arcs.size)
-  proved require every arc in route { survey.describes(network, arc) }
+// Whether `delays` has the arc's own figure at each channel's center.
+spec fn measures_arc(delays: [Picoseconds], network: Network, arc: Int) -> Bool {
+  require 0 <= arc < network.arcs.size
 
-  claim result.size == network.grid.channels and every channel, delay in result {
-    is_figure_at(delay, network, route, network.grid.frequency_thz(channel, survey.offset))
+  delays.size == network.grid.channels and every channel, delay in delays {
+    frequency = network.grid.frequency_thz(channel)
+    fiber.delay(network.arcs[arc].path(), frequency) returns _
+      and delay == fiber.delay(network.arcs[arc].path(), frequency)
+  }
+}
+
+// Whether `arc_delays` has that for each arc.
+pub spec fn measures_arcs(arc_delays: [List<Picoseconds>], network: Network) -> Bool {
+  arc_delays.size == network.arcs.size
+    and every arc, delays in arc_delays { measures_arc(delays, network, arc) }
+}
+
+// Returns the route's delay at the survey's offset from each of the channels. One arc can cancel
+// another's delay, but a plan doesn't rely on that: the figure is never below any one arc's.
+fn route_delays(
+  survey: Survey,
+  starts: [Size],
+  channels: ChannelRange,
+  network: ProofOnly<Network>,
+  route: ProofOnly<List<ArcId>>,
+) -> List<Picoseconds> {
+  proved require channels.end() <= network.grid.channels
+  proved require survey.has_route(network, starts, route, channels)
+
+  claim result.size == channels.count and every at, delay in result {
+    frequency = network.grid.frequency_thz(channels.first + at, survey.offset)
+    is_figure_at(delay, network, route, frequency)
   }
 
   // This runs for every request, so its cost mustn't grow with the number of spans in an arc.
   claim fiber.Span.rotation never called
 
-  arc_delays = survey.arc_delays
-  if route is [only] { return arc_delays[only] }
+  if starts is [only] { return survey.delays[only..only + channels.count] }
 
-  var worst = List.filled_by(network.grid.channels, channel => {
-    fiber.joined_delay(route.map(arc => survey.stretches[arc][channel]))
-  })
+  List.filled_by(channels.count, at => {
+    stretches = starts.map(start => survey.stretches[start + at])
+    spec frequency = network.grid.frequency_thz(channels.first + at, survey.offset)
+    prove identical(stretches, stretches_along(network, route, frequency))
 
-  for done, arc in route {
-    invariant worst.size == network.grid.channels
-    invariant every channel in 0..worst.size, budget: Picoseconds {
-      frequency = network.grid.frequency_thz(channel, survey.offset)
-      end_to_end = fiber.joined_delay(stretches_along(network, route, frequency))
-      (worst[channel] <= budget)
-        == (end_to_end <= budget
-          and every at in 0..done { arc_delays[route[at]][channel] <= budget })
+    end_to_end = fiber.joined_delay(stretches)
+    var worst = end_to_end
+    for done, start in starts {
+      invariant every budget: Picoseconds {
+        (worst <= budget)
+          == (end_to_end <= budget
+            and every hop in 0..done { survey.delays[starts[hop] + at] <= budget })
+      }
+
+      worst = max(worst, survey.delays[start + at])
     }
 
-    worst = List.filled_by(worst.size, channel => max(worst[channel], arc_delays[arc][channel]))
-  }
-
-  worst
+    prove is_figure_at(worst, network, route, frequency)
+    worst
+  })
 }
 
-// Returns what `route_delays` would for one channel alone.
-fn lit_delay(network: Network, survey: Survey, request: Request, own: Channel) -> Picoseconds {
-  proved require request.channel == own
-  proved require network.can_hold(request) and survey.serves(network, request)
+// Returns the request's delay at the survey's offset from each channel that it may use.
+fn delays_at(network: Network, edit survey: Survey, request: Request) -> Delays {
+  proved require network.can_hold(request) and survey.describes(network)
 
-  claim is_figure_at(result, network, request.route, network.grid.frequency_thz(own, survey.offset))
-  claim fiber.Span.rotation never called
-
-  stretches = request.route.map(arc => {
-    survey.lit_stretches.get((arc, own)) else survey.stretches[arc][own]
-  })
-
-  spec frequency = network.grid.frequency_thz(own, survey.offset)
-  prove identical(stretches, stretches_along(network, request.route, frequency))
-
-  end_to_end = fiber.joined_delay(stretches)
-  var worst = end_to_end
-  for done, stretch in stretches {
-    invariant every hop in 0..done {
-      fiber.delay(network.arcs[request.route[hop]].path(), frequency) returns _
-    }
-
-    invariant every budget: Picoseconds {
-      (worst <= budget)
-        == (end_to_end <= budget and every hop in 0..done {
-          fiber.delay(network.arcs[request.route[hop]].path(), frequency) <= budget
-        })
-    }
-
-    worst = max(worst, fiber.joined_delay([stretch]))
-  }
-
-  worst
-}
-
-fn delays_at(network: Network, survey: Survey, request: Request) -> Delays {
-  proved require network.can_hold(request) and survey.serves(network, request)
-
+  claim survey.offset == old survey.offset and survey.describes(network)
   claim measures_at(result, network, request, survey.offset)
 
-  figures: List<Picoseconds> = match request.channel {
-    some(own) => [lit_delay(network, survey, request, own)]
-    none => route_delays(network, survey, request.route)
-  }
-
-  Delays { channels: request.allowed_channels(network.grid.channels), figures }
+  channels = request.allowed_channels(network.grid.channels)
+  starts = survey.starts_along(network, request.route, channels)
+  figures = route_delays(survey, starts, channels, proof_only(network), proof_only(request.route))
+  Delays { channels, figures }
 }
 
-fn center_delays(network: Network, centers: Survey, request: Request) -> Delays {
-  proved require centers.offset == 0
-  proved require network.can_hold(request) and centers.serves(network, request)
-
-  claim measures(result, network, request, 0)
-
-  delays_at(network, centers, request)
-}
-
-// Returns the request's figures for a reach of 1 GHz more than `inner` has them for.
+// Extends the request's figures to the surveys' offsets, from a reach of 1 GHz less.
 fn widen(
   network: Network,
   request: Request,
-  inner: Delays,
-  below: Survey,
-  above: Survey,
-) -> Delays {
+  edit delays: Delays,
+  edit below: Survey,
+  edit above: Survey,
+) {
   proved require above.offset >= 1 and below.offset == -above.offset
-  proved require network.can_hold(request)
-  proved require below.serves(network, request) and above.serves(network, request)
-  proved require measures(inner, network, request, above.offset - 1)
+  proved require network.can_hold(request) and below.describes(network) and above.describes(network)
+  proved require measures(delays, network, request, above.offset - 1)
 
-  claim measures(result, network, request, above.offset)
+  claim below.offset == old below.offset and below.describes(network)
+  claim above.offset == old above.offset and above.describes(network)
+  claim measures(delays, network, request, above.offset)
 
-  lower = delays_at(network, below, request).figures
-  upper = delays_at(network, above, request).figures
-  figures = List.filled_by(lower.size, at => max(inner.figures[at], max(lower[at], upper[at])))
-  Delays { channels: inner.channels, figures }
+  lower = delays_at(network, edit below, request).figures
+  upper = delays_at(network, edit above, request).figures
+  for at, edit worst in delays.figures { worst = max(worst, max(lower[at], upper[at])) }
 }
 
-// Returns the delay that's held against each request's budget, on each channel that it may use.
+pub data Measurements {
+  arcs: List<List<Picoseconds>>,  // each arc's own delay at each channel's center
+  requests: List<Delays>,         // the delays that are held against each request's budget
+}
+
+// Measures the requests as if none had a width.
+fn at_centers(network: Network, requests: [Request]) -> Measurements {
+  proved require every request in requests { network.can_hold(request) }
+
+  claim measures_arcs(result.arcs, network)
+  claim result.requests.size == requests.size
+    and every at, request in requests { measures(result.requests[at], network, request, 0) }
+
+  var survey = Survey(0), arcs = List<List<Picoseconds>>(), delays = List<Delays>()
+  for arc in 0..network.arcs.size {
+    invariant survey.offset == 0 and survey.describes(network)
+    invariant arcs.size == arc and every done in 0..arc { measures_arc(arcs[done], network, done) }
+
+    start = survey.start_of(network, arc, network.grid.all_channels())
+    arcs.push(survey.delays[start..start + network.grid.channels])
+  }
+
+  for done, request in requests {
+    invariant survey.offset == 0 and survey.describes(network)
+    invariant delays.size == done
+      and every at in 0..done { measures(delays[at], network, requests[at], 0) }
+
+    delays.push(delays_at(network, edit survey, request))
+  }
+
+  Measurements { arcs, requests: delays }
+}
+
+// Returns the requests' positions, with the lit ones last. Measured in that order, a lit request
+// can use the run on the whole grid that another has needed.
+fn lit_last(requests: [Request]) -> List<Size> {
+  claim every at: Size { result.has(at) == (at < requests.size) }
+  claim every later in 0..result.size, earlier in 0..later { result[earlier] != result[later] }
+
+  positions = List.filled_by(requests.size, at => Size(at))
+  positions.filter(at => requests[at].channel is none)
+    + positions.filter(at => requests[at].channel is not none)
+}
+
+// Measures the network's arcs, and the requests across their widths.
 //
 // It moves out from the centers 1 GHz at a time, so that a width doesn't multiply the memory that
 // the surveys take. A wide request costs nothing on the arcs that it doesn't cross.
-pub fn request_delays(network: Network, centers: Survey, requests: [Request]) -> List<Delays> {
-  proved require centers.offset == 0
-  proved require every request in requests {
-    network.can_hold(request) and centers.serves(network, request)
-  }
+pub fn all(network: Network, requests: [Request]) -> Measurements {
+  proved require every request in requests { network.can_hold(request) }
 
-  claim result.size == requests.size
+  claim measures_arcs(result.arcs, network)
+  claim result.requests.size == requests.size
   claim every at, request in requests {
-    measures(result[at], network, request, request.reach_ghz())
+    measures(result.requests[at], network, request, request.reach_ghz())
   }
 
-  var delays = List<Delays>()
-  for done, request in requests {
-    invariant every at in 0..done { measures(delays[at], network, requests[at], 0) }
+  centers = at_centers(network, requests)
+  var delays = take centers.requests
 
-    delays.push(center_delays(network, centers, request))
-  }
-
-  farthest = requests.map(request => request.reach_ghz()).max() else return delays
+  order = lit_last(requests)
+  farthest = requests.map(request => request.reach_ghz()).max() else 0
   for covered in 0..farthest {
     // Each request is measured as far as has been covered, unless its own reach is less.
     invariant delays.size == requests.size and every at, request in requests {
@@ -166,18 +186,19 @@ pub fn request_delays(network: Network, centers: Survey, requests: [Request]) ->
     }
 
     distance = covered + 1
-    below = Survey.of_offset(network, requests, -distance)
-    above = Survey.of_offset(network, requests, distance)
-    for at, request in requests {
-      invariant every other, one in requests {
-        reach = min(one.reach_ghz(), if other < at { distance } else { covered })
+    var below = Survey(-distance), above = Survey(distance)
+    for done, at in order {
+      invariant below.offset == -distance and below.describes(network)
+      invariant above.offset == distance and above.describes(network)
+      invariant delays.size == requests.size and every other, one in requests {
+        reach = min(one.reach_ghz(), if order[..done].has(other) { distance } else { covered })
         measures(delays[other], network, one, reach)
       }
 
-      if request.reach_ghz() < distance { continue }
-      delays[at] = widen(network, request, delays[at], below, above)
+      if requests[at].reach_ghz() < distance { continue }
+      widen(network, requests[at], edit delays[at], edit below, edit above)
     }
   }
 
-  delays
+  Measurements { arcs: centers.arcs, requests: delays }
 }

@@ -1,6 +1,6 @@
 import ./fiber { Span, Stretch }
 import ./helpers { lone_arc }
-import ./network { Arc, Gigahertz, Grid, Width }
+import ./network { Arc, Channel, Gigahertz, Grid, Width }
 
 test "light on a route meets its arcs in the route's order, and each in its own direction" {
   [a, b, c, d] = [(1.1, 0.0), (2.3, 20.0), (3.7, 35.0), (4.3, 10.0)].map(
@@ -8,11 +8,9 @@ test "light on a route meets its arcs in the route's order, and each in its own 
   ) else panic("there are four")
   arcs: List<Arc> = [lone_arc("ab", [a, b], :forward), lone_arc("dc", [c, d], :backward)]
   grid = Grid { first_thz: 194.0, spacing_ghz: 200.0, channels: 1 }
-  network = Network { grid, arcs, requests: [] }
-  expect route_delays(network, Survey.of_centers(network), [0, 1])
-    == [fiber.delay([a, b, d, c], 194.0)]
-  expect route_delays(network, Survey.of_centers(network), [1, 0])
-    == [fiber.delay([d, c, a, b], 194.0)]
+  requests: List<Request> = [request([0, 1], none), request([1, 0], none)]
+  expect figures(Network { grid, arcs, requests })
+    == [[fiber.delay([a, b, d, c], 194.0)], [fiber.delay([d, c, a, b], 194.0)]]
 
   // The figures tell the orders apart.
   orders = [[a, b, d, c], [d, c, a, b], [a, b, c, d], [b, a, d, c]]
@@ -24,7 +22,7 @@ fn request(route: [ArcId], width_ghz: Width?) -> Request {
 }
 
 fn figures(network: Network) -> List<List<Picoseconds>> {
-  request_delays(network, Survey.of_centers(network), network.requests).map(one => one.figures)
+  all(network, network.requests).requests.map(one => one.figures)
 }
 
 test "a width is checked out to its half, rounded up" {

@@ -1,5 +1,5 @@
 // The network that the planner describes, and the delay along its arcs.
-import ./fiber { Picoseconds, Span, Stretch }
+import ./fiber { Picoseconds, Span }
 
 // These ranges cover every band and every standard grid, with room to spare.
 pub type Terahertz = F64 where 100.0 <= it <= 1000.0, "must be 100 to 1000"
@@ -42,6 +42,8 @@ const highest_thz = 1000.000_005
 pub data Grid { first_thz: Terahertz, spacing_ghz: Spacing, channels: ChannelCount }
   where channel_thz(first_thz, spacing_ghz, channels - 1, 0) <= highest_thz,
     "its last channel must be at most 1000 THz"
+
+pub fn Grid.all_channels(self) -> ChannelRange { ChannelRange { first: 0, count: @channels } }
 
 pub type Direction = forward | backward
 
@@ -139,17 +141,6 @@ pub fn Arc.path(self) -> List<Span> {
     :forward => @spans
     :backward => @spans.reversed()
   }
-}
-
-// Returns what the arc does to the light at this offset from each channel.
-pub fn Arc.stretches(self, grid: Grid, offset: Offset = 0) -> List<Stretch> {
-  claim result.size == grid.channels
-  claim every channel, stretch in result {
-    identical(stretch, Stretch(@path(), grid.frequency_thz(channel, offset)))
-  }
-
-  path = @path()
-  List.filled_by(grid.channels, channel => Stretch(path, grid.frequency_thz(channel, offset)))
 }
 
 pub proof fn direction_never_changes_a_delay(a: Arc, b: Arc, frequency_thz: F64) {

@@ -10,7 +10,7 @@ fn three_spans() -> List<Span> {
 }
 
 fn Arc.delays(self, grid: Grid) -> List<Picoseconds> {
-  @stretches(grid).map(stretch => fiber.joined_delay([stretch]))
+  List.filled_by(grid.channels, channel => fiber.delay(@path(), grid.frequency_thz(channel)))
 }
 
 test "an arc has a delay for each channel, in either direction" {

@@ -2,11 +2,10 @@
 import ./assign { Decision, Demand }
 import ./fiber { Picoseconds }
 import ./figure { fits, is_figure }
-import ./measure { measures, request_delays }
+import ./measure { Measurements, measures, measures_arcs }
 import ./network { Arc, ArcId, Channel, Direction, Network, Request }
 import ./overlap { Overlaps }
 import ./slot
-import ./survey { Survey, measures_arcs }
 
 // Whether light on the route goes through the span in this direction.
 spec fn passes(arcs: [Arc], route: [ArcId], span: Str, direction: Direction) -> Bool {
@@ -207,20 +206,20 @@ fn by_priority(requests: [Request]) -> List<Request> {
 pub fn make(take network: Network) -> Plan {
   claim identical(result.network, network)
 
-  centers = Survey.of_centers(network)
   ranked = by_priority(network.requests)
-  delays = request_delays(network, centers, ranked)
+  Measurements { arcs: arc_delays, requests: delays } = measure.all(network, ranked)
   var demands = List<Demand>()
-  for done, request in ranked {
+  for done, measured in take delays {
     invariant demands.map(demand => demand.request) == ranked[..done]
     invariant every demand in demands { is_demand_on(network, demand) }
 
+    request = ranked[done]
     spacings = slot.of(request.width_ghz, network.grid.spacing_ghz)
     demands.push(Demand {
       request,
       slot: spacings,
       channels: network.grid.channels,
-      delays: delays[done],
+      delays: measured,
     })
   }
 
@@ -252,7 +251,7 @@ pub fn make(take network: Network) -> Plan {
 
   prove decisions.map(decision => decision.demand.request) == ranked
   proof no_clash_is_no_collision(network.arcs, decisions)
-  Plan { network, overlaps, arc_delays: centers.arc_delays, decisions }
+  Plan { network, overlaps, arc_delays, decisions }
 }
 
 // A lit request's outcome follows from the decisions before it.

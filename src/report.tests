@@ -2,7 +2,6 @@
 import ./fiber { Picoseconds, Span }
 import ./measure
 import ./network { ArcId, Channel, Direction, Gigahertz, Grid, Network, Request, Width }
-import ./survey { Survey }
 
 // Few values, so that requests often compete, and delays often tie with budgets.
 type Level = Int where 0 <= it <= 7
@@ -227,9 +226,7 @@ fn Lightpath.covers(self, arcs: [Arc], arc: ArcId, low_mhz: Int, high_mhz: Int) 
 // The tests of `measure` cover these figures. They're for every channel, even if the request is
 // lit.
 fn figures_of(drawn: Network, request: Request) -> List<Picoseconds> {
-  measure.request_delays(drawn, Survey.of_centers(drawn), [
-    Request { ..request, channel: none },
-  ])[0].figures
+  measure.all(drawn, [Request { ..request, channel: none }]).requests[0].figures
 }
 
 // Returns the placed lightpaths, those together with the reserved ones in the order that they're

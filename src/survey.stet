@@ -1,158 +1,128 @@
 // What each arc does to the light, worked out once and shared by the routes that cross it.
 import ./fiber { Picoseconds, Stretch }
-import ./network { ArcId, Channel, Network, Offset, Reach, Request }
+import ./network { ArcId, ChannelRange, Network, Offset }
 
-// Whether `delays` has the arc's own figure at this offset from each channel.
-spec fn measures_arc(delays: [Picoseconds], network: Network, arc: Int, offset: Offset) -> Bool {
-  require 0 <= arc < network.arcs.size
+// The arcs and channels that have been asked for so far, at one offset from those channels.
+//
+// A *run* is one arc on a range of channels. `starts` says where each run begins in the two lists,
+// which have an item for each of its channels.
+pub type Survey {
+  pub readonly offset: Offset,
+  pub readonly stretches: List<Stretch>,
+  pub readonly delays: List<Picoseconds>,  // of the arc alone
+  starts: Map<(ArcId, ChannelRange), Size>,
+}
+  claim @delays.size == @stretches.size
 
-  delays.size == network.grid.channels and every channel, delay in delays {
-    frequency = network.grid.frequency_thz(channel, offset)
-    fiber.delay(network.arcs[arc].path(), frequency) returns _
-      and delay == fiber.delay(network.arcs[arc].path(), frequency)
-  }
+pub fn Survey.new(offset: Offset) -> Survey {
+  claim result.offset == offset and every network: Network { result.describes(network) }
+
+  Survey { offset, stretches: [], delays: [], starts: Map() }
 }
 
-// Whether `arc_delays` has each arc's own figure at each channel's center.
-pub spec fn measures_arcs(arc_delays: [List<Picoseconds>], network: Network) -> Bool {
-  arc_delays.size == network.arcs.size
-    and every arc, delays in arc_delays { measures_arc(delays, network, arc, 0) }
-}
-
-// Whether `stretches` has what the arc does to the light at this offset from each channel.
-spec fn composes_arc(stretches: [Stretch], network: Network, arc: Int, offset: Offset) -> Bool {
-  require 0 <= arc < network.arcs.size
-
-  stretches.size == network.grid.channels and every channel, stretch in stretches {
-    frequency = network.grid.frequency_thz(channel, offset)
-    identical(stretch, Stretch(network.arcs[arc].path(), frequency))
-  }
-}
-
-// What arcs do to the light at one offset from single channels.
-type LitStretches = Map<(ArcId, Channel), Stretch>
-
-spec fn composes_lit(stretches: LitStretches, network: Network, offset: Offset) -> Bool {
-  every arc: ArcId, channel: Channel {
-    if stretches.get((arc, channel)) is some(stretch) {
-      frequency = network.grid.frequency_thz(channel, offset)
-      arc < network.arcs.size and identical(stretch, Stretch(network.arcs[arc].path(), frequency))
-    }
-  }
-}
-
-// What's worked out once for each arc at one offset, and shared by the routes that cross it. Both
-// lists are by arc, and then by channel. An arc that wasn't wanted whole has no channels in them,
-// and has just those that are lit on it in `lit_stretches`.
-pub data Survey {
-  offset: Offset,
-  stretches: List<List<Stretch>>,
-  arc_delays: List<List<Picoseconds>>,
-  lit_stretches: LitStretches,
-}
-
-pub spec fn Survey.describes(self, network: Network, arc: Int) -> Bool {
-  @stretches.size == network.arcs.size
-    and @arc_delays.size == network.arcs.size
-    and 0 <= arc < network.arcs.size
-    and composes_arc(@stretches[arc], network, arc, @offset)
-    and measures_arc(@arc_delays[arc], network, arc, @offset)
-}
-
-// Whether the survey has all that's needed to measure the request.
-pub spec fn Survey.serves(self, network: Network, request: Request) -> Bool {
-  composes_lit(@lit_stretches, network, @offset) and every arc in request.route {
-    @describes(network, arc) or (request.channel is some(own) and @lit_stretches.has((arc, own)))
-  }
-}
-
-fn Survey.new(
+// Whether the lists have the arc on these channels, from `start` on.
+pub spec fn Survey.has_run(
+  self,
   network: Network,
-  offset: Offset,
-  is_wanted: [Bool],
-  take lit_stretches: LitStretches,
-) -> Survey {
-  require is_wanted.size == network.arcs.size
-
-  claim result.offset == offset and result.arc_delays.size == network.arcs.size
-  claim identical(result.lit_stretches, lit_stretches)
-  claim every arc in 0..network.arcs.size {
-    if is_wanted[arc] { result.describes(network, arc) }
-  }
-
-  stretches = List.filled_by(network.arcs.size, arc => {
-    if is_wanted[arc] { network.arcs[arc].stretches(network.grid, offset) } else { List<Stretch>() }
-  })
-
-  arc_delays = stretches.map(row => row.map(stretch => fiber.joined_delay([stretch])))
-  Survey { offset, stretches, arc_delays, lit_stretches }
+  start: Int,
+  arc: ArcId,
+  channels: ChannelRange,
+) -> Bool {
+  arc < network.arcs.size
+    and channels.end() <= network.grid.channels
+    and 0 <= start <= @stretches.size - channels.count
+    and every at in 0..channels.count {
+      path = network.arcs[arc].path()
+      frequency = network.grid.frequency_thz(channels.first + at, @offset)
+      identical(@stretches[start + at], Stretch(path, frequency))
+        and fiber.delay(path, frequency) returns _
+        and @delays[start + at] == fiber.delay(path, frequency)
+    }
 }
 
-pub fn Survey.of_centers(network: Network) -> Survey {
-  claim result.offset == 0 and measures_arcs(result.arc_delays, network)
-  claim every request in network.requests { result.serves(network, request) }
-
-  Survey(network, 0, List.filled(network.arcs.size, true), LitStretches())
+// Whether each arc of the route has such a run, from its own start.
+pub spec fn Survey.has_route(
+  self,
+  network: Network,
+  starts: [Size],
+  route: [ArcId],
+  channels: ChannelRange,
+) -> Bool {
+  starts.size == route.size
+    and every hop, arc in route { @has_run(network, starts[hop], arc, channels) }
 }
 
-// Returns, for each arc, whether a request that isn't lit crosses it and reaches this far.
-fn arcs_reached(network: Network, requests: [Request], distance: Reach) -> List<Bool> {
-  proved require every request in requests { network.can_hold(request) }
-
-  claim result.size == network.arcs.size
-  claim every request in requests {
-    if request.channel is none and request.reach_ghz() >= distance {
-      every arc in request.route { result[arc] }
-    }
+// Whether all that's in the survey is true of the network.
+pub spec fn Survey.describes(self, network: Network) -> Bool {
+  every arc: ArcId, channels: ChannelRange {
+    if @starts.get((arc, channels)) is some(start) { @has_run(network, start, arc, channels) }
   }
-
-  var is_reached = List.filled(network.arcs.size, false)
-  for request in requests {
-    if request.channel is not none or request.reach_ghz() < distance { continue }
-    for arc in request.route { is_reached[arc] = true }
-  }
-
-  is_reached
 }
 
-// Surveys just the arcs and channels that are needed by the requests that reach this offset.
-pub fn Survey.of_offset(network: Network, requests: [Request], offset: Offset) -> Survey {
-  proved require every request in requests { network.can_hold(request) }
+// Returns where the arc's run on these channels begins, and works it out if it isn't there yet.
+pub fn Survey.start_of(edit self, network: Network, arc: ArcId, channels: ChannelRange) -> Size {
+  proved require arc < network.arcs.size and channels.end() <= network.grid.channels
+  proved require @describes(network)
 
-  claim result.offset == offset
-  claim every request in requests {
-    if request.reach_ghz() >= offset.abs() { result.serves(network, request) }
+  claim @offset == old @offset and @describes(network)
+  claim @has_run(network, result, arc, channels)
+
+  // What was there stays where it was.
+  claim every start: Size, other: ArcId, range: ChannelRange {
+    if (old self).has_run(network, start, other, range) { @has_run(network, start, other, range) }
   }
 
-  is_whole = arcs_reached(network, requests, offset.abs())
-  var lit_stretches = LitStretches()
-  for done, request in requests {
-    invariant composes_lit(lit_stretches, network, offset)
-    invariant every earlier in requests[..done] {
-      if earlier.channel is some(channel) and earlier.reach_ghz() >= offset.abs() {
-        every arc in earlier.route { is_whole[arc] or lit_stretches.has((arc, channel)) }
-      }
-    }
+  if @starts.get((arc, channels)) is some(start) { return start }
 
-    own = request.channel else continue
-    if request.reach_ghz() < offset.abs() { continue }
-
-    frequency = network.grid.frequency_thz(own, offset)
-    spec before = lit_stretches
-    for hops, arc in request.route {
-      invariant composes_lit(lit_stretches, network, offset)
-      invariant every key: (ArcId, Channel) {
-        if before.has(key) { lit_stretches.has(key) }
-      }
-
-      invariant every crossed in request.route[..hops] {
-        is_whole[crossed] or lit_stretches.has((crossed, own))
-      }
-
-      if is_whole[arc] or lit_stretches.has((arc, own)) { continue }
-      lit_stretches[(arc, own)] = Stretch(network.arcs[arc].path(), frequency)
-    }
+  // A run on the whole grid has every other run of its arc inside it.
+  if @starts.get((arc, network.grid.all_channels())) is some(start) {
+    return start + channels.first
   }
 
-  Survey(network, offset, is_whole, lit_stretches)
+  start = @stretches.size
+  path = network.arcs[arc].path()
+  for done in 0..channels.count {
+    invariant @stretches.size == start + done and @delays.size == start + done
+    invariant every at in 0..start {
+      identical(@stretches[at], (old @stretches)[at]) and @delays[at] == (old @delays)[at]
+    }
+
+    invariant every at in 0..done {
+      frequency = network.grid.frequency_thz(channels.first + at, @offset)
+      identical(@stretches[start + at], Stretch(path, frequency))
+        and fiber.delay(path, frequency) returns _
+        and @delays[start + at] == fiber.delay(path, frequency)
+    }
+
+    stretch = Stretch(path, network.grid.frequency_thz(channels.first + done, @offset))
+    @delays.push(fiber.joined_delay([stretch]))
+    @stretches.push(stretch)
+  }
+
+  @starts[(arc, channels)] = start
+  start
+}
+
+// Returns where the run of each arc of the route begins.
+pub fn Survey.starts_along(
+  edit self,
+  network: Network,
+  route: [ArcId],
+  channels: ChannelRange,
+) -> List<Size> {
+  proved require every arc in route { arc < network.arcs.size }
+  proved require channels.end() <= network.grid.channels and @describes(network)
+
+  claim @offset == old @offset and @describes(network)
+  claim @has_route(network, result, route, channels)
+
+  var starts = List<Size>()
+  for done, arc in route {
+    invariant @offset == old @offset and @describes(network)
+    invariant @has_route(network, starts, route[..done], channels)
+
+    starts.push(@start_of(network, arc, channels))
+  }
+
+  starts
 }
