@@ -2,7 +2,7 @@
 import ./delays { Delays }
 import ./network { Arc, ArcId, Channel, ChannelCount, Request }
 import ./overlap { Overlaps, are_overlapping }
-import ./slot { Slot, is_inside, margin, meet }
+import ./slot { Slot, channels_inside, is_inside, margin, meet }
 import ./spectrum { Spectrum }
 
 // A request, the sizes of its slot and of the grid, and the delay that it would have on each
@@ -162,6 +162,11 @@ pub spec fn saves_clean_channels(arcs: [Arc], decisions: [Decision]) -> Bool {
   }
 }
 
+// Whether each arc of the route has room for the demand's slot on this channel.
+spec fn has_room_along(demand: Demand, spectrum: Spectrum, channel: Channel) -> Bool {
+  every arc in demand.request.route { spectrum.has_room(arc, channel, demand.slot) }
+}
+
 fn is_free_along(demand: Demand, spectrum: Spectrum, channel: Channel) -> Bool {
   proved require is_inside(channel, demand.slot, spectrum.channels)
   proved require every arc in demand.request.route { arc < spectrum.arc_count }
@@ -169,53 +174,58 @@ fn is_free_along(demand: Demand, spectrum: Spectrum, channel: Channel) -> Bool {
   demand.request.route.all(arc => spectrum.is_free(arc, channel, demand.slot))
 }
 
-// Picks the free channel with the most delay that the budget allows, which saves the cleaner
-// channels for tighter budgets. The lowest channel wins a tie. A lit request has no choice.
-fn choose(demand: Demand, spectrum: Spectrum) -> Outcome {
-  proved require demand.channels == spectrum.channels
+// Places a lit request on its own channel, or gives the first reason against that.
+fn keep_channel(demand: Demand, own: Channel, spectrum: Spectrum) -> Outcome {
+  proved require demand.request.channel == own and demand.channels == spectrum.channels
   proved require every arc in demand.request.route { arc < spectrum.arc_count }
 
   claim respects_budget(demand, result)
-  claim if result is :placed(channel) {
-    every arc in demand.request.route { spectrum.has_room(arc, channel, demand.slot) }
+  claim if result is :placed(channel) { channel == own and has_room_along(demand, spectrum, own) }
+  claim if is_considered(demand, own) {
+    (result is :crowded_out) == not has_room_along(demand, spectrum, own)
   }
 
+  if own < margin(demand.slot) or own >= demand.channels - margin(demand.slot) { return :too_wide }
+  if not is_free_along(demand, spectrum, own) { return :crowded_out }
+  if demand.delays.on(own) > demand.request.budget_ps { return :over_budget }
+  :placed(own)
+}
+
+// Picks the free channel with the most delay that the budget allows, which saves the cleaner
+// channels for tighter budgets. The lowest channel wins a tie.
+fn choose_channel(demand: Demand, spectrum: Spectrum) -> Outcome {
+  proved require demand.request.channel is none and demand.channels == spectrum.channels
+  proved require every arc in demand.request.route { arc < spectrum.arc_count }
+
+  claim respects_budget(demand, result)
+  claim if result is :placed(channel) { has_room_along(demand, spectrum, channel) }
   claim if result is :crowded_out {
     every channel in 0..demand.channels {
-      if is_within_budget(demand, channel) {
-        any arc in demand.request.route { not spectrum.has_room(arc, channel, demand.slot) }
-      }
+      if is_within_budget(demand, channel) { not has_room_along(demand, spectrum, channel) }
     }
   }
 
   claim if result is :placed(chosen) {
     is_measured(demand, chosen) and every channel in 0..demand.channels {
       if is_within_budget(demand, channel) and not prefers(demand, chosen, channel) {
-        any arc in demand.request.route { not spectrum.has_room(arc, channel, demand.slot) }
+        not has_room_along(demand, spectrum, channel)
       }
     }
   }
 
-  claim if demand.request.channel is some(own) and is_considered(demand, own) {
-    (result is :crowded_out)
-      == any arc in demand.request.route { not spectrum.has_room(arc, own, demand.slot) }
-  }
-
-  first = margin(demand.slot)
-  end = demand.channels - first
-  if demand.request.channel is some(own) {
-    if own < first or own >= end { return :too_wide }
-    if not is_free_along(demand, spectrum, own) { return :crowded_out }
-    if demand.delays.on(own) > demand.request.budget_ps { return :over_budget }
-    return :placed(own)
-  }
-
-  if end <= first { return :too_wide }
-
-  prove is_considered(demand, first)
+  inside = channels_inside(demand.slot, demand.channels) else return :too_wide
+  prove is_considered(demand, inside.first)
   var outcome = Outcome.over_budget
-  for channel in first..end {
+  for channel in inside.first..inside.end() {
     invariant if outcome is :placed(best) { best < channel and is_within_budget(demand, best) }
+    invariant outcome is not :too_wide
+    invariant (outcome is :over_budget)
+      == every tried in inside.first..channel { not is_within_budget(demand, tried) }
+    invariant every tried in inside.first..channel {
+      if is_within_budget(demand, tried) and has_room_along(demand, spectrum, tried) {
+        outcome is :placed(best) and prefers(demand, best, tried)
+      }
+    }
 
     delay = demand.delays.on(channel)
     if delay > demand.request.budget_ps { continue }
@@ -286,10 +296,9 @@ pub fn in_order(demands: [Demand], overlaps: Overlaps, channels: ChannelCount) -
           })
     }
 
-    outcome = if demand.request.channel is none {
-      choose(demand, placed_or_reserved)
-    } else {
-      choose(demand, placed)
+    outcome = match demand.request.channel {
+      some(own) => keep_channel(demand, own, placed)
+      none => choose_channel(demand, placed_or_reserved)
     }
 
     decision = Decision { demand, outcome }
