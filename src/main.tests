@@ -1,13 +1,29 @@
 // These tests run the real main on a simulated machine.
+import json
 import server/scenarios { CommandResult, run_command, start_command }
+import ./cases/builder {
+  Grid, Input, Signal, arc, east, local, metro, one_arc, signal, spelled, spur, west,
+}
 
 const small: Str = embed "../test/small.json"
 const small_report: Str = embed "../test/small.out"
-const metro: Str = embed "../examples/metro.json"
-const metro_report: Str = embed "../test/metro.out"
+const example: Str = embed "../examples/metro.json"
+const example_report: Str = embed "../test/metro.out"
 
 fn with_tool(scene: fn()) {
   scenarios.run(main, autostart: false, files: [("small.json", small)], scene)
+}
+
+fn expect_result(input: Input, expected: CommandResult) {
+  with_tool(() => {
+    expect run_command("-", input: json.encode(input)) == expected
+  })
+}
+
+pub fn expect_report(input: Input, stdout: Str) { expect_result(input, CommandResult { stdout }) }
+
+pub fn expect_refusal(input: Input, message: Str) {
+  expect_result(input, CommandResult { exit_code: 2, stderr: "drift: {message}\n" })
 }
 
 test "the network comes from a file or from standard input" with scenarios {
@@ -19,16 +35,14 @@ test "the network comes from a file or from standard input" with scenarios {
 
 test "the example shows a route of two arcs, and each reason for refusing" with scenarios {
   with_tool(() => {
-    expect run_command("-", input: metro) == CommandResult { stdout: metro_report }
+    expect run_command("-", input: example) == CommandResult { stdout: example_report }
   })
 }
 
 test "a network with no requests has nothing placed or unplaced" with scenarios {
-  empty = `{"grid": {"first_thz": 193, "spacing_ghz": 50, "channels": 1}, "spans": [], "arcs": []}`
-  with_tool(() => {
-    expect run_command("-", input: empty)
-      == CommandResult { stdout: "Placed: 0 of 0\n\nUnplaced: 0 of 0\n" }
-  })
+  grid = Grid { first_thz: 193.0, spacing_ghz: 50.0, channels: 1 }
+  empty = Input { grid, spans: [], arcs: [], requests: none }
+  expect_report(empty, "Placed: 0 of 0\n\nUnplaced: 0 of 0\n")
 }
 
 test "input that can't be used gives a message, exit code 2 and no report" with scenarios {
@@ -50,28 +64,14 @@ test "a reader that goes away ends the tool with 141" with scenarios {
   })
 }
 
-// Returns a network on the example's four spans. `arcs` and `requests` are the items of its lists.
-fn metro_with(channels: Int, arcs: Str, requests: Str) -> Text {
-  (grid_and_spans, _) = metro.cut_text(`"arcs"`)
-  grid_and_spans.replace(`"channels": 4`, "\"channels\": {channels}")
-    + "\"arcs\": [{arcs}], \"requests\": [{requests}]}"
-}
-
-fn expect_report(input: Str, stdout: Str) {
-  with_tool(() => {
-    expect run_command("-", input: input) == CommandResult { stdout }
-  })
-}
-
 test "arcs that pass a span the same way can't both use a channel" with scenarios {
-  input = metro_with(
-    2,
-    `{"name": "express", "spans": ["dock", "river", "mill"], "direction": "forward"},`
-      + `{"name": "local", "spans": ["dock"], "direction": "forward"}`,
-    `{"name": "bank", "route": ["express"], "rate_gbps": 400, "budget_ps": 2.1},`
-      + `{"name": "studio", "route": ["local"], "rate_gbps": 100, "budget_ps": 5},`
-      + `{"name": "campus", "route": ["local"], "rate_gbps": 10, "budget_ps": 5}`,
-  )
+  arcs = [arc("express", "dock river mill"), local]
+  requests = [
+    signal("bank", "express", 400, 2.1),
+    signal("studio", "local", 100, 5.0),
+    signal("campus", "local", 10, 5.0),
+  ]
+  input = metro(2, arcs, requests)
   expected = """
     Arc express (3 spans, forward)
     channel        THz       nm  DGD ps  lightpath  blocked by
@@ -98,19 +98,21 @@ test "arcs that pass a span the same way can't both use a channel" with scenario
 
 test "a table names the first lightpath to block a channel, and never one going back"
     with scenarios {
-  input = metro_with(
-    3,
-    `{"name": "express", "spans": ["dock", "river", "mill"], "direction": "forward"},`
-      + `{"name": "home", "spans": ["dock", "river", "mill"], "direction": "backward"},`
-      + `{"name": "near", "spans": ["dock"], "direction": "forward"},`
-      + `{"name": "far", "spans": ["river", "mill"], "direction": "forward"}`,
-    `{"name": "clinic", "route": ["near"], "rate_gbps": 100, "budget_ps": 5},`
-      + `{"name": "school", "route": ["far"], "rate_gbps": 400, "budget_ps": 5},`
-      + `{"name": "bank", "route": ["express"], "rate_gbps": 40, "budget_ps": 2.1},`
-      + `{"name": "lab", "route": ["express"], "rate_gbps": 10, "budget_ps": 2.1},`
-      + `{"name": "studio", "route": ["express"], "rate_gbps": 10, "budget_ps": 2.11},`
-      + `{"name": "bank-return", "route": ["home"], "rate_gbps": 40, "budget_ps": 2.1}`,
-  )
+  arcs = [
+    arc("express", "dock river mill"),
+    arc("home", "dock river mill", "backward"),
+    arc("near", "dock"),
+    arc("far", "river mill"),
+  ]
+  requests = [
+    signal("clinic", "near", 100, 5.0),
+    signal("school", "far", 400, 5.0),
+    signal("bank", "express", 40, 2.1),
+    signal("lab", "express", 10, 2.1),
+    signal("studio", "express", 10, 2.11),
+    signal("bank-return", "home", 40, 2.1),
+  ]
+  input = metro(3, arcs, requests)
   expected = """
     Arc express (3 spans, forward)
     channel        THz       nm  DGD ps  lightpath  blocked by
@@ -153,15 +155,17 @@ test "a table names the first lightpath to block a channel, and never one going 
 }
 
 test "a channel that's only blocked on an arc doesn't block it on the next" with scenarios {
-  input = metro_with(
-    1,
-    `{"name": "a", "spans": ["dock", "river"], "direction": "backward"},`
-      + `{"name": "b", "spans": ["river", "mill"], "direction": "backward"},`
-      + `{"name": "c", "spans": ["mill", "hill"], "direction": "backward"}`,
-    `{"name": "bank", "route": ["a"], "rate_gbps": 400, "budget_ps": 9},`
-      + `{"name": "lab", "route": ["b"], "rate_gbps": 100, "budget_ps": 9},`
-      + `{"name": "campus", "route": ["c"], "rate_gbps": 10, "budget_ps": 9}`,
-  )
+  arcs = [
+    arc("a", "dock river", "backward"),
+    arc("b", "river mill", "backward"),
+    arc("c", "mill hill", "backward"),
+  ]
+  requests = [
+    signal("bank", "a", 400, 9.0),
+    signal("lab", "b", 100, 9.0),
+    signal("campus", "c", 10, 9.0),
+  ]
+  input = metro(1, arcs, requests)
   expected = """
     Arc a (2 spans, backward)
     channel        THz       nm  DGD ps  lightpath  blocked by
@@ -189,25 +193,16 @@ test "a channel that's only blocked on an arc doesn't block it on the next" with
 }
 
 test "a route that would pass a span twice the same way is refused" with scenarios {
-  input = metro_with(
-    2,
-    `{"name": "express", "spans": ["dock", "river", "mill"], "direction": "forward"},`
-      + `{"name": "tail", "spans": ["mill", "hill"], "direction": "forward"}`,
-    `{"name": "campus", "route": ["express", "tail"], "rate_gbps": 10, "budget_ps": 10}`,
-  )
-  stderr = "drift: request \"campus\" would pass span \"mill\" twice in the same direction\n"
-  with_tool(() => {
-    expect run_command("-", input: input) == CommandResult { exit_code: 2, stderr }
-  })
+  arcs = [arc("express", "dock river mill"), arc("tail", "mill hill")]
+  requests = [signal("campus", "express tail", 10, 10.0)]
+  input = metro(2, arcs, requests)
+  expect_refusal(input, `request "campus" would pass span "mill" twice in the same direction`)
 }
 
 test "a route may go out and back over the same spans" with scenarios {
-  input = metro_with(
-    1,
-    `{"name": "out", "spans": ["dock", "river"], "direction": "forward"},`
-      + `{"name": "home", "spans": ["dock", "river"], "direction": "backward"}`,
-    `{"name": "loop", "route": ["out", "home"], "rate_gbps": 100, "budget_ps": 20}`,
-  )
+  arcs = [arc("out", "dock river"), arc("home", "dock river", "backward")]
+  requests = [signal("loop", "out home", 100, 20.0)]
+  input = metro(1, arcs, requests)
   expected = """
     Arc out (2 spans, forward)
     channel        THz       nm  DGD ps  lightpath
@@ -227,34 +222,20 @@ test "a route may go out and back over the same spans" with scenarios {
   expect_report(input, expected)
 }
 
-// Returns a network with one arc over these spans, and one request on it.
-fn one_arc_on(grid: Str, spans: [(F64, Int)], budget_ps: Str) -> Text {
-  entries = List.filled_by(spans.size, at => {
-    "\{\"name\": \"s{at}\", \"strength_ps\": {spans[at].0}, \"axis_degrees\": {spans[at].1}}"
-  })
-
-  names = List.filled_by(spans.size, at => "\"s{at}\"")
-  "\{\"grid\": {grid}, \"spans\": [{entries.join(", ")}],"
-    + "\"arcs\": [\{\"name\": \"spur\", \"direction\": \"forward\", \"spans\": [{names.join(", ")}]}],"
-    + `"requests": [{"name": "bank", "route": ["spur"], "rate_gbps": 400,`
-    + "\"budget_ps\": {budget_ps}}]}"
-}
-
 test "a grid that runs past 1000 THz is refused" with scenarios {
   grid = each(
     // The delay on its last channel is 1637.27602 ps, but would be computed as within the budget.
-    `{"first_thz": 193.1, "spacing_ghz": 99999.7, "channels": 477}`,
-    `{"first_thz": 1000, "spacing_ghz": 1, "channels": 2}`,
+    Grid { first_thz: 193.1, spacing_ghz: 99999.7, channels: 477 },
+    Grid { first_thz: 1000.0, spacing_ghz: 1.0, channels: 2 },
   )
-  input = one_arc_on(grid, [(999.123, 0), (987.654, 40), (976.543, 105)], "1637.276")
-  stderr = "drift: \"grid\": its last channel must be at most 1000 THz\n"
-  with_tool(() => {
-    expect run_command("-", input: input) == CommandResult { exit_code: 2, stderr }
-  })
+  spans = [(999.123, 0), (987.654, 40), (976.543, 105)]
+  input = one_arc(grid, spans, signal("bank", "spur", 400, 1637.276))
+  expect_refusal(input, `"grid": its last channel must be at most 1000 THz`)
 }
 
 test "a grid may end at 1000 THz" with scenarios {
-  input = one_arc_on(`{"first_thz": 999.7, "spacing_ghz": 100, "channels": 4}`, [(0.91, 20)], "1")
+  grid = Grid { first_thz: 999.7, spacing_ghz: 100.0, channels: 4 }
+  input = one_arc(grid, [(0.91, 20)], signal("bank", "spur", 400, 1.0))
   expected = """
     Arc spur (1 span, forward)
     channel         THz      nm  DGD ps  lightpath
@@ -273,24 +254,9 @@ test "a grid may end at 1000 THz" with scenarios {
   expect_report(input, expected)
 }
 
-const east: Str = `{"name": "east", "spans": ["dock", "river", "mill"], "direction": "forward"}`
-const west: Str = `{"name": "west", "spans": ["dock", "river", "mill"], "direction": "backward"}`
-const spur: Str = `{"name": "spur", "spans": ["hill"], "direction": "forward"}`
-
-// Returns a request in JSON. `route` has the names of its arcs, with spaces between them.
-fn signal(name: Str, route: Str, rate_gbps: Int, budget_ps: F64, width_ghz: F64? = none) -> Text {
-  arcs = route.words().map(arc => "\"{arc}\"").join(", ")
-  width = if width_ghz is some(given) { ", \"width_ghz\": {given}" } else { "" }
-  "\{\"name\": \"{name}\", \"route\": [{arcs}], \"rate_gbps\": {rate_gbps},"
-    + " \"budget_ps\": {budget_ps}{width}}"
-}
-
 test "a width that's out of range is refused" with scenarios {
-  input = metro_with(4, east, signal("bank", "east", 400, 3.0, each(0.0, 1000.001)))
-  stderr = "drift: \"requests[0].width_ghz\": must be above 0 and at most 1000\n"
-  with_tool(() => {
-    expect run_command("-", input: input) == CommandResult { exit_code: 2, stderr }
-  })
+  input = metro(4, [east], [signal("bank", "east", 400, 3.0, each(0.0, 1000.001))])
+  expect_refusal(input, `"requests[0].width_ghz": must be above 0 and at most 1000`)
 }
 
 test "one width, even an unplaced request's, gives both tables of requests the column"
@@ -310,7 +276,7 @@ test "one width, even an unplaced request's, gives both tables of requests the c
     lab       100       37.5      1.000  the only channel within budget is taken
 
     """
-  expect_report(metro_with(1, spur, requests.join(",")), expected)
+  expect_report(metro(1, [spur], requests), expected)
 }
 
 test "the delay across a signal's width is held against its budget, and picks its channel"
@@ -347,7 +313,7 @@ test "the delay across a signal's width is held against its budget, and picks it
     bank      400         75      2.100  over budget on every channel; the best is channel 2 at 2.516 ps
 
     """
-  expect_report(metro_with(4, "{east}, {west}", requests.join(",")), expected)
+  expect_report(metro(4, [east, west], requests), expected)
 }
 
 test "a width counts from end to end on a route, however small it is" with scenarios {
@@ -380,13 +346,7 @@ test "a width counts from end to end on a route, however small it is" with scena
     Unplaced: 0 of 3
 
     """
-  expect_report(metro_with(4, "{east}, {spur}", requests.join(",")), expected)
-}
-
-// Returns a network like `metro_with`'s, on a grid with this spacing.
-fn spaced(spacing_ghz: F64, channels: Int, arcs: Str, requests: [Text]) -> Text {
-  metro_with(channels, arcs, requests.join(","))
-    .replace(`"spacing_ghz": 100`, "\"spacing_ghz\": {spacing_ghz}")
+  expect_report(metro(4, [east, spur], requests), expected)
 }
 
 test "the best channel in a reason is never one where the slot would stick out" with scenarios {
@@ -399,8 +359,9 @@ test "the best channel in a reason is never one where the slot would stick out" 
     huge      100        200      9.000  too wide for the grid
 
     """
+  input = json.encode(metro(4, [east], requests, spacing_ghz: 50.0))
   with_tool(() => {
-    expect run_command("-", input: spaced(50.0, 4, east, requests)).stdout.ends_with(expected)
+    expect run_command("-", input: input).stdout.ends_with(expected)
   })
 }
 
@@ -437,11 +398,10 @@ test "two slots may share a channel's spacing, and the first is named there" wit
     late       10          -      1.000  all 7 channels within budget are taken
 
     """
-  expect_report(spaced(50.0, 7, spur, requests), expected)
+  expect_report(metro(7, [spur], requests, spacing_ghz: 50.0), expected)
 }
 
 test "a slot blocks its channels on an overlapping arc, but not on the way back" with scenarios {
-  local = `{"name": "local", "spans": ["dock"], "direction": "forward"}`
   requests = [
     signal("bank", "east", 400, 5.0, 150.0),
     signal("studio", "local", 100, 2.0),
@@ -487,7 +447,7 @@ test "a slot blocks its channels on an overlapping arc, but not on the way back"
     campus     10        100      2.000  all 4 channels within budget are taken
 
     """
-  expect_report(spaced(50.0, 6, "{east}, {west}, {local}", requests), expected)
+  expect_report(metro(6, [east, west, local], requests, spacing_ghz: 50.0), expected)
 }
 
 test "a reason leaves out the channels where the slot would stick out" with scenarios {
@@ -523,7 +483,7 @@ test "a reason leaves out the channels where the slot would stick out" with scen
     studio    100         75      1.000  all 2 channels within budget are taken
 
     """
-  expect_report(spaced(50.0, 4, "{east}, {spur}", requests), expected)
+  expect_report(metro(4, [east, spur], requests, spacing_ghz: 50.0), expected)
 }
 
 test "a width that's an exact multiple of the spacing isn't rounded up" with scenarios {
@@ -555,7 +515,7 @@ test "a width that's an exact multiple of the spacing isn't rounded up" with sce
     lab       400     99.901      1.000  all 3 channels within budget are taken
 
     """
-  expect_report(spaced(33.3, 7, spur, requests), expected)
+  expect_report(metro(7, [spur], requests, spacing_ghz: 33.3), expected)
 }
 
 test "a wide slot gives every arc's table the column, even if it isn't placed" with scenarios {
@@ -571,12 +531,10 @@ test "a wide slot gives every arc's table the column, even if it isn't placed" w
     huge      800       1000      1.000  too wide for the grid
 
     """
-  expect_report(spaced(50.0, 1, spur, [signal("huge", "spur", 800, 1.0, 1000.0)]), expected)
-}
-
-// Returns the request with this JSON as its channel.
-fn lit_on(channel: Str, request: Str) -> Text {
-  "{request.trim_suffix("}")}, \"channel\": {channel}}"
+  expect_report(
+    metro(1, [spur], [signal("huge", "spur", 800, 1.0, 1000.0)], spacing_ghz: 50.0),
+    expected,
+  )
 }
 
 test "a channel that isn't in the grid is refused" with scenarios {
@@ -585,17 +543,14 @@ test "a channel that isn't in the grid is refused" with scenarios {
     ("0", `request "campus" gives "channel" 0, which must be 1 to 4`),
     ("2.5", `"requests[0].channel": must be a whole number`),
   )
-  input = metro_with(4, east, lit_on(channel, signal("campus", "east", 10, 10.0)))
-  with_tool(() => {
-    expect run_command("-", input: input)
-      == CommandResult { exit_code: 2, stderr: "drift: {message}\n" }
-  })
+  request = Signal { ..signal("campus", "east", 10, 10.0), channel: spelled(channel) }
+  expect_refusal(metro(4, [east], [request]), message)
 }
 
 test "a lit request stays on its channel, and one with null chooses its own" with scenarios {
   requests = [
-    lit_on("2", signal("campus", "east", 10, 10.0)),
-    lit_on("null", signal("depot", "east", 10, 10.0)),
+    signal("campus", "east", 10, 10.0, channel: 2),
+    Signal { ..signal("depot", "east", 10, 10.0), channel: spelled("null") },
   ]
   expected = """
     Arc east (3 spans, forward)
@@ -613,17 +568,17 @@ test "a lit request stays on its channel, and one with null chooses its own" wit
     Unplaced: 0 of 2
 
     """
-  expect_report(metro_with(4, east, requests.join(",")), expected)
+  expect_report(metro(4, [east], requests), expected)
 }
 
 test "a lit request that's over budget on its channel is unplaced, and isn't moved" with scenarios {
   requests = [
-    lit_on("1", signal("bank", "east", 400, 3.167)),
-    lit_on("4", signal("lab", "east", 400, 3.184)),
-    lit_on("4", signal("clinic", "east", 400, 3.0)),
+    signal("bank", "east", 400, 3.167, channel: 1),
+    signal("lab", "east", 400, 3.184, channel: 4),
+    signal("clinic", "east", 400, 3.0, channel: 4),
 
     // Its center is within the budget, but its edge isn't.
-    lit_on("2", signal("studio", "east", 100, 2.1, 75.0)),
+    signal("studio", "east", 100, 2.1, 75.0, channel: 2),
     signal("campus", "east", 10, 10.0),
   ]
   expected = """
@@ -646,14 +601,14 @@ test "a lit request that's over budget on its channel is unplaced, and isn't mov
     studio    100         75      2.100  over budget on channel 2 at 2.516 ps
 
     """
-  expect_report(metro_with(4, east, requests.join(",")), expected)
+  expect_report(metro(4, [east], requests), expected)
 }
 
 test "a lit lightpath keeps its channel from a higher rate that isn't lit" with scenarios {
   requests = [
     signal("bank", "east", 400, 2.1),
     signal("lab", "east", 400, 2.2),
-    lit_on("2", signal("campus", "east", 10, 10.0)),
+    signal("campus", "east", 10, 10.0, channel: 2),
   ]
   expected = """
     Arc east (3 spans, forward)
@@ -673,15 +628,15 @@ test "a lit lightpath keeps its channel from a higher rate that isn't lit" with 
     bank      400      2.100  the only channel within budget is taken
 
     """
-  expect_report(metro_with(4, east, requests.join(",")), expected)
+  expect_report(metro(4, [east], requests), expected)
 }
 
 test "lit requests are listed first, and the others are placed around them" with scenarios {
   requests = [
     signal("lab", "east", 800, 10.0),
-    lit_on("4", signal("campus", "east spur", 10, 10.0)),
-    lit_on("2", signal("bank", "east", 400, 2.1)),
-    lit_on("2", signal("bank-return", "west", 400, 2.1)),
+    signal("campus", "east spur", 10, 10.0, channel: 4),
+    signal("bank", "east", 400, 2.1, channel: 2),
+    signal("bank-return", "west", 400, 2.1, channel: 2),
     signal("depot", "spur", 10, 10.0),
   ]
   expected = """
@@ -717,16 +672,15 @@ test "lit requests are listed first, and the others are placed around them" with
     Unplaced: 0 of 5
 
     """
-  expect_report(metro_with(4, "{east}, {west}, {spur}", requests.join(",")), expected)
+  expect_report(metro(4, [east, west, spur], requests), expected)
 }
 
 test "of two lit requests that clash, the higher rate or the first listed stays" with scenarios {
-  local = `{"name": "local", "spans": ["dock"], "direction": "forward"}`
   requests = [
-    lit_on("3", signal("studio", "local", 100, 5.0)),
-    lit_on("3", signal("bank", "east", 400, 5.0)),
-    lit_on("1", signal("depot", "local", 10, 5.0)),
-    lit_on("1", signal("clinic", "local", 10, 5.0)),
+    signal("studio", "local", 100, 5.0, channel: 3),
+    signal("bank", "east", 400, 5.0, channel: 3),
+    signal("depot", "local", 10, 5.0, channel: 1),
+    signal("clinic", "local", 10, 5.0, channel: 1),
     signal("lab", "local", 800, 5.0),
   ]
   expected = """
@@ -756,16 +710,16 @@ test "of two lit requests that clash, the higher rate or the first listed stays"
     clinic     10      5.000  channel 1 is taken
 
     """
-  expect_report(metro_with(4, "{east}, {local}", requests.join(",")), expected)
+  expect_report(metro(4, [east, local], requests), expected)
 }
 
 test "a lit request's slot can't stick out of the grid or overlap an earlier one" with scenarios {
   requests = [
-    lit_on("2", signal("bank", "spur", 400, 5.0, 75.0)),
-    lit_on("3", signal("lab", "spur", 400, 5.0, 75.0)),
-    lit_on("4", signal("studio", "spur", 400, 5.0, 75.0)),
-    lit_on("1", signal("clinic", "spur", 100, 5.0, 75.0)),
-    lit_on("5", signal("depot", "spur", 10, 5.0)),
+    signal("bank", "spur", 400, 5.0, 75.0, channel: 2),
+    signal("lab", "spur", 400, 5.0, 75.0, channel: 3),
+    signal("studio", "spur", 400, 5.0, 75.0, channel: 4),
+    signal("clinic", "spur", 100, 5.0, 75.0, channel: 1),
+    signal("depot", "spur", 10, 5.0, channel: 5),
     signal("campus", "spur", 800, 5.0),
   ]
   expected = """
@@ -792,12 +746,12 @@ test "a lit request's slot can't stick out of the grid or overlap an earlier one
     depot      10          -      5.000  channel 5 is taken
 
     """
-  expect_report(spaced(50.0, 7, spur, requests), expected)
+  expect_report(metro(7, [spur], requests, spacing_ghz: 50.0), expected)
 }
 
 test "the channel of a lit request that's over budget isn't given to new traffic" with scenarios {
   requests = [
-    lit_on("4", signal("live", "east", 100, 3.0)),
+    signal("live", "east", 100, 3.0, channel: 4),
     signal("new", "east", 100, 10.0),
     signal("back", "west", 100, 10.0),
   ]
@@ -826,13 +780,13 @@ test "the channel of a lit request that's over budget isn't given to new traffic
     live      100      3.000  over budget on channel 4 at 3.184 ps
 
     """
-  expect_report(metro_with(4, "{east}, {west}", requests.join(",")), expected)
+  expect_report(metro(4, [east, west], requests), expected)
 }
 
 test "a lit request whose channel is taken on one arc reserves it on the others" with scenarios {
   requests = [
-    lit_on("4", signal("first", "spur", 100, 10.0)),
-    lit_on("4", signal("live", "east spur", 100, 10.0)),
+    signal("first", "spur", 100, 10.0, channel: 4),
+    signal("live", "east spur", 100, 10.0, channel: 4),
     signal("new", "east", 400, 10.0),
   ]
   expected = """
@@ -860,13 +814,13 @@ test "a lit request whose channel is taken on one arc reserves it on the others"
     live      100     10.000  channel 4 is taken
 
     """
-  expect_report(metro_with(4, "{east}, {spur}", requests.join(",")), expected)
+  expect_report(metro(4, [east, spur], requests), expected)
 }
 
 test "a lit request that's too wide reserves the part of its slot that's in the grid"
     with scenarios {
   requests = [
-    lit_on("1", signal("live", "spur", 100, 10.0, 150.0)),
+    signal("live", "spur", 100, 10.0, 150.0, channel: 1),
     signal("new", "spur", 400, 10.0, 75.0),
     signal("more", "spur", 100, 10.0),
     signal("late", "spur", 10, 10.0),
@@ -891,16 +845,15 @@ test "a lit request that's too wide reserves the part of its slot that's in the 
     late       10          -     10.000  all 5 channels within budget are taken
 
     """
-  expect_report(spaced(50.0, 5, spur, requests), expected)
+  expect_report(metro(5, [spur], requests, spacing_ghz: 50.0), expected)
 }
 
 test "a reservation holds on overlapping arcs, but not against another lit request" with scenarios {
-  local = `{"name": "local", "spans": ["dock"], "direction": "forward"}`
   requests = [
-    lit_on("2", signal("bank", "east", 400, 2.0)),
-    lit_on("2", signal("depot", "local", 10, 10.0)),
-    lit_on("3", signal("clinic", "local", 100, 1.0)),
-    lit_on("3", signal("ward", "east", 10, 2.0)),
+    signal("bank", "east", 400, 2.0, channel: 2),
+    signal("depot", "local", 10, 10.0, channel: 2),
+    signal("clinic", "local", 100, 1.0, channel: 3),
+    signal("ward", "east", 10, 2.0, channel: 3),
     signal("lab", "east", 800, 2.2),
   ]
   expected = """
@@ -930,35 +883,28 @@ test "a reservation holds on overlapping arcs, but not against another lit reque
     lab       800      2.200  all 2 channels within budget are taken
 
     """
-  expect_report(metro_with(4, "{east}, {local}", requests.join(",")), expected)
-}
-
-fn expect_refusal(input: Str, message: Str) {
-  with_tool(() => {
-    expect run_command("-", input: input)
-      == CommandResult { exit_code: 2, stderr: "drift: {message}\n" }
-  })
+  expect_report(metro(4, [east, local], requests), expected)
 }
 
 test "one path can't be written two ways, which would let it be booked twice" with scenarios {
-  twin = `{"name": "twin", "spans": ["mill", "river", "dock"], "direction": "backward"}`
+  twin = arc("twin", "mill river dock", "backward")
   requests = [signal("bank", "east", 100, 10.0), signal("lab", "twin", 100, 10.0)]
   expect_refusal(
-    metro_with(4, "{east}, {twin}", requests.join(",")),
+    metro(4, [east, twin], requests),
     `arc "east" lists span "river" just before "mill", but arc "twin" lists it just after`,
   )
 }
 
 test "opposite orders are refused in the same direction too, and with no request" with scenarios {
-  home = `{"name": "home", "spans": ["hill", "mill", "river"], "direction": "forward"}`
+  home = arc("home", "hill mill river")
   expect_refusal(
-    metro_with(4, "{east}, {home}", ""),
+    metro(4, [east, home], []),
     `arc "east" lists span "river" just before "mill", but arc "home" lists it just after`,
   )
 }
 
 test "spans that aren't side by side may come in either order, as on a ring" with scenarios {
-  round = `{"name": "round", "spans": ["mill", "hill", "dock"], "direction": "forward"}`
+  round = arc("round", "mill hill dock")
   requests = [signal("bank", "east", 100, 10.0), signal("lab", "round", 100, 10.0)]
   expected = """
     Arc east (3 spans, forward)
@@ -979,13 +925,14 @@ test "spans that aren't side by side may come in either order, as on a ring" wit
     Unplaced: 0 of 2
 
     """
-  expect_report(metro_with(2, "{east}, {round}", requests.join(",")), expected)
+  expect_report(metro(2, [east, round], requests), expected)
 }
 
 test "an exact sum of many strong spans isn't rounded up, so a budget of that sum is enough"
     with scenarios {
-  grid = `{"first_thz": 191.95, "spacing_ghz": 50, "channels": 2}`
-  input = one_arc_on(grid, List.filled(100, (999.123, 17)), `99912.3, "channel": 1`)
+  grid = Grid { first_thz: 191.95, spacing_ghz: 50.0, channels: 2 }
+  request = signal("bank", "spur", 400, 99912.3, channel: 1)
+  input = one_arc(grid, List.filled(100, (999.123, 17)), request)
   expected = """
     Arc spur (100 spans, forward)
     channel        THz       nm     DGD ps  lightpath
