@@ -2,7 +2,7 @@
 // line. The plans that it prints are tested in cases/, with a file for each topic.
 import json
 import server/scenarios { CommandResult, run_command, start_command }
-import ./cases/builder { Grid, Input }
+import ./cases/builder { Grid, Input, east, local, metro }
 
 const small: Str = embed "../test/small.json"
 const small_report: Str = embed "../test/small.out"
@@ -38,7 +38,8 @@ test "the network comes from a file or from standard input" with scenarios {
   })
 }
 
-test "the example shows a route of two arcs, and each reason for refusing" with scenarios {
+test "the example shows a route of two arcs, and two reasons for leaving a request unplaced"
+    with scenarios {
   with_tool(() => {
     expect run_command("-", input: example) == CommandResult { stdout: example_report }
   })
@@ -50,6 +51,30 @@ test "a network with no requests has nothing placed or unplaced" with scenarios 
   expect_report(empty, "Placed: 0 of 0\n\nUnplaced: 0 of 0\n")
 }
 
+test "a network with arcs but no requests has its tables, from a file in a folder" with scenarios {
+  survey = json.encode(Input { ..metro(2, [east, local], []), requests: none })
+  expected = """
+    Arc east (3 spans, forward)
+    channel        THz       nm  DGD ps  lightpath  blocked by
+          1  193.10000  1552.52   3.168
+          2  193.20000  1551.72   2.081
+
+    Arc local (1 span, forward)
+    channel        THz       nm  DGD ps  lightpath  blocked by
+          1  193.10000  1552.52   1.820
+          2  193.20000  1551.72   1.820
+
+    Placed: 0 of 0
+
+    Unplaced: 0 of 0
+
+    """
+  with_tool(() => {
+    scenarios.write_file("plans/survey.json", survey)
+    expect run_command("plans/survey.json") == CommandResult { stdout: expected }
+  })
+}
+
 test "input that can't be used gives a message, exit code 2 and no report" with scenarios {
   with_tool(() => {
     expect run_command("x")
@@ -58,6 +83,14 @@ test "input that can't be used gives a message, exit code 2 and no report" with 
       == CommandResult { exit_code: 2, stderr: "drift: two requests are named \"r1\"\n" }
     expect run_command("").exit_code == 2
     expect run_command("--help").stdout.contains("usage")
+  })
+}
+
+test "a misspelled field of a request is refused" with scenarios {
+  input = small.replace(`"budget_ps": 7.25`, `"budget_ps": 7.25, "chanel": 2`)
+  stderr = "drift: \"requests[0]\": line 12: chanel isn't allowed here. Did you mean channel?\n"
+  with_tool(() => {
+    expect run_command("-", input: input) == CommandResult { exit_code: 2, stderr }
   })
 }
 

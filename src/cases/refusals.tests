@@ -121,3 +121,16 @@ test "spans that aren't side by side may come in either order, as on a ring" wit
     """
   expect_report(metro(2, [east, round], requests), expected)
 }
+
+test "two requests whose names look the same are refused" with scenarios {
+  requests = [signal("bank", "east", 400, 3.0), signal("bank\u{200b}", "east", 100, 3.0)]
+  expect_refusal(
+    metro(4, [east], requests),
+    `the names of requests[0] and requests[1] both look like "bank"`,
+  )
+}
+
+test "a route over an unknown arc is refused" with scenarios {
+  input = metro(4, [east], [signal("bank", "east spur", 400, 3.0)])
+  expect_refusal(input, `request "bank" lists the unknown arc "spur"`)
+}

@@ -139,3 +139,55 @@ test "a reservation holds on overlapping arcs, but not against another lit reque
     """
   expect_report(metro(4, [east, local], requests), expected)
 }
+
+test "a slot that sticks out of the top of the grid is reserved on overlapping arcs"
+    with scenarios {
+  requests = [
+    signal("edge", "east", 100, 9.0, 100.0, channel: 6),
+    signal("new", "local", 400, 2.0, 150.0),
+    signal("one", "local", 100, 2.0),
+    signal("late", "local", 10, 2.0),
+    signal("back", "west", 10, 2.7),
+  ]
+  expected = """
+    Arc east (3 spans, forward)
+    channel        THz       nm  DGD ps  lightpath  blocked by
+          1  193.10000  1552.52   3.168             new
+          2  193.15000  1552.12   2.659             new
+          3  193.20000  1551.72   2.081             new
+          4  193.25000  1551.32   1.804             one
+          5  193.30000  1550.92   2.102             edge
+          6  193.35000  1550.52   2.684             edge
+
+    Arc local (1 span, forward)
+    channel        THz       nm  DGD ps  lightpath  blocked by
+          1  193.10000  1552.52   1.820             new
+          2  193.15000  1552.12   1.820  new
+          3  193.20000  1551.72   1.820             new
+          4  193.25000  1551.32   1.820  one
+          5  193.30000  1550.92   1.820             edge
+          6  193.35000  1550.52   1.820             edge
+
+    Arc west (3 spans, backward)
+    channel        THz       nm  DGD ps  lightpath  blocked by
+          1  193.10000  1552.52   3.168
+          2  193.15000  1552.12   2.659
+          3  193.20000  1551.72   2.081
+          4  193.25000  1551.32   1.804
+          5  193.30000  1550.92   2.102
+          6  193.35000  1550.52   2.684  back
+
+    Placed: 3 of 5
+    request  Gb/s  width GHz  budget ps  channel  DGD ps
+    new       400        150      2.000        2   1.820
+    one       100          -      2.000        4   1.820
+    back       10          -      2.700        6   2.684
+
+    Unplaced: 2 of 5
+    request  Gb/s  width GHz  budget ps  reason
+    edge      100        100      9.000  too wide for channel 6
+    late       10          -      2.000  all 6 channels within budget are taken
+
+    """
+  expect_report(metro(6, [east, local, west], requests, spacing_ghz: 50.0), expected)
+}

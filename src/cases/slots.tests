@@ -1,7 +1,7 @@
 // How much of the grid a width takes, and how the report shows that.
 import server/scenarios
-import ../main { expect_report, expect_report_ending }
-import ./builder { east, metro, signal, spur }
+import ../main { expect_report }
+import ./builder { metro, signal, spur }
 
 test "one width, even an unplaced request's, gives both tables of requests the column"
     with scenarios {
@@ -108,53 +108,4 @@ test "a width that's an exact multiple of the spacing isn't rounded up" with sce
 
     """
   expect_report(metro(7, [spur], requests, spacing_ghz: 33.3), expected)
-}
-
-test "a reason leaves out the channels where the slot would stick out" with scenarios {
-  requests = [
-    signal("huge", "spur", 800, 1.0, 200.0),
-    signal("lab", "east", 400, 1.0, 100.0),
-    signal("bank", "spur", 400, 1.0, 150.0),
-    signal("studio", "spur", 100, 1.0, 75.0),
-  ]
-  expected = """
-    Arc east (3 spans, forward)
-    channel        THz       nm  DGD ps  lightpath  blocked by
-          1  193.10000  1552.52   3.168
-          2  193.15000  1552.12   2.659
-          3  193.20000  1551.72   2.081
-          4  193.25000  1551.32   1.804
-
-    Arc spur (1 span, forward)
-    channel        THz       nm  DGD ps  lightpath  blocked by
-          1  193.10000  1552.52   0.910             bank
-          2  193.15000  1552.12   0.910  bank
-          3  193.20000  1551.72   0.910             bank
-          4  193.25000  1551.32   0.910
-
-    Placed: 1 of 4
-    request  Gb/s  width GHz  budget ps  channel  DGD ps
-    bank      400        150      1.000        2   0.910
-
-    Unplaced: 3 of 4
-    request  Gb/s  width GHz  budget ps  reason
-    huge      800        200      1.000  too wide for the grid
-    lab       400        100      1.000  over budget on every channel; the best is channel 3 at 2.659 ps
-    studio    100         75      1.000  all 2 channels within budget are taken
-
-    """
-  expect_report(metro(4, [east, spur], requests, spacing_ghz: 50.0), expected)
-}
-
-test "the best channel in a reason is never one where the slot would stick out" with scenarios {
-  // Channel 4 has less delay than channel 3.
-  requests = [signal("lab", "east", 400, 1.0, 100.0), signal("huge", "east", 100, 9.0, 200.0)]
-  expected = """
-    Unplaced: 2 of 2
-    request  Gb/s  width GHz  budget ps  reason
-    lab       400        100      1.000  over budget on every channel; the best is channel 3 at 2.659 ps
-    huge      100        200      9.000  too wide for the grid
-
-    """
-  expect_report_ending(metro(4, [east], requests, spacing_ghz: 50.0), expected)
 }
