@@ -1,7 +1,7 @@
 // Gives channels to requests, one request at a time.
 import ./delays { Delays }
 import ./network { Arc, ArcId, Channel, ChannelCount, Request }
-import ./overlap { Overlaps, are_overlapping }
+import ./overlap { Overlaps, affects }
 import ./slot { Slot, channels_inside, is_inside, margin, meet }
 import ./spectrum { Spectrum }
 
@@ -43,12 +43,6 @@ pub fn Decision.slot_channel(self) -> Channel? {
 // Whether the decision puts a lightpath on this channel of this arc.
 pub spec fn holds(decision: Decision, arc: ArcId, channel: Int) -> Bool {
   decision.outcome is :placed(own) and own == channel and decision.demand.request.route.has(arc)
-}
-
-// Whether a lightpath on this route uses up its slot on the arc, because it crosses that arc or one
-// that overlaps it.
-pub spec fn affects(arcs: [Arc], route: [ArcId], arc: ArcId) -> Bool {
-  route.has(arc) or any crossed in route { are_overlapping(arcs, crossed, arc) }
 }
 
 // Whether the decision's slot, placed or reserved, overlaps one of this size on this arc.
@@ -303,8 +297,7 @@ pub fn in_order(demands: [Demand], overlaps: Overlaps, channels: ChannelCount) -
 
     decision = Decision { demand, outcome }
     if decision.slot_channel() is some(channel) {
-      route = demand.request.route
-      affected = route + overlaps.along(route).into_list()
+      affected = overlaps.affected_by(demand.request.route)
       occupy(edit placed_or_reserved, affected, channel, demand.slot)
       if outcome is :placed(_) { occupy(edit placed, affected, channel, demand.slot) }
     }

@@ -3,9 +3,10 @@ part reading
 
 import ./assign { Decision, Demand, Outcome, holds, is_measured, takes }
 import ./fiber { Picoseconds }
-import ./network { Arc, ArcId, Channel, Request }
+import ./holders { Holders, has_holders, is_first_blocker }
+import ./network { ArcId, Channel, Request }
 import ./plan { Plan }
-import ./slot { Slot, channels_inside, is_inside, margin, meet }
+import ./slot { channels_inside, is_inside }
 
 // The speed of light, in nanometers per picosecond. Divided by THz, it gives a wavelength in nm.
 const speed_of_light = 299_792.458
@@ -14,145 +15,6 @@ pub type Row = List<Text>
 
 // People count channels from 1.
 fn channel_number(channel: Channel) -> Text { "{channel + 1}" }
-
-// The name of the lightpath on each channel of each arc that has one.
-type Occupants = Map<(ArcId, Channel), Text>
-
-// Whether `names` has every lightpath on each arc of its route, and nothing else.
-spec fn has_lightpaths(names: Occupants, decisions: [Decision]) -> Bool {
-  (every decision in decisions {
-    if decision.outcome is :placed(channel) {
-      every arc in decision.demand.request.route {
-        names.get((arc, channel)) == decision.demand.request.name
-      }
-    }
-  })
-    and every arc: ArcId, channel: Channel {
-      if names.has((arc, channel)) {
-        any decision in decisions { holds(decision, arc, channel) }
-      }
-    }
-}
-
-fn occupants(plan: Plan) -> Occupants {
-  claim has_lightpaths(result, plan.decisions)
-
-  decisions = plan.decisions
-  var names = Occupants()
-  for done, decision in decisions {
-    invariant has_lightpaths(names, decisions[..done])
-
-    :placed(channel) = decision.outcome else continue
-    occupy(edit names, decision.demand.request, channel)
-  }
-
-  names
-}
-
-fn occupy(edit names: Occupants, request: Request, chosen: Channel) {
-  claim every arc: ArcId, channel: Channel {
-    if channel == chosen and request.route.has(arc) {
-      names.get((arc, channel)) == request.name
-    } else {
-      names.get((arc, channel)) == (old names).get((arc, channel))
-    }
-  }
-
-  for arc in request.route { names[(arc, chosen)] = request.name }
-}
-
-// For each channel of each arc, the first request whose placed or reserved slot covers any part of
-// its spacing, there or on an overlapping arc.
-type Blockers = Map<(ArcId, Channel), Text>
-
-spec fn is_first_blocker(
-  name: Str,
-  arcs: [Arc],
-  decisions: [Decision],
-  arc: ArcId,
-  channel: Int,
-) -> Bool {
-  any at, decision in decisions {
-    name == decision.demand.request.name
-      and takes(arcs, decision, arc, channel, 1)
-      and every earlier in 0..at { not takes(arcs, decisions[earlier], arc, channel, 1) }
-  }
-}
-
-spec fn has_blockers(names: Blockers, arcs: [Arc], decisions: [Decision]) -> Bool {
-  every arc: ArcId, channel: Channel {
-    if names.get((arc, channel)) is some(name) {
-      is_first_blocker(name, arcs, decisions, arc, channel)
-    } else {
-      every decision in decisions { not takes(arcs, decision, arc, channel, 1) }
-    }
-  }
-}
-
-fn blockers(plan: Plan) -> Blockers {
-  claim has_blockers(result, plan.network.arcs, plan.decisions)
-
-  var names = Blockers()
-  for done, decision in plan.decisions {
-    invariant has_blockers(names, plan.network.arcs, plan.decisions[..done])
-
-    channel = decision.slot_channel() else continue
-    request = decision.demand.request
-    var arcs = plan.overlaps.along(request.route)
-    arcs.extend(request.route)
-    block_slot(edit names, arcs, channel, decision.demand.slot, request.name)
-  }
-
-  names
-}
-
-fn block_slot(edit names: Blockers, arcs: Set<ArcId>, chosen: Channel, slot: Slot, name: Str) {
-  proved require chosen < 10_000
-
-  claim every arc: ArcId, channel: Channel {
-    if meet(chosen, slot, channel, 1) and arcs.has(arc) and not (old names).has((arc, channel)) {
-      names.get((arc, channel)) == name
-    } else {
-      names.get((arc, channel)) == (old names).get((arc, channel))
-    }
-  }
-
-  first = max(chosen - margin(slot), 0)  // A reserved slot may stick out of the grid.
-  for covered in first..chosen + margin(slot) + 1 {
-    invariant every arc: ArcId, channel: Channel {
-      if first <= channel < covered and arcs.has(arc) and not (old names).has((arc, channel)) {
-        names.get((arc, channel)) == name
-      } else {
-        names.get((arc, channel)) == (old names).get((arc, channel))
-      }
-    }
-
-    block(edit names, arcs, covered, name)
-  }
-}
-
-fn block(edit names: Blockers, arcs: Set<ArcId>, chosen: Channel, name: Str) {
-  claim every arc: ArcId, channel: Channel {
-    if channel == chosen and arcs.has(arc) and not (old names).has((arc, channel)) {
-      names.get((arc, channel)) == name
-    } else {
-      names.get((arc, channel)) == (old names).get((arc, channel))
-    }
-  }
-
-  for blocked in arcs {
-    invariant every arc: ArcId, channel: Channel {
-      is_done = channel == chosen and arcs.has(arc) and not _rest.has(arc)
-      if is_done and not (old names).has((arc, channel)) {
-        names.get((arc, channel)) == name
-      } else {
-        names.get((arc, channel)) == (old names).get((arc, channel))
-      }
-    }
-
-    if not names.has((blocked, chosen)) { names[(blocked, chosen)] = name }
-  }
-}
 
 // Whether the row has the channel's number, its frequency and the arc's delay on it, and then the
 // name of the lightpath that's there, or else an empty cell and the first one that blocks it. So it
@@ -178,16 +40,9 @@ spec fn shows_channel(row: Row, plan: Plan, arc: Int, channel: Int) -> Bool {
     }
 }
 
-fn channel_row(
-  plan: Plan,
-  names: Occupants,
-  blocked_by: Blockers,
-  arc: ArcId,
-  channel: Channel,
-) -> Row {
+fn channel_row(plan: Plan, held: Holders, arc: ArcId, channel: Channel) -> Row {
   require arc < plan.network.arcs.size, channel < plan.network.grid.channels
-  proved require has_lightpaths(names, plan.decisions)
-  proved require has_blockers(blocked_by, plan.network.arcs, plan.decisions)
+  proved require has_holders(held, plan.network, plan.decisions)
 
   claim shows_channel(result, plan, arc, channel)
 
@@ -199,10 +54,10 @@ fn channel_row(
     wavelength.to_fixed(2),
     plan.arc_delays[arc][channel].text(),
   ]
-  if names.get((arc, channel)) is some(name) {
-    row.push(name)
-  } else if blocked_by.get((arc, channel)) is some(name) {
-    row += ["", name]
+  match held.get((arc, channel)) {
+    some(:lightpath(name)) => row.push(name)
+    some(:blocker(name)) => row += ["", name]
+    none => {}
   }
 
   row
@@ -219,12 +74,9 @@ spec fn shows_arcs(tables: [List<Row>], plan: Plan) -> Bool {
 fn arc_rows(plan: Plan) -> List<List<Row>> {
   claim shows_arcs(result, plan)
 
-  names = occupants(plan)
-  blocked_by = blockers(plan)
+  held = holders.of(plan)
   List.filled_by(plan.network.arcs.size, arc => {
-    List.filled_by(plan.network.grid.channels, channel => {
-      channel_row(plan, names, blocked_by, arc, channel)
-    })
+    List.filled_by(plan.network.grid.channels, channel => { channel_row(plan, held, arc, channel) })
   })
 }
 

@@ -12,6 +12,12 @@ pub spec fn are_overlapping(arcs: [Arc], a: Int, b: Int) -> Bool {
   a != b and any lane: Lane { passes(arcs, a, lane) and passes(arcs, b, lane) }
 }
 
+// Whether a lightpath on this route uses up its slot on the arc, because it crosses that arc or one
+// that overlaps it.
+pub spec fn affects(arcs: [Arc], route: [ArcId], arc: ArcId) -> Bool {
+  route.has(arc) or any crossed in route { are_overlapping(arcs, crossed, arc) }
+}
+
 // Whether light on the route goes through the lane more than once, and so collides with itself.
 pub spec fn passes_twice(arcs: [Arc], route: [ArcId], lane: Lane) -> Bool {
   any later in 0..route.size, earlier in 0..later {
@@ -173,7 +179,7 @@ fn Overlaps.beside(self, arc: ArcId) -> Set<ArcId> {
 }
 
 // Returns the arcs that overlap any arc of the route.
-pub fn Overlaps.along(self, route: [ArcId]) -> Set<ArcId> {
+fn Overlaps.along(self, route: [ArcId]) -> Set<ArcId> {
   proved require every arc in route { arc < @arcs.size }
 
   claim every other: ArcId {
@@ -184,6 +190,15 @@ pub fn Overlaps.along(self, route: [ArcId]) -> Set<ArcId> {
   for arc in route { found.add_all(@beside(arc)) }
 
   found
+}
+
+// Returns the arcs on which a lightpath on the route uses up its slot.
+pub fn Overlaps.affected_by(self, route: [ArcId]) -> List<ArcId> {
+  proved require every arc in route { arc < @arcs.size }
+
+  claim every arc: ArcId { result.has(arc) == affects(@arcs, route, arc) }
+
+  route + @along(route).into_list()
 }
 
 pub spec fn has_no_repeat(positions: [Size]) -> Bool {

@@ -1,5 +1,5 @@
 // A lightpath's slot is the part of the grid that it takes, centered on its channel.
-import ./network { ChannelCount, ChannelRange, Spacing, Width }
+import ./network { Channel, ChannelCount, ChannelRange, Spacing, Width }
 
 // The size of a slot, in spacings. The greatest width takes 1,000 of the smallest spacing.
 pub type Slot = Int where 1 <= it <= 1000
@@ -58,4 +58,18 @@ pub fn channels_inside(slot: Slot, channels: ChannelCount) -> ChannelRange? {
   count = channels - 2 * margin(slot)
   if count <= 0 { return none }
   ChannelRange { first: margin(slot), count }
+}
+
+// Returns the channels of a grid of this many whose own spacing the slot covers any part of. A
+// reserved slot may stick out of the grid.
+pub fn channels_covered(center: Channel, slot: Slot, channels: ChannelCount) -> ChannelRange {
+  proved require center < channels
+
+  claim every channel: Channel {
+    result.has(channel) == (channel < channels and meet(center, slot, channel, 1))
+  }
+
+  first = max(center - margin(slot), 0)
+  end = min(center + margin(slot) + 1, channels)
+  ChannelRange { first, count: end - first }
 }
