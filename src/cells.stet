@@ -1,5 +1,5 @@
 // What each cell of the report says.
-part reading
+part columns, reading
 
 import ./assign { Decision, Demand, Outcome, holds, is_measured, takes }
 import ./fiber { Picoseconds }
@@ -24,19 +24,21 @@ spec fn shows_channel(row: Row, plan: Plan, arc: Int, channel: Int) -> Bool {
 
   frequency = plan.network.grid.frequency_thz(channel)
   arcs = plan.network.arcs
-  row.size >= 4
-    and row[0] == signed_decimal(channel + 1)
-    and row[1] == frequency.to_fixed(5)
-    and row[3] == fiber.delay(plan.network.arcs[arc].path(), frequency).text()
-    and (row.size == 4)
+  row.size > delay_column
+    and row[number_column] == signed_decimal(channel + 1)
+    and row[frequency_column] == frequency.to_fixed(5)
+    and row[delay_column] == fiber.delay(arcs[arc].path(), frequency).text()
+    and is_free_row(row)
       == (every decision in plan.decisions { not takes(arcs, decision, arc, channel, 1) })
-    and (row.size == 4
+    and (is_free_row(row)
       or (any decision in plan.decisions { holds(decision, arc, channel) })
-      or (row.size == 6
-        and row[4] == ""
-        and is_first_blocker(row[5], arcs, plan.decisions, arc, channel)))
+      or (is_blocked_row(row)
+        and row[lightpath_column] == ""
+        and is_first_blocker(row[blocked_by_column], arcs, plan.decisions, arc, channel)))
     and every decision in plan.decisions {
-      if holds(decision, arc, channel) { row.size == 5 and row[4] == decision.demand.request.name }
+      if holds(decision, arc, channel) {
+        is_lightpath_row(row) and row[lightpath_column] == decision.demand.request.name
+      }
     }
 }
 
@@ -131,7 +133,7 @@ spec fn shows_request(row: Row, decision: Decision, has_widths: Bool) -> Bool {
   request = decision.demand.request
   budget_at = if has_widths { 3 } else { 2 }
   row.size >= budget_at + 2
-    and row[0] == request.name
+    and row[request_column] == request.name
     and row[1] == rate_text(request)
     and (not has_widths or row[2] == width_text(request))
     and row[budget_at] == request.budget_ps.text()

@@ -12,19 +12,18 @@ spec fn names_on_route(report: Cells, request: Request, channel: Int) -> Bool {
   every arc in request.route {
     report.arcs.get(arc) is some(rows)
       and rows.get(channel) is some(row)
-      and row.size == 5
-      and row[4] == request.name
-      and reads_within(row[3], request.budget_ps)
+      and is_lightpath_row(row)
+      and row[lightpath_column] == request.name
+      and reads_within(row[delay_column], request.budget_ps)
   }
 }
 
-// Whether this row of the Placed table is the request's, and the arcs' tables bear it out. Its last
-// two cells are the channel and the delay, and a width may come before them.
+// Whether this row of the Placed table is the request's, and the arcs' tables bear it out.
 spec fn places(report: Cells, row: Row, request: Request, channel: Int) -> Bool {
-  5 <= row.size <= 6
-    and row[0] == request.name
-    and row[row.size - 2] == signed_decimal(channel + 1)
-    and reads_within(row[row.size - 1], request.budget_ps)
+  is_placed_row(row)
+    and row[request_column] == request.name
+    and placed_channel_cell(row) == signed_decimal(channel + 1)
+    and reads_within(placed_delay_cell(row), request.budget_ps)
     and names_on_route(report, request, channel)
 }
 
@@ -86,26 +85,36 @@ pub proof fn a_placed_request_is_within_budget_and_alone(plan: Plan) {
 // Whether this row of the Placed table is for the name at the end of an arc's row, and has the same
 // channel. Only a name under "blocked by", in a network with widths, may be on another.
 spec fn accounts_for(placed: Row, row: Row, has_widths: Bool) -> Bool {
-  row.size > 4
-    and 5 <= placed.size <= 6
-    and placed[0] == row[row.size - 1]
-    and (placed[placed.size - 2] == row[0] or (row.size == 6 and has_widths))
+  has_holder(row)
+    and is_placed_row(placed)
+    and placed[request_column] == holder_cell(row)
+    and (placed_channel_cell(placed) == row[number_column] or (is_blocked_row(row) and has_widths))
 }
 
 // Whether the name is under "blocked by" in an arc's row, and is a lit request's that's unplaced.
 // Only in a network with widths may that be lit on another channel.
 spec fn is_reserved_by(decision: Decision, row: Row, has_widths: Bool) -> Bool {
-  row.size == 6
-    and row[5] == decision.demand.request.name
+  is_blocked_row(row)
+    and row[blocked_by_column] == decision.demand.request.name
     and decision.outcome is not :placed(_)
     and decision.demand.request.channel is some(own)
-    and (row[0] == signed_decimal(own + 1) or has_widths)
+    and (row[number_column] == signed_decimal(own + 1) or has_widths)
+}
+
+// Whether the name at the end of this channel's row is the decision's, and belongs there.
+spec fn is_named_in(decision: Decision, row: Row, channel: Int, has_widths: Bool) -> Bool {
+  has_holder(row)
+    and decision.slot_channel() is some(own)
+    and (decision.outcome is :placed(_) or is_blocked_row(row))
+    and holder_cell(row) == decision.demand.request.name
+    and row[number_column] == signed_decimal(channel + 1)
+    and (own == channel or (is_blocked_row(row) and has_widths))
 }
 
 pub proof fn only_a_placed_or_lit_request_has_a_channel(plan: Plan) {
   claim every rows in of(plan).arcs {
     every row in rows {
-      if row.size > 4 {
+      if has_holder(row) {
         (any placed in of(plan).placed { accounts_for(placed, row, plan.network.has_widths()) })
           or any lit in plan.decisions { is_reserved_by(lit, row, plan.network.has_widths()) }
       }
@@ -118,24 +127,24 @@ pub proof fn only_a_placed_or_lit_request_has_a_channel(plan: Plan) {
   prove every decision in plan.decisions {
     if decision.outcome is :placed(channel) {
       any placed in report.placed {
-        5 <= placed.size <= 6
-          and placed[0] == decision.demand.request.name
-          and placed[placed.size - 2] == signed_decimal(channel + 1)
+        is_placed_row(placed)
+          and placed[request_column] == decision.demand.request.name
+          and placed_channel_cell(placed) == signed_decimal(channel + 1)
       }
     }
   }
 
   prove every arc, rows in report.arcs {
     every channel, row in rows {
-      if row.size > 4 {
+      if has_holder(row) {
         any decision in plan.decisions { is_named_in(decision, row, channel, has_widths) }
       }
     }
   } by {
     prove shows_channel(row, plan, arc, channel)
     prove any decision in plan.decisions {
-      row[row.size - 1] == decision.demand.request.name
-        and if row.size == 6 {
+      holder_cell(row) == decision.demand.request.name
+        and if is_blocked_row(row) {
           takes(plan.network.arcs, decision, arc, channel, 1)
         } else {
           holds(decision, arc, channel)
@@ -144,17 +153,7 @@ pub proof fn only_a_placed_or_lit_request_has_a_channel(plan: Plan) {
   }
 }
 
-// Whether the name at the end of this channel's row is the decision's, and belongs there.
-spec fn is_named_in(decision: Decision, row: Row, channel: Int, has_widths: Bool) -> Bool {
-  row.size > 4
-    and decision.slot_channel() is some(own)
-    and (decision.outcome is :placed(_) or row.size == 6)
-    and row[row.size - 1] == decision.demand.request.name
-    and row[0] == signed_decimal(channel + 1)
-    and (own == channel or (row.size == 6 and has_widths))
-}
-
-spec fn names_in(rows: [Row]) -> [Text] { rows.map(row => row.first() else "") }
+spec fn names_in(rows: [Row]) -> [Text] { rows.map(row => row.get(request_column) else "") }
 
 pub proof fn each_request_is_listed_once(plan: Plan) {
   claim is_permutation(
