@@ -11,7 +11,7 @@ pub data Demand { request: Request, slot: Slot, channels: ChannelCount, delays: 
   where delays.channels == request.allowed_channels(channels)
 
 // Whether the channel is in the grid, and the request isn't lit on another.
-pub spec fn is_measured(demand: Demand, channel: Int) -> Bool {
+pub spec fn is_allowed(demand: Demand, channel: Int) -> Bool {
   0 <= channel < demand.channels
     and if demand.request.channel is some(own) { channel == own } else { true }
 }
@@ -40,13 +40,23 @@ pub fn Decision.slot_channel(self) -> Channel? {
   if @outcome is :placed(channel) { channel } else { @demand.request.channel }
 }
 
+// The next three each say how a decision bears on one channel of one arc. `is_placed_on` is about
+// its lightpath alone. `slot_meets` is about all of its slot, on overlapping arcs too, and even if
+// that's only reserved. `keeps_out` is whether that slot counts against a given demand.
+
 // Whether the decision puts a lightpath on this channel of this arc.
-pub spec fn holds(decision: Decision, arc: ArcId, channel: Int) -> Bool {
+pub spec fn is_placed_on(decision: Decision, arc: ArcId, channel: Int) -> Bool {
   decision.outcome is :placed(own) and own == channel and decision.demand.request.route.has(arc)
 }
 
 // Whether the decision's slot, placed or reserved, overlaps one of this size on this arc.
-pub spec fn takes(arcs: [Arc], decision: Decision, arc: ArcId, channel: Int, slot: Int) -> Bool {
+pub spec fn slot_meets(
+  arcs: [Arc],
+  decision: Decision,
+  arc: ArcId,
+  channel: Int,
+  slot: Int,
+) -> Bool {
   decision.slot_channel() is some(own)
     and meet(own, decision.demand.slot, channel, slot)
     and affects(arcs, decision.demand.request.route, arc)
@@ -54,20 +64,20 @@ pub spec fn takes(arcs: [Arc], decision: Decision, arc: ArcId, channel: Int, slo
 
 // Whether the decision leaves this channel of this arc no longer free for the demand. A reservation
 // doesn't count against a lit request.
-pub spec fn bars(
+pub spec fn keeps_out(
   arcs: [Arc],
   decision: Decision,
   arc: ArcId,
   channel: Int,
   demand: Demand,
 ) -> Bool {
-  takes(arcs, decision, arc, channel, demand.slot)
+  slot_meets(arcs, decision, arc, channel, demand.slot)
     and (decision.outcome is :placed(_) or demand.request.channel is none)
 }
 
 // Whether the demand's slot is inside the grid on this channel, and it isn't lit on another.
 pub spec fn is_considered(demand: Demand, channel: Int) -> Bool {
-  is_measured(demand, channel) and is_inside(channel, demand.slot, demand.channels)
+  is_allowed(demand, channel) and is_inside(channel, demand.slot, demand.channels)
 }
 
 pub spec fn is_within_budget(demand: Demand, channel: Int) -> Bool {
@@ -89,67 +99,63 @@ pub spec fn respects_budget(demand: Demand, outcome: Outcome) -> Bool {
   }
 }
 
-pub spec fn has_no_clash(arcs: [Arc], decisions: [Decision]) -> Bool {
-  every later in 0..decisions.size, earlier in 0..later {
-    if decisions[later].outcome is :placed(channel) {
-      every arc in decisions[later].demand.request.route {
-        not bars(arcs, decisions[earlier], arc, channel, decisions[later].demand)
-      }
-    }
+// Whether an earlier decision keeps the demand at this position off the channel, somewhere on its
+// route.
+spec fn is_taken_earlier(arcs: [Arc], decisions: [Decision], at: Int, channel: Int) -> Bool {
+  require 0 <= at < decisions.size
+
+  demand = decisions[at].demand
+  any arc in demand.request.route {
+    any earlier in 0..at { keeps_out(arcs, decisions[earlier], arc, channel, demand) }
   }
 }
 
-// Whether, for each request that's crowded out, every channel within its budget really is taken by
-// an earlier request somewhere on its route.
+// Whether each lightpath's channel was still free on the arcs of its route when it was placed.
+pub spec fn places_only_on_free_channels(arcs: [Arc], decisions: [Decision]) -> Bool {
+  every at, decision in decisions {
+    if decision.outcome is :placed(channel) { not is_taken_earlier(arcs, decisions, at, channel) }
+  }
+}
+
+// Whether, for each request that's crowded out, every channel within its budget really is taken.
 pub spec fn wastes_no_channel(arcs: [Arc], decisions: [Decision]) -> Bool {
   every at, decision in decisions {
     if decision.outcome is :crowded_out {
       every channel in 0..decision.demand.channels {
         if is_within_budget(decision.demand, channel) {
-          any arc in decision.demand.request.route {
-            any earlier in 0..at {
-              bars(arcs, decisions[earlier], arc, channel, decision.demand)
-            }
-          }
+          is_taken_earlier(arcs, decisions, at, channel)
         }
       }
     }
   }
 }
 
-// Whether a lit request whose slot is inside the grid is crowded out just when an earlier request
-// has taken its channel somewhere on its route.
+// Whether a lit request whose slot is inside the grid is crowded out just when that slot is taken.
 pub spec fn reports_taken_channels(arcs: [Arc], decisions: [Decision]) -> Bool {
   every at, decision in decisions {
     if decision.demand.request.channel is some(own) and is_considered(decision.demand, own) {
-      (decision.outcome is :crowded_out) == any arc in decision.demand.request.route {
-        any earlier in 0..at { bars(arcs, decisions[earlier], arc, own, decision.demand) }
-      }
+      (decision.outcome is :crowded_out) == is_taken_earlier(arcs, decisions, at, own)
     }
   }
 }
 
 // Whether `chosen` has more delay than `other`, or else the same delay and no higher a number.
 spec fn prefers(demand: Demand, chosen: Int, other: Int) -> Bool {
-  require is_measured(demand, chosen), is_measured(demand, other)
+  require is_allowed(demand, chosen), is_allowed(demand, other)
 
   demand.delays.on(chosen) > demand.delays.on(other)
     or (demand.delays.on(chosen) == demand.delays.on(other) and chosen <= other)
 }
 
-// Whether each lightpath only passed over a preferred channel within its budget because an earlier
-// request took that one somewhere on its route.
+// Whether each lightpath only passed over a preferred channel within its budget because that one
+// was taken.
 pub spec fn saves_clean_channels(arcs: [Arc], decisions: [Decision]) -> Bool {
   every at, decision in decisions {
     if decision.outcome is :placed(chosen) {
-      is_measured(decision.demand, chosen) and every channel in 0..decision.demand.channels {
+      is_allowed(decision.demand, chosen) and every channel in 0..decision.demand.channels {
         if is_within_budget(decision.demand, channel)
             and not prefers(decision.demand, chosen, channel) {
-          any arc in decision.demand.request.route {
-            any earlier in 0..at {
-              bars(arcs, decisions[earlier], arc, channel, decision.demand)
-            }
-          }
+          is_taken_earlier(arcs, decisions, at, channel)
         }
       }
     }
@@ -200,7 +206,7 @@ fn choose_channel(demand: Demand, spectrum: Spectrum) -> Outcome {
   }
 
   claim if result is :placed(chosen) {
-    is_measured(demand, chosen) and every channel in 0..demand.channels {
+    is_allowed(demand, chosen) and every channel in 0..demand.channels {
       if is_within_budget(demand, channel) and not prefers(demand, chosen, channel) {
         not has_room_along(demand, spectrum, channel)
       }
@@ -235,7 +241,7 @@ fn choose_channel(demand: Demand, spectrum: Spectrum) -> Outcome {
   outcome
 }
 
-fn occupy(edit spectrum: Spectrum, arcs: [ArcId], chosen: Channel, size: Slot) {
+fn occupy_each_arc(edit spectrum: Spectrum, arcs: [ArcId], chosen: Channel, size: Slot) {
   proved require every arc in arcs { arc < spectrum.arc_count }
 
   claim spectrum.arc_count == old spectrum.arc_count and spectrum.channels == old spectrum.channels
@@ -257,7 +263,7 @@ pub fn in_order(demands: [Demand], overlaps: Overlaps, channels: ChannelCount) -
   claim result.size == demands.size
   claim every at, decision in result { decision.demand == demands[at] }
   claim every decision in result { respects_budget(decision.demand, decision.outcome) }
-  claim has_no_clash(overlaps.arcs, result)
+  claim places_only_on_free_channels(overlaps.arcs, result)
   claim wastes_no_channel(overlaps.arcs, result)
   claim saves_clean_channels(overlaps.arcs, result)
   claim reports_taken_channels(overlaps.arcs, result)
@@ -277,7 +283,7 @@ pub fn in_order(demands: [Demand], overlaps: Overlaps, channels: ChannelCount) -
           and is_inside(channel, slot, channels)
           and every at in 0..decisions.size {
             not (decisions[at].outcome is :placed(_)
-              and takes(overlaps.arcs, decisions[at], arc, channel, slot))
+              and slot_meets(overlaps.arcs, decisions[at], arc, channel, slot))
           })
     }
 
@@ -286,7 +292,7 @@ pub fn in_order(demands: [Demand], overlaps: Overlaps, channels: ChannelCount) -
         == (arc < overlaps.arcs.size
           and is_inside(channel, slot, channels)
           and every at in 0..decisions.size {
-            not takes(overlaps.arcs, decisions[at], arc, channel, slot)
+            not slot_meets(overlaps.arcs, decisions[at], arc, channel, slot)
           })
     }
 
@@ -298,14 +304,14 @@ pub fn in_order(demands: [Demand], overlaps: Overlaps, channels: ChannelCount) -
     decision = Decision { demand, outcome }
     if decision.slot_channel() is some(channel) {
       affected = overlaps.affected_by(demand.request.route)
-      occupy(edit placed_or_reserved, affected, channel, demand.slot)
-      if outcome is :placed(_) { occupy(edit placed, affected, channel, demand.slot) }
+      occupy_each_arc(edit placed_or_reserved, affected, channel, demand.slot)
+      if outcome is :placed(_) { occupy_each_arc(edit placed, affected, channel, demand.slot) }
     }
 
     // Without this step, the invariant on `placed` takes a long search.
     prove every arc: ArcId, channel: Channel, slot: Slot {
       if placed.has_room(arc, channel, slot) and outcome is :placed(_) {
-        not takes(overlaps.arcs, decision, arc, channel, slot)
+        not slot_meets(overlaps.arcs, decision, arc, channel, slot)
       }
     }
 

@@ -1,7 +1,7 @@
 // What each cell of the report says.
 part columns, reading
 
-import ./assign { Decision, Demand, Outcome, holds, is_measured, takes }
+import ./assign { Decision, Demand, Outcome, is_placed_on, is_allowed, slot_meets }
 import ./fiber { Picoseconds }
 import ./holders { Holders, has_holders, is_first_blocker }
 import ./network { ArcId, Channel, Request }
@@ -29,14 +29,14 @@ spec fn shows_channel(row: Row, plan: Plan, arc: Int, channel: Int) -> Bool {
     and row[frequency_column] == frequency.to_fixed(5)
     and row[delay_column] == fiber.delay(arcs[arc].path(), frequency).text()
     and is_free_row(row)
-      == (every decision in plan.decisions { not takes(arcs, decision, arc, channel, 1) })
+      == (every decision in plan.decisions { not slot_meets(arcs, decision, arc, channel, 1) })
     and (is_free_row(row)
-      or (any decision in plan.decisions { holds(decision, arc, channel) })
+      or (any decision in plan.decisions { is_placed_on(decision, arc, channel) })
       or (is_blocked_row(row)
         and row[lightpath_column] == ""
         and is_first_blocker(row[blocked_by_column], arcs, plan.decisions, arc, channel)))
     and every decision in plan.decisions {
-      if holds(decision, arc, channel) {
+      if is_placed_on(decision, arc, channel) {
         is_lightpath_row(row) and row[lightpath_column] == decision.demand.request.name
       }
     }
@@ -140,7 +140,7 @@ spec fn shows_request(row: Row, decision: Decision, has_widths: Bool) -> Bool {
     and if decision.outcome is :placed(channel) {
       row.size == budget_at + 3
         and row[budget_at + 1] == signed_decimal(channel + 1)
-        and is_measured(decision.demand, channel)
+        and is_allowed(decision.demand, channel)
         and row[budget_at + 2] == decision.demand.delays.on(channel).text()
     } else {
       row.size == budget_at + 2 and is_reason(row[budget_at + 1], decision)

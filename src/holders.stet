@@ -1,5 +1,5 @@
 // Who is named beside each channel in the arcs' tables.
-import ./assign { Decision, Demand, holds, takes }
+import ./assign { Decision, Demand, is_placed_on, slot_meets }
 import ./network { Arc, ArcId, Channel, Network, Request }
 import ./plan { Plan }
 import ./slot { channels_covered, meet }
@@ -22,8 +22,8 @@ pub spec fn is_first_blocker(
 ) -> Bool {
   any at, decision in decisions {
     name == decision.demand.request.name
-      and takes(arcs, decision, arc, channel, 1)
-      and every earlier in 0..at { not takes(arcs, decisions[earlier], arc, channel, 1) }
+      and slot_meets(arcs, decision, arc, channel, 1)
+      and every earlier in 0..at { not slot_meets(arcs, decisions[earlier], arc, channel, 1) }
   }
 }
 
@@ -36,13 +36,13 @@ spec fn is_holder(
   channel: Channel,
 ) -> Bool {
   match holder {
-    some(:lightpath(name)) => (any decision in decisions { holds(decision, arc, channel) })
+    some(:lightpath(name)) => (any decision in decisions { is_placed_on(decision, arc, channel) })
       and every decision in decisions {
-        if holds(decision, arc, channel) { name == decision.demand.request.name }
+        if is_placed_on(decision, arc, channel) { name == decision.demand.request.name }
       }
     some(:blocker(name)) => is_first_blocker(name, arcs, decisions, arc, channel)
-      and every decision in decisions { not holds(decision, arc, channel) }
-    none => every decision in decisions { not takes(arcs, decision, arc, channel, 1) }
+      and every decision in decisions { not is_placed_on(decision, arc, channel) }
+    none => every decision in decisions { not slot_meets(arcs, decision, arc, channel, 1) }
   }
 }
 

@@ -4,12 +4,12 @@ import ./network { Arc, ArcId, Direction }
 // One way through one span, by its name. The slots of the lightpaths in it mustn't overlap.
 pub type Lane = (Text, Direction)
 
-pub spec fn passes(arcs: [Arc], arc: Int, lane: Lane) -> Bool {
+pub spec fn arc_passes(arcs: [Arc], arc: Int, lane: Lane) -> Bool {
   0 <= arc < arcs.size and arcs[arc].direction == lane.1 and arcs[arc].span_names.has(lane.0)
 }
 
 pub spec fn are_overlapping(arcs: [Arc], a: Int, b: Int) -> Bool {
-  a != b and any lane: Lane { passes(arcs, a, lane) and passes(arcs, b, lane) }
+  a != b and any lane: Lane { arc_passes(arcs, a, lane) and arc_passes(arcs, b, lane) }
 }
 
 // Whether a lightpath on this route uses up its slot on the arc, because it crosses that arc or one
@@ -21,7 +21,7 @@ pub spec fn affects(arcs: [Arc], route: [ArcId], arc: ArcId) -> Bool {
 // Whether light on the route goes through the lane more than once, and so collides with itself.
 pub spec fn passes_twice(arcs: [Arc], route: [ArcId], lane: Lane) -> Bool {
   any later in 0..route.size, earlier in 0..later {
-    passes(arcs, route[earlier], lane) and passes(arcs, route[later], lane)
+    arc_passes(arcs, route[earlier], lane) and arc_passes(arcs, route[later], lane)
   }
 }
 
@@ -75,8 +75,8 @@ pub proof fn one_order_follows_the_light(arcs: [Arc]) {
       are_overlapping(arcs, a, b)
     }
   } by {
-    prove passes(arcs, a, (first, arcs[a].direction))
-      and passes(arcs, b, (first, arcs[a].direction))
+    prove arc_passes(arcs, a, (first, arcs[a].direction))
+      and arc_passes(arcs, b, (first, arcs[a].direction))
   }
 }
 
@@ -85,7 +85,7 @@ type Users = Map<Lane, List<ArcId>>
 
 spec fn has_users(users: Users, arcs: [Arc]) -> Bool {
   every lane: Lane, arc: ArcId {
-    (users.get(lane) is some(listed) and listed.has(arc)) == passes(arcs, arc, lane)
+    (users.get(lane) is some(listed) and listed.has(arc)) == arc_passes(arcs, arc, lane)
   }
 }
 
@@ -101,8 +101,8 @@ pub type Overlaps {
   claim @shared.size == @arcs.size and every arc, lanes in @shared {
     every lane: Lane {
       lanes.has(lane)
-        == (passes(@arcs, arc, lane)
-          and any other: ArcId { other != arc and passes(@arcs, other, lane) })
+        == (arc_passes(@arcs, arc, lane)
+          and any other: ArcId { other != arc and arc_passes(@arcs, other, lane) })
     }
   }
 
@@ -116,7 +116,7 @@ fn users_of(arcs: [Arc]) -> Users {
     for done, span in arc.span_names {
       invariant every lane: Lane, user: ArcId {
         (users.get(lane) is some(listed) and listed.has(user))
-          == (passes(arcs[..id], user, lane)
+          == (arc_passes(arcs[..id], user, lane)
             or (user == id and lane.1 == arc.direction and arc.span_names[..done].has(lane.0)))
       }
 
@@ -168,7 +168,7 @@ fn Overlaps.beside(self, arc: ArcId) -> Set<ArcId> {
   lanes = @shared[arc]
   for done, lane in lanes {
     invariant every other: ArcId {
-      found.has(other) == any at in 0..done { passes(@arcs, other, lanes[at]) }
+      found.has(other) == any at in 0..done { arc_passes(@arcs, other, lanes[at]) }
     }
 
     found.extend(arcs_in(@users, lane))
@@ -223,7 +223,7 @@ pub fn Overlaps.repeated_lane(self, route: [ArcId]) -> Lane? {
     }
 
     invariant every later in 0..done, earlier in 0..later, lane: Lane {
-      not (passes(@arcs, route[earlier], lane) and passes(@arcs, route[later], lane))
+      not (arc_passes(@arcs, route[earlier], lane) and arc_passes(@arcs, route[later], lane))
     }
 
     if @shared[arc].first_where(lane => passed.has(lane)) is some(lane) { return lane }

@@ -8,14 +8,15 @@ import ./overlap { Overlaps }
 import ./slot
 
 // Whether light on the route goes through the span in this direction.
-spec fn passes(arcs: [Arc], route: [ArcId], span: Str, direction: Direction) -> Bool {
+spec fn route_passes(arcs: [Arc], route: [ArcId], span: Str, direction: Direction) -> Bool {
   any arc in route {
     arc < arcs.size and arcs[arc].direction == direction and arcs[arc].span_names.has(span)
   }
 }
 
-// Whether no two lightpaths' slots overlap in the same span in the same direction.
-spec fn has_no_collision(arcs: [Arc], decisions: [Decision]) -> Bool {
+// Whether no two lightpaths' slots overlap in the same span in the same direction. Unlike the
+// claims of assign.stet, this goes by the spans' names, and not by which arcs are said to overlap.
+spec fn keeps_lightpaths_apart_in_spans(arcs: [Arc], decisions: [Decision]) -> Bool {
   every later in 0..decisions.size, earlier in 0..later {
     if decisions[later].outcome is :placed(channel)
         and decisions[earlier].outcome is :placed(other)
@@ -26,8 +27,8 @@ spec fn has_no_collision(arcs: [Arc], decisions: [Decision]) -> Bool {
           decisions[later].demand.slot,
         ) {
       every span: Text, direction: Direction {
-        not (passes(arcs, decisions[earlier].demand.request.route, span, direction)
-          and passes(arcs, decisions[later].demand.request.route, span, direction))
+        not (route_passes(arcs, decisions[earlier].demand.request.route, span, direction)
+          and route_passes(arcs, decisions[later].demand.request.route, span, direction))
       }
     }
   }
@@ -42,21 +43,21 @@ spec fn spares_lit_slots(arcs: [Arc], decisions: [Decision]) -> Bool {
         and new.outcome is :placed(channel)
         and slot.meet(own, lit.demand.slot, channel, new.demand.slot) {
       every span: Text, direction: Direction {
-        not (passes(arcs, lit.demand.request.route, span, direction)
-          and passes(arcs, new.demand.request.route, span, direction))
+        not (route_passes(arcs, lit.demand.request.route, span, direction)
+          and route_passes(arcs, new.demand.request.route, span, direction))
       }
     }
   }
 }
 
 proof fn no_clash_is_no_collision(arcs: [Arc], decisions: [Decision]) {
-  require assign.has_no_clash(arcs, decisions)
+  require assign.places_only_on_free_channels(arcs, decisions)
   require every decision in decisions { assign.respects_budget(decision.demand, decision.outcome) }
   require every later in 0..decisions.size, earlier in 0..later {
     not outranks(decisions[later].demand.request, decisions[earlier].demand.request)
   }
 
-  claim has_no_collision(arcs, decisions)
+  claim keeps_lightpaths_apart_in_spans(arcs, decisions)
   claim spares_lit_slots(arcs, decisions)
 
   prove every a: ArcId, b: ArcId, span: Text {
@@ -69,8 +70,8 @@ proof fn no_clash_is_no_collision(arcs: [Arc], decisions: [Decision]) {
       overlap.are_overlapping(arcs, a, b)
     }
   } by {
-    prove overlap.passes(arcs, a, (span, arcs[a].direction))
-      and overlap.passes(arcs, b, (span, arcs[a].direction))
+    prove overlap.arc_passes(arcs, a, (span, arcs[a].direction))
+      and overlap.arc_passes(arcs, b, (span, arcs[a].direction))
   }
 }
 
@@ -91,7 +92,7 @@ spec fn never_loses_to_a_lower_rank(arcs: [Arc], decisions: [Decision]) -> Bool 
       if loser.outcome is not :placed(_) and assign.is_within_budget(loser.demand, channel) {
         any arc in request.route {
           any winner in decisions {
-            assign.bars(arcs, winner, arc, channel, loser.demand)
+            assign.keeps_out(arcs, winner, arc, channel, loser.demand)
               and not outranks(request, winner.demand.request)
           }
         }
@@ -150,8 +151,8 @@ pub type Plan {
       }
   }
 
-  claim assign.has_no_clash(@network.arcs, @decisions)
-  claim has_no_collision(@network.arcs, @decisions)
+  claim assign.places_only_on_free_channels(@network.arcs, @decisions)
+  claim keeps_lightpaths_apart_in_spans(@network.arcs, @decisions)
   claim spares_lit_slots(@network.arcs, @decisions)
 
   // A request is only turned away for the reason that's given.
@@ -163,7 +164,7 @@ pub type Plan {
   // The delay that's looked up for a channel is that channel's.
   claim every decision in @decisions, channel: Channel {
     demand = decision.demand
-    if assign.is_measured(demand, channel) {
+    if assign.is_allowed(demand, channel) {
       reach = demand.request.reach_ghz()
       is_figure(demand.delays.on(channel), @network, demand.request.route, channel, reach)
     }

@@ -61,7 +61,7 @@ pub proof fn a_placed_request_is_within_budget_and_alone(plan: Plan) {
     // Without this step, it takes a long search.
     prove if decision.outcome is :placed(channel) {
       every arc in decision.demand.request.route {
-        holds(decision, arc, channel)
+        is_placed_on(decision, arc, channel)
           and arc < plan.network.arcs.size
           and channel < plan.network.grid.channels
           and shows_channel(report.arcs[arc][channel], plan, arc, channel)
@@ -145,9 +145,9 @@ pub proof fn only_a_placed_or_lit_request_has_a_channel(plan: Plan) {
     prove any decision in plan.decisions {
       holder_cell(row) == decision.demand.request.name
         and if is_blocked_row(row) {
-          takes(plan.network.arcs, decision, arc, channel, 1)
+          slot_meets(plan.network.arcs, decision, arc, channel, 1)
         } else {
-          holds(decision, arc, channel)
+          is_placed_on(decision, arc, channel)
         }
     }
   }
