@@ -1,37 +1,21 @@
 #!/bin/sh
 # Runs $PROGRAM on a large network and on the largest grid, and checks that the report adds up.
 set -eu
+. "$(dirname "$0")/helpers.sh"
 
 # Prints a ring of arcs with ten spans each, and requests that cross one to three of them.
-ring() {
-  awk -v channels="$1" -v arcs="$2" -v requests="$3" '
-    function comma(i) { return i ? "," : "" }
-    BEGIN {
-      printf "{\"grid\":{\"first_thz\":191.3,\"spacing_ghz\":6.25,\"channels\":%d},", channels
-      printf "\"spans\":["
-      for (i = 0; i < arcs * 10; i++)
-        printf "%s{\"name\":\"s%d\",\"strength_ps\":%d.%02d,\"axis_degrees\":%d}",
-          comma(i), i, i % 2, i * 37 % 100, i * 67 % 180
-      printf "],\"arcs\":["
-      for (i = 0; i < arcs; i++) {
-        printf "%s{\"name\":\"a%d\",\"direction\":\"%s\",\"spans\":[",
-          comma(i), i, i % 3 ? "forward" : "backward"
-        for (j = 0; j < 10; j++) printf "%s\"s%d\"", comma(j), i * 10 + j
-        printf "]}"
-      }
-      printf "],\"requests\":["
-      for (i = 0; i < requests; i++) {
-        printf "%s{\"name\":\"r%d\",\"rate_gbps\":%d,\"budget_ps\":%d,\"route\":[",
-          comma(i), i, 100 * (1 + i % 4), 1 + i % 7
-        for (j = 0; j <= i % 3; j++) printf "%s\"a%d\"", comma(j), (i + j) % arcs
-        printf "]}"
-      }
-      print "]}"
-    }'
+mixed_routes() {
+  print_ring '
+    grid(191.3, 6.25, channels)
+    for (i = 0; i < arcs * 10; i++) span(i % 2 + i * 37 % 100 / 100, i * 67 % 180)
+    for (i = 0; i < arcs; i++) arc("a" i, i % 3 ? "forward" : "backward", i * 10, 10)
+    for (i = 0; i < requests; i++)
+      request("r" i, names("a", i, 1 + i % 3, arcs, 1), 100 * (1 + i % 4), 1 + i % 7)
+  ' -v channels="$1" -v arcs="$2" -v requests="$3"
 }
 
 check() {
-  ring "$@" | "$PROGRAM" - > out
+  mixed_routes "$@" | "$PROGRAM" - > out
   awk -v rows="$(($1 * $2))" -v requests="$3" '
     /^(Arc|Placed:|Unplaced:) / { section = $1; getline; next }
     NF == 0 { next }

@@ -1,40 +1,32 @@
 #!/bin/sh
 # Runs $PROGRAM on large rings whose arcs overlap, and checks the report against the spans.
 set -eu
+. "$(dirname "$0")/helpers.sh"
 
 # Prints a ring with an arc each way for every run of spans up to a given length. An arc's name has
 # its direction, its first span and its length, and a request's name begins with its arc's.
-ring() {
-  awk -v channels="$1" -v spans="$2" -v longest="$3" -v requests="$4" '
-    function comma(i) { return i ? "," : "" }
-    function direction(i) { return i % 2 ? "backward" : "forward" }
-    function first(i) { return int(i / 2) % spans }
-    function count(i) { return 1 + int(i / 2 / spans) }
-    function arc(i) { return direction(i) "-" first(i) "-" count(i) }
-    BEGIN {
-      printf "{\"grid\":{\"first_thz\":191.3,\"spacing_ghz\":6.25,\"channels\":%d},", channels
-      printf "\"spans\":["
-      for (i = 0; i < spans; i++)
-        printf "%s{\"name\":\"s%d\",\"strength_ps\":0.%02d,\"axis_degrees\":%d}",
-          comma(i), i, i * 37 % 100, i * 67 % 180
-      printf "],\"arcs\":["
-      arcs = 2 * spans * longest
-      for (i = 0; i < arcs; i++) {
-        printf "%s{\"name\":\"%s\",\"direction\":\"%s\",\"spans\":[", comma(i), arc(i), direction(i)
-        for (j = 0; j < count(i); j++) printf "%s\"s%d\"", comma(j), (first(i) + j) % spans
-        printf "]}"
-      }
-      printf "],\"requests\":["
-      for (i = 0; i < requests; i++)
-        printf "%s{\"name\":\"%s-%d\",\"route\":[\"%s\"],\"rate_gbps\":%d,\"budget_ps\":%d}",
-          comma(i), arc(i % arcs), i, arc(i % arcs), 100 * (1 + i % 3), 1 + i % 7
-      print "]}"
-    }'
+overlapping_arcs() {
+  print_ring '
+    grid(191.3, 6.25, channels)
+    for (i = 0; i < spans; i++) span(i * 37 % 100 / 100, i * 67 % 180)
+    arcs = 2 * spans * longest
+    for (i = 0; i < arcs; i++) {
+      direction = i % 2 ? "backward" : "forward"
+      first = int(i / 2) % spans
+      count = 1 + int(i / 2 / spans)
+      arc_names[i] = direction "-" first "-" count
+      arc(arc_names[i], direction, first, count)
+    }
+    for (i = 0; i < requests; i++) {
+      own = arc_names[i % arcs]
+      request(own "-" i, "\"" own "\"", 100 * (1 + i % 3), 1 + i % 7)
+    }
+  ' -v channels="$1" -v spans="$2" -v longest="$3" -v requests="$4"
 }
 
 # Reads the report twice: for the spans that the lightpaths use, and then for the arcs' tables.
 check() {
-  ring "$@" | "$PROGRAM" - > out
+  overlapping_arcs "$@" | "$PROGRAM" - > out
   awk -v spans="$2" '
     function lane(part, at) { return part[1] " s" (part[2] + at) % spans }
     /^(Arc|Placed:|Unplaced:) / { section = $1; arc = $2; getline; next }
