@@ -1,4 +1,5 @@
 import random
+import ./helpers { DrawnSpan }
 import ./input
 import ./network { ChannelCount, Grid }
 
@@ -51,11 +52,6 @@ test round_up {
 test "a delay that's a whole number of steps stays as it is" (femtoseconds: u32) {
   expect round_up(F64(femtoseconds) / 1000.0).units == femtoseconds
 }
-
-// Whole numbers make for evenly spread spans, where generated floats favor the extremes.
-data DrawnSpan { femtoseconds: u16, degrees: u8 }
-
-fn DrawnSpan.span(self) -> Span { span(F64(@femtoseconds) / 1000.0, F64(@degrees)) }
 
 // The textbook concatenation rule, with no quaternions and no derivatives: each span turns the
 // dispersion vector so far about its own axis (by Rodrigues' formula), and then adds its own.

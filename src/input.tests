@@ -211,20 +211,20 @@ test "a grid is accepted if its last channel prints as 1000.00000, and no higher
 }
 
 // Few spans, so that arcs often share them.
-type DrawnSpan = a | b | c | d
+type SpanName = a | b | c | d
 
-data DrawnArc { first: DrawnSpan, more: List<DrawnSpan>, direction: Direction }
+data DrawnArcEntry { first: SpanName, more: List<SpanName>, direction: Direction }
 
-fn DrawnArc.names(self) -> List<Text> {
+fn DrawnArcEntry.names(self) -> List<Text> {
   var names = List<Text>()
   for span in [@first] + @more { names.push_unique(span.name) }
   names
 }
 
-fn document_of(arcs: [DrawnArc]) -> Document {
+fn document_of(arcs: [DrawnArcEntry]) -> Document {
   Document {
     grid: Grid { first_thz: 194.0, spacing_ghz: 200.0, channels: 1 },
-    spans: DrawnSpan.all.map(span => SpanEntry {
+    spans: SpanName.all.map(span => SpanEntry {
       name: span.name,
       strength_ps: 1.0,
       axis_degrees: 0.0,
@@ -238,7 +238,7 @@ fn document_of(arcs: [DrawnArc]) -> Document {
 }
 
 test "arcs are refused just when two list a pair of neighbors both ways, and the message says which" (
-  arcs: [DrawnArc; 3],
+  arcs: [DrawnArcEntry; 3],
 ) {
   // Each span's name is one letter, so neighbors make a word of two.
   words = arcs.map(arc => arc.names().join(""))

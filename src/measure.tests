@@ -1,11 +1,10 @@
-import ./fiber { Span, Stretch }
-import ./helpers { lone_arc }
+import ./fiber { Stretch }
+import ./helpers { DrawnArcId, DrawnSpan, lone_arc, spans_of }
 import ./network { Arc, Channel, Gigahertz, Grid, Width }
 
 test "light on a route meets its arcs in the route's order, and each in its own direction" {
-  [a, b, c, d] = [(1.1, 0.0), (2.3, 20.0), (3.7, 35.0), (4.3, 10.0)].map(
-    ((strength_ps, axis_degrees)) => Span { strength_ps, axis_degrees }
-  ) else panic("there are four")
+  [a, b, c, d] =
+    spans_of([(1.1, 0.0), (2.3, 20.0), (3.7, 35.0), (4.3, 10.0)]) else panic("there are four")
   arcs: List<Arc> = [lone_arc("ab", [a, b], :forward), lone_arc("dc", [c, d], :backward)]
   grid = Grid { first_thz: 194.0, spacing_ghz: 200.0, channels: 1 }
   requests: List<Request> = [request([0, 1], none), request([1, 0], none)]
@@ -32,20 +31,13 @@ test "a width is checked out to its half, rounded up" {
 
 test "a peak counts if it's within reach of the center, on either side" {
   // The delay peaks at 6.5 ps at 194 THz, which is 38 GHz from each channel.
-  spans = [(3.0, 0.0), (2.5, 45.0), (3.0, 0.0)].map(((strength_ps, axis_degrees)) => Span {
-    strength_ps,
-    axis_degrees,
-  })
-
+  spans = spans_of([(3.0, 0.0), (2.5, 45.0), (3.0, 0.0)])
   grid = Grid { first_thz: 193.962, spacing_ghz: 76.0, channels: 2 }
   requests: List<Request> = [request([0], 70), request([0], 75), request([0], 200)]
   found = figures(Network { grid, arcs: [lone_arc("a", spans, :forward)], requests })
   expect found[0] == [6.499, 6.499] and found[1] == [6.5, 6.5] and found[2] == [6.5, 6.5]
 }
 
-// Whole numbers make for evenly spread spans, where generated floats favor the extremes.
-type DrawnSpans = [(u16, u8); 3]
-type DrawnArc = Int where 0 <= it <= 2
 type DrawnChannel = Int where 0 <= it <= 1
 type DrawnWidth = Int where 1 <= it <= 12
 
@@ -65,14 +57,11 @@ fn model_figure(network: Network, signal: Request, center_ghz: Int) -> Picosecon
 }
 
 test "each figure is the largest across the request's own width, whatever the others' are" (
-  drawn_arcs: [DrawnSpans; 3],
-  drawn_requests: [(DrawnArc, DrawnArc, DrawnWidth?, DrawnChannel?); 4],
+  drawn_arcs: [[DrawnSpan; 3]; 3],
+  drawn_requests: [(DrawnArcId, DrawnArcId, DrawnWidth?, DrawnChannel?); 4],
 ) {
   arcs = List.filled_by(3, at => {
-    spans = drawn_arcs[at].map(((femtoseconds, degrees)) => {
-      Span { strength_ps: F64(femtoseconds) / 1000.0, axis_degrees: F64(degrees) }
-    })
-
+    spans = drawn_arcs[at].map(one => one.span())
     lone_arc("a{at}", spans, if at == 1 { :backward } else { :forward })
   })
 

@@ -1,12 +1,10 @@
 import tasks
 import ./assign { Outcome }
-import ./fiber { Span }
-import ./helpers { lone_arc }
+import ./helpers { DrawnSpan, lone_arc, spans_of }
 import ./network { Arc, ArcId, Budget, Channel, Direction, Gigahertz, Grid, Rate, Request, Width }
 
 fn arc(spans: [(F64, F64)], direction: Direction = :forward) -> Arc {
-  listed = spans.map(((strength_ps, axis_degrees)) => Span { strength_ps, axis_degrees })
-  lone_arc("a", listed, direction)
+  lone_arc("a", spans_of(spans), direction)
 }
 
 // Gives each arc a fiber to itself.
@@ -71,24 +69,19 @@ test "an arc's direction decides which of its ends meets the next arc" {
 
 test "a network may have no requests" { expect outcomes([], []).is_empty() }
 
-// Whole numbers make for evenly spread spans, where generated floats favor the extremes.
-data DrawnArc { spans: List<(u16, u8)>, direction: Direction, is_relisted_for_way_back: Bool }
+// An arc of a route, and how its opposite is written on the way back.
+data DrawnHop { spans: List<DrawnSpan>, direction: Direction, is_relisted_for_way_back: Bool }
 
-fn DrawnArc.there(self) -> Arc {
-  arc(
-    @spans.map(((femtoseconds, degrees)) => (F64(femtoseconds) / 1000.0, F64(degrees))),
-    @direction,
-  )
-}
+fn DrawnHop.there(self) -> Arc { lone_arc("a", @spans.map(one => one.span()), @direction) }
 
-fn DrawnArc.back(self) -> Arc {
+fn DrawnHop.back(self) -> Arc {
   there = @there()
   if @is_relisted_for_way_back { return Arc { ..there, spans: there.spans.reversed() } }
   Arc { ..there, direction: if @direction is :forward { :backward } else { :forward } }
 }
 
 test "a route has the same figures and outcome when the whole of it is travelled back" (
-  drawn: List<DrawnArc>,
+  drawn: List<DrawnHop>,
   budget: Budget,
 ) {
   hops = drawn.size

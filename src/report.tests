@@ -1,19 +1,19 @@
 // These tests read the printed report back, and hold it to the rules as a planner would.
 import ./fiber { Picoseconds, Span }
+import ./helpers { DrawnArcId }
 import ./measure
 import ./network { ArcId, Channel, Direction, Gigahertz, Grid, Network, Request, Width }
 
 // Few values, so that requests often compete, and delays often tie with budgets.
 type Level = Int where 0 <= it <= 7
 type Channels = Int where 1 <= it <= 4
-type DrawnArc = Int where 0 <= it <= 2
 
 // A common span is the same fiber as the other arcs' common spans at that place in their lists.
-data DrawnSpan { strength: Level, axis: Level, is_common: Bool }
+data LevelSpan { strength: Level, axis: Level, is_common: Bool }
 
-data DrawnRequest { first: DrawnArc, more: List<DrawnArc>, rate: Level, budget: Level }
+data DrawnRequest { first: DrawnArcId, more: List<DrawnArcId>, rate: Level, budget: Level }
 
-fn DrawnSpan.span(self) -> Span {
+fn LevelSpan.span(self) -> Span {
   Span { strength_ps: 0.37 * F64(@strength), axis_degrees: 22.5 * F64(@axis) }
 }
 
@@ -68,7 +68,7 @@ fn route_figure(
   max(worst, fiber.delay(spans, 193.0 + 0.125 * F64(channel)))
 }
 
-type DrawnArcs = [([DrawnSpan; 3], Direction); 3]
+type DrawnArcs = [([LevelSpan; 3], Direction); 3]
 
 fn network_of(arcs: DrawnArcs, requests: [DrawnRequest], channels: Channels) -> Network {
   Network {
