@@ -25,22 +25,44 @@ fn DrawnRequest.request(self, name: Str) -> Request {
 
 fn rate_of(level: Level) -> network.Rate { network.Gigabits.units(100_000 * (level + 1)) }
 
-// Returns the words of each row of a section, without its heading, its column titles or anything
-// under "blocked by".
-fn rows_of(section: Str) -> List<Row> {
-  section.lines()
-    .map(line => line.first_bytes(blocked_by_column(section) else line.size))
-    .filter(line => not line.starts_with("Placed") and not line.starts_with("Arc"))
-    .map(line => line.words().map(word => "{word}"))
-    .filter(row => row[0] != "Unplaced:" and row[0] != "request" and row[0] != "channel")
+// A table as it's printed.
+data Table {
+  lines: List<Text>,      // all of it, with one space between words
+  rows: List<Row>,        // the words of each row, without any under "blocked by"
+  blockers: List<Text>?,  // what each row has under "blocked by", if there's such a column
 }
 
-fn blocked_by_column(section: Str) -> Int? { (try section.lines().get(1)).find_bytes("blocked by") }
+data Printed { arcs: List<Table>, placed: Table, unplaced: Table }
 
-// Returns what's under "blocked by" for each channel, or none if the table has no such column.
-fn blockers_in(section: Str) -> List<Text>? {
-  column = try blocked_by_column(section)
-  section.lines()[2..].map(line => "{line[min(column, line.size)..]}")
+fn squeezed_lines(report: Str) -> List<Text> {
+  report.lines().map(line => line.words().list().join(" "))
+}
+
+// Reads a heading, and then any column titles and rows.
+fn Table.read(section: Str) -> Table {
+  lines = section.lines()
+  body = lines[min(2, lines.size)..]
+  blocked_by = (lines.get(1) else "").find_bytes("blocked by")
+  Table {
+    lines: squeezed_lines(section),
+    rows: body.map(
+      line => line.first_bytes(blocked_by else line.size).words().map(word => "{word}")
+    ),
+    blockers: blocked_by.map(column => body.map(line => "{line[min(column, line.size)..]}")),
+  }
+}
+
+// Plans the network, and reads its report back.
+fn printed(drawn: Network) -> Printed {
+  tables = text(plan.make(drawn)).split_text("\n\n").map(section => Table.read(section))
+  count = drawn.arcs.size
+  expect tables.size == count + 2
+  Printed { arcs: tables[..count], placed: tables[count], unplaced: tables[count + 1] }
+}
+
+// Returns the channel that a number in the report stands for.
+fn channel_of(number: Str) -> Channel {
+  (number.to_int() else panic("{number} isn't a channel")) - 1
 }
 
 fn overlap(a: Arc, b: Arc) -> Bool {
@@ -117,7 +139,7 @@ test "every cell is printed, in its place and under its own heading" (
   if not rows.unplaced.is_empty() { expected.push("request Gb/s budget ps reason") }
   expected += rows.unplaced.map(row => row.join(" "))
 
-  expect text(made).lines().map(line => line.words().list().join(" ")) == expected
+  expect squeezed_lines(text(made)) == expected
 }
 
 test "the printed report keeps every rule" (
@@ -126,13 +148,10 @@ test "the printed report keeps every rule" (
   channels: Channels,
 ) {
   drawn = network_of(arcs, requests, channels)
-  report = text(plan.make(drawn))
-  sections = report.split_text("\n\n").map(section => rows_of(section))
-  blockers = report.split_text("\n\n").map(section => blockers_in(section))
-  expect sections.size == 5
-  tables = sections[..3]
-  placed = sections[3]
-  unplaced = sections[4]
+  report = printed(drawn)
+  tables = report.arcs.map(one => one.rows)
+  placed = report.placed.rows
+  unplaced = report.unplaced.rows
   expect tables.all(rows => rows.size == channels)
   expect placed.size + unplaced.size == requests.size
 
@@ -140,7 +159,7 @@ test "the printed report keeps every rule" (
     figures = List.filled_by(channels, at => route_figure(drawn, tables, request.route, at))
     appearances = tables.sum(rows => rows.count(row => row.get(4) == request.name))
     if placed.first_where(row => row[0] == request.name) is some(row) {
-      channel = (row[3].to_int() else panic("that isn't a channel")) - 1
+      channel = channel_of(row[3])
       expect figure(row[4]) == figures[channel] and figures[channel] <= request.budget_ps
 
       // A cell has room for one name, so this also shows that no channel is shared.
@@ -158,7 +177,7 @@ test "the printed report keeps every rule" (
       if delay > request.budget_ps { continue }
       expect request.route.any(arc => rivals.any(rival => {
         tables[arc][channel].get(4) == rival.name
-          or (blockers[arc] is some(names) and names[channel] == rival.name)
+          or (report.arcs[arc].blockers is some(names) and names[channel] == rival.name)
       }))
     }
   }
@@ -170,9 +189,9 @@ test "no two lightpaths meet in a span, and a table names the first that blocks 
   channels: Channels,
 ) {
   drawn = network_of(arcs, requests, channels)
-  sections = text(plan.make(drawn)).split_text("\n\n").list()
-  tables = sections[..3].map(section => rows_of(section))
-  placed_in_order = rows_of(sections[3]).map(row => row[0])
+  report = printed(drawn)
+  tables = report.arcs.map(one => one.rows)
+  placed_in_order = report.placed.rows.map(row => row[0])
   for at, arc in drawn.arcs {
     overlapping = [0, 1, 2].filter(other => overlap(arc, drawn.arcs[other]))
     expected: List<Text> = List.filled_by(channels, channel => {
@@ -185,7 +204,7 @@ test "no two lightpaths meet in a span, and a table names the first that blocks 
       placed_in_order.first_where(name => rivals.has(name)) else ""
     })
 
-    expect blockers_in(sections[at]) == if overlapping.is_empty() { none } else { expected }
+    expect report.arcs[at].blockers == if overlapping.is_empty() { none } else { expected }
   }
 }
 
@@ -320,12 +339,11 @@ fn light(drawn: Network, channels: DrawnChannels) -> Network {
 fn expect_models_report(drawn: Network) {
   channels = drawn.grid.channels
   (lightpaths, with_reserved, request_lines) = model_plan(drawn)
-  sections = text(plan.make(drawn)).split_text("\n\n").list()
-  expect sections[3..].join("\n\n").lines().map(line => line.words().list().join(" "))
-    == request_lines
+  report = printed(drawn)
+  expect report.placed.lines + [""] + report.unplaced.lines == request_lines
 
   for at, arc in drawn.arcs {
-    rows = rows_of(sections[at])
+    rows = report.arcs[at].rows
     blocked_by: List<Text> = List.filled_by(channels, channel => {
       here = lightpaths.first_where(one => one.channel == channel and one.request.route.has(at))
       expect rows[channel].get(4) == here?.request.name
@@ -340,7 +358,7 @@ fn expect_models_report(drawn: Network) {
     has_column = drawn.arcs.any(other => overlap(arc, other))
       or drawn.requests.any(request => slot_mhz(request) > spacing_mhz)
       or with_reserved.size > lightpaths.size
-    expect blockers_in(sections[at]) == if has_column { blocked_by } else { none }
+    expect report.arcs[at].blockers == if has_column { blocked_by } else { none }
   }
 }
 
@@ -372,10 +390,9 @@ test "lit requests fare the same without the others" (
   expect plan.make(drawn).decisions[..alone.requests.size] == plan.make(alone).decisions
 }
 
-// Returns the name and the channel's number in each row under Placed.
-fn printed_channels(drawn: Network) -> Map<Text, Text> {
-  placed = rows_of(text(plan.make(drawn)).split_text("\n\n").list()[3])
-  Map.of(placed, row => (row[0], row[row.size - 2]))
+// Returns the name and the channel in each row under Placed.
+fn printed_channels(drawn: Network) -> Map<Text, Channel> {
+  Map.of(printed(drawn).placed.rows, row => (row[0], channel_of(row[row.size - 2])))
 }
 
 test "new traffic is never printed in a lit request's slot, whatever became of that one" (
@@ -386,10 +403,10 @@ test "new traffic is never printed in a lit request's slot, whatever became of t
 ) {
   drawn = light(wide_network(arcs, requests, channels), lit)
   live = drawn.requests.filter_map(one => one.channel.map(own => lightpath_on(one, own)))
-  printed = printed_channels(drawn)
+  placed = printed_channels(drawn)
   for request in drawn.requests.filter(one => one.channel is none) {
-    number = printed.get(request.name) else continue
-    new = lightpath_on(request, (number.to_int() else panic("that isn't a channel")) - 1)
+    channel = placed.get(request.name) else continue
+    new = lightpath_on(request, channel)
     for arc in request.route {
       expect not live.any(one => one.covers(drawn.arcs, arc, new.low_mhz, new.high_mhz))
     }
@@ -406,16 +423,13 @@ test "copying each channel under Placed into its request keeps the plan, whateve
   drawn = light(wide_network(arcs, requests, channels), lit)
   before = printed_channels(drawn)
   kept = drawn.requests.map(request => {
-    number = before.get(request.name) else return request
-    Request {
-      ..request,
-      channel: Channel((number.to_int() else panic("that isn't a channel")) - 1),
-    }
+    channel = before.get(request.name) else return request
+    Request { ..request, channel }
   })
 
   expect printed_channels(Network { ..drawn, requests: kept }) == before
 
   newcomers = List.filled_by(added.size, at => added[at].request("new{at}"))
   after = printed_channels(Network { ..drawn, requests: newcomers + kept })
-  expect before.all((name, number) => after.get(name) == number)
+  expect before.all((name, channel) => after.get(name) == channel)
 }
