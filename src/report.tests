@@ -1,7 +1,7 @@
 // These tests read the printed report back, and hold it to the rules as a planner would.
 import ./fiber { Picoseconds, Span }
 import ./helpers { DrawnArcId }
-import ./measure
+import ./model { lightpath_on, model_plan, overlap, reason_among, slot_mhz, spacing_mhz }
 import ./network { ArcId, Channel, Direction, Gigahertz, Grid, Network, Request, Width }
 
 // Few values, so that requests often compete, and delays often tie with budgets.
@@ -24,6 +24,60 @@ fn DrawnRequest.request(self, name: Str) -> Request {
 }
 
 fn rate_of(level: Level) -> network.Rate { network.Gigabits.units(100_000 * (level + 1)) }
+
+type DrawnArcs = [([LevelSpan; 3], Direction); 3]
+
+fn network_of(arcs: DrawnArcs, requests: [DrawnRequest], channels: Channels) -> Network {
+  Network {
+    grid: Grid { first_thz: 193.0, spacing_ghz: 125.0, channels },
+    arcs: List.filled_by(arcs.size, at => {
+      (spans, direction) = arcs[at]
+      Arc {
+        name: "a{at}",
+        spans: List.filled_by(
+          3,
+          place => arcs[if spans[place].is_common { 0 } else { at }].0[place].span(),
+        ),
+        span_names: List.filled_by(3, place => if spans[place].is_common {
+          "s{place}"
+        } else {
+          "s{place}.{at}"
+        }),
+        direction,
+      }
+    }),
+    requests: List.filled_by(requests.size, at => requests[at].request("r{at}")),
+  }
+}
+
+type WideChannels = Int where 1 <= it <= 9
+
+// Each request comes with the level of its width, if it has one.
+type WideRequests = [(DrawnRequest, Level?); 6]
+
+fn wide_network(arcs: DrawnArcs, requests: WideRequests, channels: WideChannels) -> Network {
+  narrow = network_of(arcs, requests.map(one => one.0), 1)
+  Network {
+    grid: Grid { first_thz: 193.0, spacing_ghz: F64(spacing_mhz) / 1000.0, channels },
+    arcs: narrow.arcs,
+    requests: List.filled_by(requests.size, at => Request {
+      ..narrow.requests[at],
+      width_ghz: requests[at].1.map(level => Width(Gigahertz.units(1000 * (level + 1)))),
+    }),
+  }
+}
+
+// The channel that each request is lit on, if it is. It wraps around a smaller grid.
+type DrawnChannels = [WideChannels?; 6]
+
+fn light(drawn: Network, channels: DrawnChannels) -> Network {
+  requests = List.filled_by(drawn.requests.size, at => Request {
+    ..drawn.requests[at],
+    channel: channels[at].map(number => Channel(number % drawn.grid.channels)),
+  })
+
+  Network { ..drawn, requests }
+}
 
 // A table as it's printed.
 data Table {
@@ -65,12 +119,6 @@ fn channel_of(number: Str) -> Channel {
   (number.to_int() else panic("{number} isn't a channel")) - 1
 }
 
-fn overlap(a: Arc, b: Arc) -> Bool {
-  a.name != b.name
-    and a.direction == b.direction
-    and a.span_names.any(span => b.span_names.has(span))
-}
-
 fn figure(cell: Str) -> Picoseconds { Picoseconds.read(cell) else panic("{cell} isn't a delay") }
 
 // Returns the delay that counts for a route: its arcs' printed figures, or its own if that's more.
@@ -88,31 +136,6 @@ fn route_figure(
   }
 
   max(worst, fiber.delay(spans, 193.0 + 0.125 * F64(channel)))
-}
-
-type DrawnArcs = [([LevelSpan; 3], Direction); 3]
-
-fn network_of(arcs: DrawnArcs, requests: [DrawnRequest], channels: Channels) -> Network {
-  Network {
-    grid: Grid { first_thz: 193.0, spacing_ghz: 125.0, channels },
-    arcs: List.filled_by(arcs.size, at => {
-      (spans, direction) = arcs[at]
-      Arc {
-        name: "a{at}",
-        spans: List.filled_by(
-          3,
-          place => arcs[if spans[place].is_common { 0 } else { at }].0[place].span(),
-        ),
-        span_names: List.filled_by(3, place => if spans[place].is_common {
-          "s{place}"
-        } else {
-          "s{place}.{at}"
-        }),
-        direction,
-      }
-    }),
-    requests: List.filled_by(requests.size, at => requests[at].request("r{at}")),
-  }
 }
 
 // The proofs stop at the cells, so this covers the rest of the way to the text.
@@ -170,7 +193,8 @@ test "the printed report keeps every rule" (
 
     row = unplaced.first_where(other => other[0] == request.name) else panic("a request is missing")
     expect appearances == 0
-    expect row[3..].join(" ") == expected_reason(figures, request.budget_ps)
+    reason = reason_among(List.filled_by(channels, channel => channel), figures, request.budget_ps)
+    expect row[3..].join(" ") == reason.words()
 
     rivals = drawn.requests.filter(rival => rival.rate_gbps >= request.rate_gbps)
     for channel, delay in figures {
@@ -208,156 +232,30 @@ test "no two lightpaths meet in a span, and a table names the first that blocks 
   }
 }
 
-fn expected_reason(figures: [Picoseconds], budget: Picoseconds) -> Text {
-  match figures.count(delay => delay <= budget) {
-    0 => {
-      least = figures.sorted()[0]
-      number = (figures.find(least) else panic("it came from this list")) + 1
-      "over budget on every channel; the best is channel {number} at {least.text()} ps"
-    }
-    1 => "the only channel within budget is taken"
-    usable => "all {usable} channels within budget are taken"
-  }
-}
-
-// What follows is a plain model of the rules on widths and lit requests. It works in whole MHz
-// above the first channel, and knows nothing of halves of spacings or of margins.
-const spacing_mhz = 2000
-
-type WideChannels = Int where 1 <= it <= 9
-
-data Lightpath { request: Request, channel: Int, low_mhz: Int, high_mhz: Int }
-
-fn slot_mhz(request: Request) -> Int { (request.width_ghz?.units else 1).round_up(spacing_mhz) }
-
-fn lightpath_on(request: Request, channel: Int) -> Lightpath {
-  center = channel * spacing_mhz
-  half = slot_mhz(request) / 2
-  Lightpath { request, channel, low_mhz: center - half, high_mhz: center + half }
-}
-
-fn Lightpath.covers(self, arcs: [Arc], arc: ArcId, low_mhz: Int, high_mhz: Int) -> Bool {
-  @low_mhz < high_mhz
-    and low_mhz < @high_mhz
-    and @request.route.any(own => own == arc or overlap(arcs[own], arcs[arc]))
-}
-
-// The tests of `measure` cover these figures. They're for every channel, even if the request is
-// lit.
-fn figures_of(drawn: Network, request: Request) -> List<Picoseconds> {
-  measure.all(drawn, [Request { ..request, channel: none }]).requests[0].figures
-}
-
-// Returns the placed lightpaths, those together with the reserved ones in the order that they're
-// decided, and the report's last two sections.
-fn model_plan(drawn: Network) -> (List<Lightpath>, List<Lightpath>, List<Text>) {
-  has_widths = drawn.requests.any(request => request.width_ghz is not none)
-  titles = if has_widths { "request Gb/s width GHz budget ps" } else { "request Gb/s budget ps" }
-  var lightpaths = List<Lightpath>(), with_reserved = List<Lightpath>()
-  var placed = List<Text>(), unplaced = List<Text>()
-  by_rate = drawn.requests.sorted_by(one => -one.rate_gbps)
-  for request in by_rate.filter(one => one.channel is not none)
-      + by_rate.filter(one => one.channel is none) {
-    width = request.width_ghz.map(given => " {F64(given.units) / 1000.0}") else " -"
-    start = "{request.name} {request.rate_gbps.units / 1000}{if has_widths { width } else { "" }}"
-      + " {request.budget_ps.text()}"
-    figures = figures_of(drawn, request)
-    top_mhz = drawn.grid.channels * spacing_mhz - spacing_mhz / 2
-    inside = List
-      .filled_by(drawn.grid.channels, channel => lightpath_on(request, channel))
-      .filter(one => one.low_mhz >= -spacing_mhz / 2 and one.high_mhz <= top_mhz)
-      .filter(one => request.channel is none or request.channel == one.channel)
-    within = inside.filter(one => figures[one.channel] <= request.budget_ps)
-    rivals = if request.channel is none { with_reserved } else { lightpaths }
-    free = inside.filter(one => request.route.all(arc => {
-      not rivals.any(other => other.covers(drawn.arcs, arc, one.low_mhz, one.high_mhz))
-    }))
-
-    usable = free.filter(one => figures[one.channel] <= request.budget_ps)
-    if usable.min_by(one => (-figures[one.channel].units, one.channel)) is some(chosen) {
-      placed.push("{start} {chosen.channel + 1} {figures[chosen.channel].text()}")
-      lightpaths.push(chosen)
-      with_reserved.push(chosen)
-    } else if request.channel is some(own) {
-      with_reserved.push(lightpath_on(request, own))
-      unplaced.push(
-        if inside.is_empty() {
-          "{start} too wide for channel {own + 1}"
-        } else if free.is_empty() {
-          "{start} channel {own + 1} is taken"
-        } else {
-          "{start} over budget on channel {own + 1} at {figures[own].text()} ps"
-        }
-      )
-    } else if not within.is_empty() {
-      reason = expected_reason(within.map(one => figures[one.channel]), request.budget_ps)
-      unplaced.push("{start} {reason}")
-    } else if inside.min_by(one => (figures[one.channel].units, one.channel)) is some(best) {
-      unplaced.push(
-        "{start} over budget on every channel; the best is channel {best.channel + 1}"
-          + " at {figures[best.channel].text()} ps"
-      )
-    } else {
-      unplaced.push("{start} too wide for the grid")
-    }
-  }
-
-  var lines: List<Text> = ["Placed: {placed.size} of {drawn.requests.size}"]
-  if not placed.is_empty() { lines += ["{titles} channel DGD ps"] + placed }
-  lines += ["", "Unplaced: {unplaced.size} of {drawn.requests.size}"]
-  if not unplaced.is_empty() { lines += ["{titles} reason"] + unplaced }
-  (lightpaths, with_reserved, lines)
-}
-
-// Each request comes with the level of its width, if it has one.
-type WideRequests = [(DrawnRequest, Level?); 6]
-
-fn wide_network(arcs: DrawnArcs, requests: WideRequests, channels: WideChannels) -> Network {
-  narrow = network_of(arcs, requests.map(one => one.0), 1)
-  Network {
-    grid: Grid { first_thz: 193.0, spacing_ghz: F64(spacing_mhz) / 1000.0, channels },
-    arcs: narrow.arcs,
-    requests: List.filled_by(requests.size, at => Request {
-      ..narrow.requests[at],
-      width_ghz: requests[at].1.map(level => Width(Gigahertz.units(1000 * (level + 1)))),
-    }),
-  }
-}
-
-// The channel that each request is lit on, if it is. It wraps around a smaller grid.
-type DrawnChannels = [WideChannels?; 6]
-
-fn light(drawn: Network, channels: DrawnChannels) -> Network {
-  requests = List.filled_by(drawn.requests.size, at => Request {
-    ..drawn.requests[at],
-    channel: channels[at].map(number => Channel(number % drawn.grid.channels)),
-  })
-
-  Network { ..drawn, requests }
-}
-
 fn expect_models_report(drawn: Network) {
   channels = drawn.grid.channels
-  (lightpaths, with_reserved, request_lines) = model_plan(drawn)
+  expected = model_plan(drawn)
   report = printed(drawn)
-  expect report.placed.lines + [""] + report.unplaced.lines == request_lines
+  expect report.placed.lines + [""] + report.unplaced.lines == expected.request_lines()
 
   for at, arc in drawn.arcs {
     rows = report.arcs[at].rows
     blocked_by: List<Text> = List.filled_by(channels, channel => {
-      here = lightpaths.first_where(one => one.channel == channel and one.request.route.has(at))
+      here =
+        expected.placed.first_where(one => one.channel == channel and one.request.route.has(at))
       expect rows[channel].get(4) == here?.request.name
       if here is not none { return "" }
 
       low_mhz = channel * spacing_mhz - spacing_mhz / 2
-      first =
-        with_reserved.first_where(one => one.covers(drawn.arcs, at, low_mhz, low_mhz + spacing_mhz))
+      first = expected.placed_or_reserved.first_where(
+        one => one.covers(drawn.arcs, at, low_mhz, low_mhz + spacing_mhz)
+      )
       first?.request.name else ""
     })
 
     has_column = drawn.arcs.any(other => overlap(arc, other))
       or drawn.requests.any(request => slot_mhz(request) > spacing_mhz)
-      or with_reserved.size > lightpaths.size
+      or expected.placed_or_reserved.size > expected.placed.size
     expect report.arcs[at].blockers == if has_column { blocked_by } else { none }
   }
 }
