@@ -2,13 +2,12 @@
 import json { Json }
 import unicode
 import ./fiber { Axis, Span, Strength }
+import ./invalid { Invalid }
 import ./network {
-  Arc, ArcId, Budget, Channel, ChannelCount, Direction, Grid, Network, Rate, Request, Width,
+  Arc, Budget, Channel, ChannelCount, Direction, Grid, Network, Rate, Request, Width,
 }
-import ./overlap { Lane, Overlaps, agree_on_order, has_no_repeat, lists_in_a_row, passes_twice }
-
-// What's wrong with the input, in words for the planner.
-pub data Invalid { message: Text }
+import ./overlap { Lane, Overlaps, has_no_repeat, passes_twice }
+import ./span_order { agree_on_order, refuse_opposite_orders }
 
 type Name = Text where is_name(it), "must be printable text with no space at either end"
 type Names = List<Name> where not it.is_empty(), "can't be empty"
@@ -184,55 +183,6 @@ fn RequestEntry.lit_channel(self, channels: ChannelCount) -> Channel? {
   number - 1
 }
 
-// Returns each two spans that the arc lists side by side, in its list's order.
-fn neighbors(arc: Arc) -> List<(Text, Text)> {
-  claim every first: Text, second: Text {
-    result.has((first, second)) == lists_in_a_row(arc, first, second)
-  }
-
-  names = arc.span_names
-  List.filled_by(max(names.size - 1, 0), at => (names[at], names[at + 1]))
-}
-
-// A direction only says which way the light goes if every arc lists a stretch in the same order.
-fn refuse_opposite_orders(arcs: [Arc]) {
-  claim succeeds == agree_on_order(arcs)
-
-  var listed_by = Map<(Text, Text), ArcId>()
-  for id, arc in arcs {
-    invariant agree_on_order(arcs[..id])
-    invariant every first: Text, second: Text {
-      if listed_by.get((first, second)) is some(other) {
-        other < id and lists_in_a_row(arcs[other], first, second)
-      } else {
-        every other in 0..id { not lists_in_a_row(arcs[other], first, second) }
-      }
-    }
-
-    pairs = neighbors(arc)
-    for (second, first) in pairs {
-      other = listed_by.get((first, second)) else continue
-      fail Invalid {
-        message: "arc \"{arcs[other].name}\" lists span \"{first}\" just before \"{second}\","
-          + " but arc \"{arc.name}\" lists it just after",
-      }
-    }
-
-    spec before = listed_by
-    for done, pair in pairs {
-      invariant every key: (Text, Text) {
-        if pairs[..done].has(key) {
-          listed_by.get(key) == id
-        } else {
-          listed_by.get(key) == before.get(key)
-        }
-      }
-
-      listed_by[pair] = id
-    }
-  }
-}
-
 spec fn passes_no_lane_twice(arcs: [Arc], requests: [Request]) -> Bool {
   every request in requests {
     every lane: Lane { not passes_twice(arcs, request.route, lane) }
@@ -285,7 +235,7 @@ fn resolve(document: Document) -> Network {
 
   // One path can't pass for two, however its spans are listed.
   claim if succeeds {
-    agree_on_order(result.arcs) and overlap.follows_the_light(result.arcs)
+    agree_on_order(result.arcs) and span_order.follows_the_light(result.arcs)
   }
 
   // No lightpath can collide with itself.
@@ -304,7 +254,7 @@ fn resolve(document: Document) -> Network {
   })
 
   refuse_opposite_orders(arcs)
-  proof overlap.one_order_follows_the_light(arcs)
+  proof span_order.one_order_follows_the_light(arcs)
 
   requests = document.requests.map(request => Request {
     name: request.name,

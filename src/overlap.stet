@@ -25,61 +25,6 @@ pub spec fn passes_twice(arcs: [Arc], route: [ArcId], lane: Lane) -> Bool {
   }
 }
 
-// Whether the arc's list has the span `first` just before the span `second`.
-pub spec fn lists_in_a_row(arc: Arc, first: Str, second: Str) -> Bool {
-  any at in 1..arc.span_names.size {
-    arc.span_names[at - 1] == first and arc.span_names[at] == second
-  }
-}
-
-// Whether no two arcs list the same two spans side by side in opposite orders.
-pub spec fn agree_on_order(arcs: [Arc]) -> Bool {
-  every later in 0..arcs.size, earlier in 0..later, first: Text, second: Text {
-    not (lists_in_a_row(arcs[earlier], first, second)
-      and lists_in_a_row(arcs[later], second, first))
-  }
-}
-
-// Whether light on the arc goes straight from the span `before` into the span `after`.
-spec fn leads_into(arc: Arc, before: Str, after: Str) -> Bool {
-  match arc.direction {
-    :forward => lists_in_a_row(arc, before, after)
-    :backward => lists_in_a_row(arc, after, before)
-  }
-}
-
-// Whether arcs overlap just when their light goes the same way, wherever two spans in a row show
-// which way that is.
-pub spec fn follows_the_light(arcs: [Arc]) -> Bool {
-  every a in 0..arcs.size, b in 0..arcs.size, before: Text, after: Text {
-    if a != b and leads_into(arcs[a], before, after) {
-      if are_overlapping(arcs, a, b) {
-        not leads_into(arcs[b], after, before)
-      } else {
-        not leads_into(arcs[b], before, after)
-      }
-    }
-  }
-}
-
-pub proof fn one_order_follows_the_light(arcs: [Arc]) {
-  require agree_on_order(arcs)
-
-  claim follows_the_light(arcs)
-
-  prove every a in 0..arcs.size, b in 0..arcs.size, first: Text, second: Text {
-    if a != b
-        and arcs[a].direction == arcs[b].direction
-        and lists_in_a_row(arcs[a], first, second)
-        and lists_in_a_row(arcs[b], first, second) {
-      are_overlapping(arcs, a, b)
-    }
-  } by {
-    prove arc_passes(arcs, a, (first, arcs[a].direction))
-      and arc_passes(arcs, b, (first, arcs[a].direction))
-  }
-}
-
 // The arcs that pass each lane.
 type Users = Map<Lane, List<ArcId>>
 

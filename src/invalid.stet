@@ -1,0 +1,2 @@
+// What's wrong with the input, in words for the planner.
+pub data Invalid { message: Text }
