@@ -1,15 +1,16 @@
 // Reads a network from JSON, and replaces the names that link its parts with what they name.
 import json { Json }
-import unicode
 import ./fiber { Axis, Span, Strength }
+import ./index { Index, look_distinct }
 import ./invalid { Invalid }
+import ./naming { Name }
 import ./network {
   Arc, Budget, Channel, ChannelCount, Direction, Grid, Network, Rate, Request, Width,
 }
-import ./overlap { Lane, Overlaps, has_no_repeat, passes_twice }
+import ./overlap { Lane, Overlaps, passes_twice }
+import ./repeats { has_no_repeat }
 import ./span_order { agree_on_order, refuse_opposite_orders }
 
-type Name = Text where is_name(it), "must be printable text with no space at either end"
 type Names = List<Name> where not it.is_empty(), "can't be empty"
 
 // Unlike an Int, this can be read from 2.0, which is how some tools write a column that has gaps.
@@ -35,105 +36,6 @@ data Document {
 }
 
 Document is Json
-
-fn is_name(text: Str) -> Bool {
-  unicode.trim(text) == text
-    and appearance(text).char_list().any(char => is_visible(char))
-    and not text.char_list().any(char => char.is_unsafe_to_print())
-}
-
-fn is_visible(char: Char) -> Bool {
-  unicode.is_printable(char) and unicode.char_width(char) > 0 and not is_drawn_blank(char)
-}
-
-// Unicode counts the empty braille cell, the null notehead and two Egyptian blanks as visible.
-fn is_drawn_blank(char: Char) -> Bool {
-  char.is_space() or char is '\u{2800}' | '\u{1d159}' | '\u{13441}' | '\u{13442}'
-}
-
-// Returns the name as a reader sees it: with nothing that's invisible, one kind of space, and one
-// way to write each accented letter.
-fn appearance(name: Str) -> Text {
-  var seen = ""
-  for char in name.chars {
-    if unicode.is_default_ignorable(char) or unicode.category(char) is :format { continue }
-    seen.push_char(if is_drawn_blank(char) { ' ' } else { char })
-  }
-
-  unicode.nfc(seen.trim())
-}
-
-// The position of each name in the document's list of one kind of thing.
-type Index { kind: Text, positions: Map<Text, Size> }
-
-spec fn are_distinct(names: [Name]) -> Bool {
-  every later in 0..names.size, earlier in 0..later { names[earlier] != names[later] }
-}
-
-spec fn look_distinct(names: [Name]) -> Bool {
-  every later in 0..names.size, earlier in 0..later {
-    appearance(names[earlier]) != appearance(names[later])
-  }
-}
-
-fn refuse_look_alikes(kind: Str, names: [Name]) {
-  claim succeeds == look_distinct(names)
-
-  var positions = Map<Text, Size>()
-  for position, name in names {
-    invariant every seen, at in positions { at < position and appearance(names[at]) == seen }
-    invariant every at in 0..position { positions.get(appearance(names[at])) == at }
-
-    look = appearance(name)
-    if positions.get(look) is some(first) {
-      pair = "{kind}s[{first}] and {kind}s[{position}]"
-      fail Invalid { message: "the names of {pair} both look like \"{look}\"" }
-    }
-
-    positions[look] = position
-  }
-}
-
-fn Index.new(kind: Str, names: [Name]) -> Index {
-  claim succeeds == (are_distinct(names) and look_distinct(names))
-  claim if succeeds {
-    every name, position in result.positions { position < names.size and names[position] == name }
-  }
-
-  var positions = Map<Text, Size>()
-  for position, name in names {
-    invariant every seen, at in positions { at < position and names[at] == seen }
-
-    if positions.has(name) { fail Invalid { message: "two {kind}s are named \"{name}\"" } }
-    positions[name] = position
-  }
-
-  refuse_look_alikes(kind, names)
-  Index { kind, positions }
-}
-
-// Looks up the names that `owner` lists. A repeat is refused, because light that passed through
-// the same fiber twice would collide with itself.
-fn Index.find_all(self, names: [Name], owner: Str) -> List<Size> {
-  claim if succeeds {
-    result.size == names.size and every at, name in names { @positions.get(name) == result[at] }
-  }
-
-  claim if succeeds { has_no_repeat(result) }
-
-  var found = Set<Size>()
-  for name in names {
-    position = @positions.get(name)
-      else fail Invalid { message: "{owner} lists the unknown {@kind} \"{name}\"" }
-    if found.has(position) {
-      fail Invalid { message: "{owner} lists {@kind} \"{name}\" twice" }
-    }
-
-    found.add(position)
-  }
-
-  found.keys()
-}
 
 fn SpanEntry.span(self) -> Span {
   Span { strength_ps: @strength_ps, axis_degrees: @axis_degrees }
@@ -208,9 +110,9 @@ fn refuse_self_collisions(arcs: [Arc], requests: [Request]) {
 fn resolve(document: Document) -> Network {
   // A name stands for just one thing.
   claim if succeeds {
-    are_distinct(document.spans.map(span => span.name))
-      and are_distinct(document.arcs.map(arc => arc.name))
-      and are_distinct(document.requests.map(request => request.name))
+    has_no_repeat(document.spans.map(span => span.name))
+      and has_no_repeat(document.arcs.map(arc => arc.name))
+      and has_no_repeat(document.requests.map(request => request.name))
   }
 
   // Nor can a reader of the report mix two of them up.

@@ -1,5 +1,6 @@
 // Finds the arcs that overlap, which is to pass the same span in the same direction.
 import ./network { Arc, ArcId, Direction }
+import ./repeats { has_no_repeat }
 
 // One way through one span, by its name. The slots of the lightpaths in it mustn't overlap.
 pub type Lane = (Text, Direction)
@@ -144,10 +145,6 @@ pub fn Overlaps.affected_by(self, route: [ArcId]) -> List<ArcId> {
   claim every arc: ArcId { result.has(arc) == affects(@arcs, route, arc) }
 
   route + @along(route).into_list()
-}
-
-pub spec fn has_no_repeat(positions: [Size]) -> Bool {
-  every later in 0..positions.size, earlier in 0..later { positions[earlier] != positions[later] }
 }
 
 // Returns a lane that two arcs of the route both pass, if there is one.
