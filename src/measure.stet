@@ -59,8 +59,6 @@ fn route_delays(
   // This runs for every request, so its cost mustn't grow with the number of spans in an arc.
   claim fiber.Span.rotation never called
 
-  if starts is [only] { return survey.delays[only..only + channels.count] }
-
   List.filled_by(channels.count, at => {
     stretches = starts.map(start => survey.stretches[start + at])
     spec frequency = network.grid.frequency_thz(channels.first + at, survey.offset)
@@ -91,6 +89,12 @@ fn delays_at(network: Network, edit survey: Survey, request: Request) -> Delays 
   claim measures_at(result, network, request, survey.offset)
 
   channels = request.allowed_channels(network.grid.channels)
+  if request.route is [only] {
+    // The survey already has a lone arc's figures.
+    start = survey.start_of(network, only, channels)
+    return Delays { channels, figures: survey.delays[start..start + channels.count] }
+  }
+
   starts = survey.starts_along(network, request.route, channels)
   figures = route_delays(survey, starts, channels, proof_only(network), proof_only(request.route))
   Delays { channels, figures }
