@@ -104,47 +104,31 @@ pub fn Overlaps.involve(self, arc: ArcId) -> Bool {
   not @shared[arc].is_empty()
 }
 
-// Returns the arcs that overlap this one.
-fn Overlaps.beside(self, arc: ArcId) -> Set<ArcId> {
-  proved require arc < @arcs.size
-
-  claim every other: ArcId { result.has(other) == are_overlapping(@arcs, arc, other) }
-
-  var found = Set<ArcId>()
-  lanes = @shared[arc]
-  for done, lane in lanes {
-    invariant every other: ArcId {
-      found.has(other) == any at in 0..done { arc_passes(@arcs, other, lanes[at]) }
-    }
-
-    found.extend(arcs_in(@users, lane))
-  }
-
-  found.swap_remove(arc)
-  found
-}
-
-// Returns the arcs that overlap any arc of the route.
-fn Overlaps.along(self, route: [ArcId]) -> Set<ArcId> {
-  proved require every arc in route { arc < @arcs.size }
-
-  claim every other: ArcId {
-    result.has(other) == any arc in route { are_overlapping(@arcs, arc, other) }
-  }
-
-  var found = Set<ArcId>()
-  for arc in route { found.add_all(@beside(arc)) }
-
-  found
-}
-
 // Returns the arcs on which a lightpath on the route uses up its slot.
 pub fn Overlaps.affected_by(self, route: [ArcId]) -> List<ArcId> {
   proved require every arc in route { arc < @arcs.size }
 
   claim every arc: ArcId { result.has(arc) == affects(@arcs, route, arc) }
 
-  route + @along(route).into_list()
+  var affected = Set<ArcId>()
+  for hops, crossed in route {
+    invariant every arc: ArcId { affected.has(arc) == affects(@arcs, route[..hops], arc) }
+
+    affected.add(crossed)
+    lanes = @shared[crossed]
+    for done, lane in lanes {
+      invariant every arc: ArcId {
+        affected.has(arc)
+          == (affects(@arcs, route[..hops], arc)
+            or arc == crossed
+            or any at in 0..done { arc_passes(@arcs, arc, lanes[at]) })
+      }
+
+      affected.extend(arcs_in(@users, lane))
+    }
+  }
+
+  affected.into_list()
 }
 
 // Returns a lane that two arcs of the route both pass, if there is one.

@@ -1,24 +1,30 @@
 import ./helpers { arc_over }
 
+// Returns the other arcs that a lightpath on this one affects.
+fn Overlaps.beside(self, arc: ArcId) -> List<ArcId> {
+  expect @affected_by([arc]).has(arc)
+  @affected_by([arc]).filter(other => other != arc).sorted()
+}
+
 test "arcs overlap when they list a span and have the same direction, in any order" {
   direction = each(Direction.all)
   other = arc_over(each(["a"], ["b", "c"], ["b", "a"]), direction)
   overlaps = Overlaps([arc_over(["a", "b"], direction), other])
-  expect overlaps.along([0]) == Set.of([1]) and overlaps.along([1]) == Set.of([0])
+  expect overlaps.beside(0) == [1] and overlaps.beside(1) == [0]
 }
 
 test "arcs with opposite directions never overlap" {
   back = arc_over(each(["a"], ["a", "b"], ["b", "a"]), :backward)
-  expect Overlaps([arc_over(["a", "b"], :forward), back]).along([0, 1]).is_empty()
+  expect Overlaps([arc_over(["a", "b"], :forward), back]).beside(each(0, 1)).is_empty()
 }
 
 test "spans with the same strength and axis are still different fibers" {
-  expect Overlaps([arc_over(["a"]), arc_over(["b"])]).along([0, 1]).is_empty()
+  expect Overlaps([arc_over(["a"]), arc_over(["b"])]).beside(each(0, 1)).is_empty()
 }
 
 test "overlap isn't passed on" {
   overlaps = Overlaps([arc_over(["a", "b"]), arc_over(["b", "c"]), arc_over(["c", "d"])])
-  expect overlaps.along([0]) == Set.of([1]) and overlaps.along([1]) == Set.of([0, 2])
+  expect overlaps.beside(0) == [1] and overlaps.beside(1) == [0, 2]
 }
 
 test "a route repeats a lane if any two of its arcs overlap, next to each other or not" {
