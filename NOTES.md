@@ -29,8 +29,6 @@ README.md explains the words that these rules use.
    two.
 
 ## Other rules
-- Birefringence is linear, and a span's strength is the same at every frequency. Twisted fiber can't
-  be described.
 - A delay that equals the budget is within it.
 - Past 1e9 ps, the excess that rounding up ignores is more than 0.001 ps. Such a delay is just
   rounded down to 0.001 ps.

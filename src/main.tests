@@ -8,6 +8,8 @@ const small: Str = embed "../test/small.json"
 const small_report: Str = embed "../test/small.out"
 const example: Str = embed "../examples/metro.json"
 const example_report: Str = embed "../test/metro.out"
+const overlap_example: Str = embed "../examples/overlap.json"
+const readme: Str = embed "../README.md"
 
 fn with_tool(scene: fn()) {
   scenarios.run(main, autostart: false, files: [("small.json", small)], scene)
@@ -42,6 +44,15 @@ test "the example shows a route of two arcs, and two reasons for leaving a reque
     with scenarios {
   with_tool(() => {
     expect run_command("-", input: example) == CommandResult { stdout: example_report }
+  })
+}
+
+test "README.md shows the example, and all that each example prints" with scenarios {
+  shown = readme.replace("\n    ", "\n")
+  expect shown.contains(example)
+  with_tool(() => {
+    finished = run_command("-", input: each(example, overlap_example))
+    expect finished.exit_code == 0 and shown.contains("\n\n{finished.stdout}\n")
   })
 }
 
