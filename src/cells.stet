@@ -6,7 +6,7 @@ import ./fiber { Picoseconds }
 import ./holders { Holders, has_holders, is_first_blocker }
 import ./network { ArcId, Channel, Request }
 import ./plan { Plan }
-import ./slot { channels_inside, is_inside }
+import ./slot { channels_inside, is_inside, margin }
 
 // The speed of light, in nanometers per picosecond. Divided by THz, it gives a wavelength in nm.
 const speed_of_light = 299_792.458
@@ -78,7 +78,7 @@ fn arc_rows(plan: Plan) -> List<List<Row>> {
 
   held = holders.of(plan)
   List.filled_by(plan.network.arcs.size, arc => {
-    List.filled_by(plan.network.grid.channels, channel => { channel_row(plan, held, arc, channel) })
+    List.filled_by(plan.network.grid.channels, channel => channel_row(plan, held, arc, channel))
   })
 }
 
@@ -107,15 +107,18 @@ spec fn is_reason(cell: Str, decision: Decision) -> Bool {
   if decision.demand.request.channel is some(own) { return is_lit_reason(cell, decision, own) }
 
   demand = decision.demand
-  inside = channels_inside(demand.slot, demand.channels) else return cell == "too wide for the grid"
-  delays = demand.delays.across(inside)
+  first = margin(demand.slot)
+  end = demand.channels - first
+  if end <= first { return cell == "too wide for the grid" }
+
+  delays = range_list(first, end).map(channel => demand.delays.on(channel))
   usable = delays.count(delay => delay <= demand.request.budget_ps)
   if usable == 0 {
     any best in 0..delays.size {
       is_cleanest(delays, best)
         and cell
           == "over budget on every channel; the best is channel "
-            + signed_decimal(inside.first + best + 1)
+            + signed_decimal(first + best + 1)
             + " at "
             + delays[best].text()
             + " ps"

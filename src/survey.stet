@@ -59,6 +59,11 @@ pub spec fn Survey.describes(self, network: Network) -> Bool {
   }
 }
 
+// Whether the arc has been worked out on these channels, or on the whole grid.
+pub spec fn Survey.knows(self, network: Network, arc: ArcId, channels: ChannelRange) -> Bool {
+  @starts.has((arc, channels)) or @starts.has((arc, network.grid.all_channels()))
+}
+
 // Returns where the arc's run on these channels begins, and works it out if it isn't there yet.
 pub fn Survey.start_of(edit self, network: Network, arc: ArcId, channels: ChannelRange) -> Size {
   proved require arc < network.arcs.size and channels.end() <= network.grid.channels
@@ -70,6 +75,12 @@ pub fn Survey.start_of(edit self, network: Network, arc: ArcId, channels: Channe
   // What was there stays where it was.
   claim every start: Size, other: ArcId, range: ChannelRange {
     if (old self).has_run(network, start, other, range) { @has_run(network, start, other, range) }
+  }
+
+  // An arc's spans are gone through once, however many requests cross it.
+  claim if (old self).knows(network, arc, channels) { fiber.Span.rotation never called }
+  claim @knows(network, arc, channels) and every key: (ArcId, ChannelRange) {
+    if (old @starts).has(key) { @starts.has(key) }
   }
 
   if @starts.get((arc, channels)) is some(start) { return start }
