@@ -274,8 +274,6 @@ pub fn in_order(demands: [Demand], overlaps: Overlaps, channels: ChannelCount) -
   var decisions = List<Decision>()
   for demand in demands {
     invariant placed.arc_count == overlaps.arcs.size and placed.channels == channels
-    invariant placed_or_reserved.arc_count == overlaps.arcs.size
-      and placed_or_reserved.channels == channels
 
     invariant every arc: ArcId, channel: Channel, slot: Slot {
       placed.has_room(arc, channel, slot)

@@ -97,11 +97,6 @@ fn add_blocker(edit held: Holders, arcs: [ArcId], demand: Demand, center: Channe
   name = demand.request.name
   covered = channels_covered(center, demand.slot, demand.channels)
   for done, blocked in arcs {
-    invariant every arc: ArcId, channel: Channel {
-      is_due = arcs[..done].has(arc) and covered.has(channel)
-      adds_blocker((old held).get((arc, channel)), held.get((arc, channel)), name, is_due)
-    }
-
     for next in covered.first..covered.end() {
       invariant every arc: ArcId, channel: Channel {
         is_due =

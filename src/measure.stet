@@ -136,7 +136,6 @@ fn at_centers(network: Network, requests: [Request]) -> Measurements {
 
   var survey = Survey(0), arcs = List<List<Picoseconds>>(), delays = List<Delays>()
   for arc in 0..network.arcs.size {
-    invariant survey.offset == 0 and survey.describes(network)
     invariant arcs.size == arc and every done in 0..arc { measures_arc(arcs[done], network, done) }
 
     start = survey.start_of(network, arc, network.grid.all_channels())
@@ -144,7 +143,6 @@ fn at_centers(network: Network, requests: [Request]) -> Measurements {
   }
 
   for done, request in requests {
-    invariant survey.offset == 0 and survey.describes(network)
     invariant delays.size == done
       and every at in 0..done { measures(delays[at], network, requests[at], 0) }
 

@@ -76,7 +76,6 @@ pub fn make(take network: Network) -> Plan {
   var demands = List<Demand>()
   for done, measured in take delays {
     invariant demands.map(demand => demand.request) == ranked[..done]
-    invariant every demand in demands { is_demand_on(network, demand) }
 
     request = ranked[done]
     spacings = slot.of(request.width_ghz, network.grid.spacing_ghz)
@@ -94,6 +93,7 @@ pub fn make(take network: Network) -> Plan {
   // Without this step, the claim about budgets takes a long search.
   prove every decision in decisions { is_demand_on(network, decision.demand) }
 
+  // A lightpath's figure is within its budget, and is the least budget that its route fits.
   prove every decision in decisions {
     request = decision.demand.request
     if decision.outcome is :placed(channel) {

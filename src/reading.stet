@@ -36,11 +36,6 @@ pub proof fn a_placed_request_is_within_budget_and_alone(plan: Plan) {
 
   report = of(plan)
   placed = plan.decisions.filter(one => one.outcome is :placed(_))
-  prove every decision in plan.decisions {
-    any request in plan.network.requests { identical(request, decision.demand.request) }
-  } by {
-    permutation_has_same_items(plan.decisions.map(one => one.demand.request), plan.network.requests)
-  }
 
   // An arc's table has the delay at the center, which is one of the frequencies that were checked.
   prove every decision in plan.decisions {
@@ -76,9 +71,6 @@ pub proof fn a_placed_request_is_within_budget_and_alone(plan: Plan) {
   } by {
     decision = placed[at]
     prove any request in plan.network.requests { identical(request, decision.demand.request) }
-    prove decision.outcome is :placed(channel)
-      and channel < plan.network.grid.channels
-      and places(report, row, decision.demand.request, channel)
   }
 }
 

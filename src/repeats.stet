@@ -17,7 +17,6 @@ pub fn positions_of(take keys: List<Text>) -> Map<Text, Size> {
 
   var positions = Map<Text, Size>()
   for position, key in take keys {
-    invariant has_no_repeat((old keys)[..position])
     invariant every seen, at in positions { at < position and (old keys)[at] == seen }
     invariant every at in 0..position { positions.get((old keys)[at]) == at }
 

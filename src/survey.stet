@@ -94,9 +94,6 @@ pub fn Survey.start_of(edit self, network: Network, arc: ArcId, channels: Channe
   path = network.arcs[arc].path()
   for done in 0..channels.count {
     invariant @stretches.size == start + done and @delays.size == start + done
-    invariant every at in 0..start {
-      identical(@stretches[at], (old @stretches)[at]) and @delays[at] == (old @delays)[at]
-    }
 
     invariant every at in 0..done {
       frequency = network.grid.frequency_thz(channels.first + at, @offset)
@@ -128,12 +125,7 @@ pub fn Survey.starts_along(
   claim @has_route(network, result, route, channels)
 
   var starts = List<Size>()
-  for done, arc in route {
-    invariant @offset == old @offset and @describes(network)
-    invariant @has_route(network, starts, route[..done], channels)
-
-    starts.push(@start_of(network, arc, channels))
-  }
+  for arc in route { starts.push(@start_of(network, arc, channels)) }
 
   starts
 }
